@@ -1,0 +1,129 @@
+// What the player has built: the machines, and where each of their belts leads.
+import ./floor { Cell }
+import ./machines { Outlet, Sorter }
+import ./materials { Material }
+
+pub const max_machines = 14
+
+// A machine keeps its slot for as long as it stands, and is known by that slot's letter.
+pub type Slot = Int where 0 <= it < max_machines
+
+pub type Target = machine(Slot) | press(Material) | heap
+
+// A belt is known by where it starts.
+pub type Belt = feed | from(slot: Slot, outlet: Outlet)
+
+pub const belt_count = 2 * max_machines + 1
+
+// A number for keeping things about each belt in a list.
+pub fn Belt.index(self) -> Int {
+  claim 0 <= result < belt_count
+
+  match self {
+    :feed => 0
+    :from(slot, outlet) => 1 + 2 * slot + Int(outlet)
+  }
+}
+
+// An outlet that isn't belted to anything drops down a chute to the heap.
+pub data Machine { sorter: Sorter, at: Cell, picked: Target = :heap, passed: Target = :heap }
+
+pub fn Machine.target(self, outlet: Outlet) -> Target {
+  if outlet == :picked { @picked } else { @passed }
+}
+
+pub type Refusal = off_the_floor | too_close | too_many
+
+pub type Layout {
+  pub readonly feed: Target = :heap,
+  pub readonly slots: [Machine?; max_machines] = [none; max_machines],
+}
+  // No belt ends where a machine used to be.
+  claim @feed.is_in(@slots)
+  claim every place in @slots {
+    if place is some(machine) {
+      machine.picked.is_in(@slots) and machine.passed.is_in(@slots)
+    }
+  }
+
+fn Target.is_in(self, slots: [Machine?; max_machines]) -> Bool {
+  if self is :machine(slot) { slots[slot] is not none } else { true }
+}
+
+pub fn Layout.new() -> Layout { Layout {} }
+
+pub fn Layout.machines(self) -> List<(Slot, Machine)> {
+  var found = List<(Slot, Machine)>()
+  for slot in 0..max_machines {
+    if @slots[slot] is some(machine) { found.push((slot, machine)) }
+  }
+
+  found
+}
+
+pub fn Layout.belts(self) -> List<Belt> {
+  var belts: List<Belt> = [:feed]
+  for (slot, _) in @machines() { belts.extend([:from(slot, :passed), :from(slot, :picked)]) }
+  belts
+}
+
+// Where a belt leads, or none if its machine has gone.
+pub fn Layout.target(self, belt: Belt) -> Target? {
+  match belt {
+    :feed => @feed
+    :from(slot, outlet) => @slots[slot]?.target(outlet)
+  }
+}
+
+pub fn Layout.price(self) -> Int { @machines().sum(((_, machine)) => machine.sorter.price()) }
+
+// ## Building
+
+// Fails unless a machine could stand here. The one that's `moving` isn't in its own way.
+pub fn Layout.check_site(self, at: Cell, moving: Slot? = none) {
+  if not at.is_site() { fail Refusal.off_the_floor }
+  for (slot, machine) in @machines() {
+    if moving != slot and machine.at.distance(at) < floor.spacing { fail Refusal.too_close }
+  }
+}
+
+pub fn Layout.add(edit self, sorter: Sorter, at: Cell) -> Slot {
+  slot = @slots.find_where(place => place is none) else fail Refusal.too_many
+  @check_site(at)
+  @slots[slot] = Machine { sorter, at }
+  slot
+}
+
+pub fn Layout.move(edit self, slot: Slot, to: Cell) {
+  @check_site(to, moving: slot)
+  if edit @slots[slot] is some(machine) { machine.at = to }
+}
+
+pub fn Layout.tune(edit self, slot: Slot) {
+  if edit @slots[slot] is some(machine) {
+    machine.sorter = machine.sorter.tuned() else machine.sorter
+  }
+}
+
+// Does nothing if the machine at either end has gone.
+pub fn Layout.connect(edit self, belt: Belt, target: Target) {
+  if not target.is_in(@slots) { return }
+  match belt {
+    :feed => @feed = target
+    :from(slot, outlet) => if edit @slots[slot] is some(machine) {
+      if outlet == :picked { machine.picked = target } else { machine.passed = target }
+    }
+  }
+}
+
+// The belts that led to the machine become chutes.
+pub fn Layout.remove(edit self, slot: Slot) {
+  @slots[slot] = none
+  if @feed == :machine(slot) { @feed = :heap }
+  for edit place in @slots {
+    if edit place is some(machine) {
+      if machine.picked == :machine(slot) { machine.picked = :heap }
+      if machine.passed == :machine(slot) { machine.passed = :heap }
+    }
+  }
+}
