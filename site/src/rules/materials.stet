@@ -11,6 +11,10 @@ pub table Material | title: Str  | color: u32 {
 
 pub const material_count = 6
 
+pub fn count(pieces: [Material], material: Material) -> Int {
+  pieces.count(piece => piece == material)
+}
+
 // A number of pieces for each material.
 pub data Tally { counts: [Int; material_count] = [0; material_count] }
 

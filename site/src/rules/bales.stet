@@ -1,0 +1,75 @@
+// Presses, and the bales that they make.
+import ./materials { Material, Tally }
+
+pub const bale_size = 200
+
+// How many finished bales wait beside a press. The oldest is shipped to make room.
+pub const dock_size = 3
+
+// `purity` is what the bale's label states, in tenths of a percent.
+pub type Bale {
+  pub readonly material: Material,
+  pub readonly pieces: List<Material>,
+  pub readonly purity: Int,
+}
+  claim @pieces.size == bale_size
+  // The stated purity is the exact count, with nothing rounded.
+  claim @purity * @pieces.size == @pieces.count_of(@material) * 1000
+
+fn Bale.new(material: Material, take pieces: List<Material>) -> Bale {
+  require pieces.size == bale_size
+
+  Bale { material, purity: materials.count(pieces, material) * 1000 / bale_size, pieces }
+}
+
+// Such as "98.5%".
+pub fn Bale.label(self) -> Text { "{@purity / 10}.{@purity % 10}%" }
+
+// `loose` is the bale that's being made, and `dock` has the finished ones, with the newest last.
+pub type Press {
+  pub readonly material: Material,
+  pub readonly loose: List<Material> = [],
+  pub readonly dock: List<Bale> = [],
+  pub readonly bales_made: Int = 0,
+  shipped: Tally = Tally {},
+}
+  claim @loose.size < bale_size and @dock.size <= dock_size
+
+pub fn Press.new(material: Material) -> Press { Press { material } }
+
+// How many pieces of a material are in this press's bales: unfinished, on the dock or shipped.
+pub fn Press.baled(self, material: Material) -> Int {
+  materials.count(@loose, material)
+    + @dock.sum(bale => materials.count(bale.pieces, material))
+    + @shipped.of(material)
+}
+
+// Returns the bale that this piece finishes, if it's the last.
+pub fn Press.add(edit self, piece: Material) -> Bale? {
+  claim every material: Material {
+    @baled(material) == old @baled(material) + (if material == piece { 1 } else { 0 })
+  }
+
+  claim (result is none) == (old @loose.size + 1 < bale_size)
+  claim if result is some(bale) {
+    bale.pieces == old @loose + [piece] and bale.material == @material
+  }
+
+  @loose.push(piece)
+  if @loose.size < bale_size { return none }
+
+  bale = Bale(@material, replace(edit @loose, []))
+  if @dock.size == dock_size { @ship_oldest() }
+  @dock.push(bale)
+  @bales_made += 1
+  bale
+}
+
+fn Press.ship_oldest(edit self) {
+  require not @dock.is_empty()
+  claim every material: Material { @baled(material) == old @baled(material) }
+  claim @dock == old @dock[1..] and @loose == old @loose and @material == old @material
+
+  @shipped.add_all(@dock[0].pieces)
+  _ = @dock.remove(0)
+}
