@@ -38,16 +38,27 @@ pub type Press {
 pub fn Press.new(material: Material) -> Press { Press { material } }
 
 // How many pieces of a material are in this press's bales: unfinished, on the dock or shipped.
+pub spec fn held(press: Press, material: Material) -> Int {
+  materials.count(press.loose, material)
+    + held_in(press.dock, material)
+    + press.shipped.of(material)
+}
+
+spec fn held_in(bales: [Bale], material: Material) -> Int {
+  bales.sum(bale => materials.count(bale.pieces, material))
+}
+
 pub fn Press.baled(self, material: Material) -> Int {
-  materials.count(@loose, material)
-    + @dock.sum(bale => materials.count(bale.pieces, material))
-    + @shipped.of(material)
+  claim result == held(self, material)
+
+  on_dock = @dock.sum(bale => materials.count(bale.pieces, material))
+  materials.count(@loose, material) + on_dock + @shipped.of(material)
 }
 
 // Returns the bale that this piece finishes, if it's the last.
 pub fn Press.add(edit self, piece: Material) -> Bale? {
   claim every material: Material {
-    @baled(material) == old @baled(material) + (if material == piece { 1 } else { 0 })
+    held(self, material) == held(old self, material) + (if material == piece { 1 } else { 0 })
   }
 
   claim (result is none) == (old @loose.size + 1 < bale_size)
@@ -67,7 +78,7 @@ pub fn Press.add(edit self, piece: Material) -> Bale? {
 
 fn Press.ship_oldest(edit self) {
   require not @dock.is_empty()
-  claim every material: Material { @baled(material) == old @baled(material) }
+  claim every material: Material { held(self, material) == held(old self, material) }
   claim @dock == old @dock[1..] and @loose == old @loose and @material == old @material
 
   @shipped.add_all(@dock[0].pieces)

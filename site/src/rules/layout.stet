@@ -61,6 +61,8 @@ pub fn Layout.machines(self) -> List<(Slot, Machine)> {
   found
 }
 
+pub fn Layout.machine(self, slot: Slot) -> Machine { @slots[slot] else panic("the slot is empty") }
+
 pub fn Layout.belts(self) -> List<Belt> {
   var belts: List<Belt> = [:feed]
   for (slot, _) in @machines() { belts.extend([:from(slot, :passed), :from(slot, :picked)]) }

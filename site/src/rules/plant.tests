@@ -1,0 +1,58 @@
+import ./samples { Stage, wired }
+
+// Every belt is five cells long, so a piece takes a hundred ticks to ride one.
+const lengths = List.filled(layout.belt_count, 5)
+
+// Feeds the materials in turn, and returns the number of ticks for which the hopper waited.
+fn run(edit plant: Plant, built: Layout, fed: [Material], ticks: Int) -> Int {
+  var rng = random.new(1), waits = 0
+  for k in 0..ticks {
+    if not plant.feed(fed[k % fed.size], lengths) { waits += 1 }
+    _ = plant.tick(built, lengths, edit rng)
+  }
+
+  waits
+}
+
+test "a belt takes a second for each four cells, and a press makes a bale of what it brings" {
+  var plant = Plant(), built = Layout()
+  built.connect(:feed, :press(:steel))
+  expect run(edit plant, built, [:steel, :steel, :steel, :paper], 298) == 0
+  expect plant.press(:steel).loose.size == 199
+  expect (plant.on_belts(:steel), plant.on_belts(:paper)) == (74, 25)
+
+  _ = run(edit plant, built, [:steel], 1)
+  expect plant.press(:steel).dock.map(bale => bale.label()) == ["75.0%"]
+}
+
+test "a magnet misses about a fifth of the steel, and those pieces are astray" {
+  var plant = Plant()
+  _ = run(edit plant, wired([Stage { kind: :magnet, picked: :press(:steel) }]), [:steel], 2200)
+  expect 350 < plant.heap.of(:steel) < 450
+  expect plant.pieces.any(piece => piece.is_astray)
+  expect plant.pieces.all(piece => piece.is_astray == (piece.belt == :from(0, :passed)))
+}
+
+test "the hopper waits once a loop is full, and goes on when the loop is opened" {
+  var plant = Plant()
+  var built = wired([Stage { kind: :magnet, passed: :machine(0) }])
+  expect run(edit plant, built, [:glass], 600) > 0
+  expect run(edit plant, built, [:glass], 100) == 100
+  expect plant.on_belts(:glass) == plant.fed.of(:glass) >= 150
+
+  built.connect(:from(0, :passed), :heap)
+  _ = run(edit plant, built, [:glass], 300)
+  expect run(edit plant, built, [:glass], 100) == 0
+}
+
+test "the pieces on a removed machine's belts are swept onto the heap" {
+  var plant = Plant()
+  var built = wired([Stage { kind: :screen }])
+  _ = run(edit plant, built, [:paper], 150)
+  expect plant.heap.total() == 0
+
+  // 51 pieces have gone through the screen, and one more reaches the end of the hopper's belt.
+  built.remove(0)
+  _ = run(edit plant, built, [:paper], 1)
+  expect plant.heap.of(:paper) == 51 + 1
+}
