@@ -1,0 +1,121 @@
+// Finds the loops that some material can never leave. It only needs the layout, so a trap is known
+// as soon as it's built, before any piece has reached it.
+import ./layout { Layout, Slot, max_machines }
+import ./machines { Outlet }
+import ./materials { Material }
+
+// Whether a piece that enters this machine has any chance of reaching a press or the heap, by way
+// of no more than `steps` machines.
+spec fn can_leave(built: Layout, material: Material, slot: Slot, steps: Int) -> Bool {
+  decreases max(steps, 0)
+
+  machine = built.slots[slot] else return false
+  steps > 0 and any outlet: Outlet {
+    machine.sorter.can_send(material, outlet)
+      and (if machine.target(outlet) is :machine(next) {
+        can_leave(built, material, next, steps - 1)
+      })
+  }
+}
+
+spec fn is_trapped(built: Layout, material: Material, slot: Slot) -> Bool {
+  built.slots[slot] is not none and every steps: Int { not can_leave(built, material, slot, steps) }
+}
+
+// Whether this machine can send the material out of the plant, or to one that's known to be free.
+fn has_way_out(built: Layout, material: Material, slot: Slot, is_free: [Bool]) -> Bool {
+  require is_free.size == max_machines
+  claim never panics
+
+  machine = built.slots[slot] else return false
+  Outlet.all.any(outlet => {
+    is_open = if machine.target(outlet) is :machine(next) { is_free[next] } else { true }
+    is_open and machine.sorter.can_send(material, outlet)
+  })
+}
+
+// For each slot, whether a piece that enters its machine will stay on the belts for ever.
+pub fn trapped(built: Layout, material: Material) -> List<Bool> {
+  claim result.size == max_machines
+  claim every slot: Slot { result[slot] == is_trapped(built, material, slot) }
+
+  // Freedom spreads back from the exits, by one machine in each round.
+  var is_free = List.filled(max_machines, false), rounds = 0
+  loop {
+    invariant is_free.size == max_machines and rounds >= 0
+    invariant every slot: Slot { is_free[slot] == can_leave(built, material, slot, rounds) }
+
+    wider = List.filled_by(max_machines, slot => has_way_out(built, material, slot, is_free))
+    if wider == is_free { break }
+    is_free = wider
+    rounds += 1
+  }
+
+  prove every steps: Int {
+    every slot: Slot {
+      if can_leave(built, material, slot, steps) { is_free[slot] }
+    }
+  } by {
+    longer_ways_add_nothing(built, material, is_free, steps)
+  }
+
+  List.filled_by(max_machines, slot => built.slots[slot] is not none and not is_free[slot])
+}
+
+// Once a round frees no more machines, no way out of any length starts from the others.
+proof fn longer_ways_add_nothing(built: Layout, material: Material, is_free: [Bool], steps: Int) {
+  require is_free.size == max_machines
+  require every slot: Slot {
+    if has_way_out(built, material, slot, is_free) { is_free[slot] }
+  }
+
+  claim every slot: Slot {
+    if can_leave(built, material, slot, steps) { is_free[slot] }
+  }
+
+  decreases max(steps, 0)
+
+  if steps > 0 { longer_ways_add_nothing(built, material, is_free, steps - 1) }
+  prove every slot: Slot {
+    if can_leave(built, material, slot, steps) { has_way_out(built, material, slot, is_free) }
+  }
+}
+
+// The materials that are caught somewhere in the layout.
+pub fn caught(built: Layout) -> List<Material> {
+  claim every material: Material {
+    result.has(material) == any slot: Slot { is_trapped(built, material, slot) }
+  }
+
+  Material.all.filter(material => trapped(built, material).has(true))
+}
+
+// The machines that a trapped material goes round and round. That leaves out those that only lead
+// into the loop.
+pub fn loop_of(built: Layout, material: Material) -> List<Slot> {
+  is_stuck = trapped(built, material)
+  onward = List.filled_by(max_machines, slot => reachable(built, material, slot))
+  var found = List<Slot>()
+  for slot in 0..max_machines {
+    if is_stuck[slot] and onward[slot].all(next => onward[next].has(slot)) { found.push(slot) }
+  }
+
+  found
+}
+
+// The machines that a piece can get to from this one, including itself.
+fn reachable(built: Layout, material: Material, start: Slot) -> List<Slot> {
+  var found: List<Slot> = [start], waiting: List<Slot> = [start]
+  while waiting.pop() is some(slot) {
+    machine = built.slots[slot] else continue
+    for outlet in Outlet.all {
+      :machine(next) = machine.target(outlet) else continue
+      if machine.sorter.can_send(material, outlet) and not found.has(next) {
+        found.push(next)
+        waiting.push(next)
+      }
+    }
+  }
+
+  found
+}
