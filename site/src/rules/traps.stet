@@ -104,7 +104,7 @@ pub fn loop_of(built: Layout, material: Material) -> List<Slot> {
 }
 
 // The machines that a piece can get to from this one, including itself.
-fn reachable(built: Layout, material: Material, start: Slot) -> List<Slot> {
+pub fn reachable(built: Layout, material: Material, start: Slot) -> List<Slot> {
   var found: List<Slot> = [start], waiting: List<Slot> = [start]
   while waiting.pop() is some(slot) {
     machine = built.slots[slot] else continue

@@ -1,0 +1,118 @@
+// What each belt is expected to carry once the plant has settled, with the hopper running flat out.
+import ./flows { Node }
+import ./layout { Belt, Layout, Slot, Target, max_machines }
+import ./machines { Outlet }
+import ./materials { Material, Tally, material_count }
+import ./plant
+import ./traps
+
+// `rates` are in pieces a second. `circling` has the materials that are trapped on this belt, which
+// have no steady rate. It `is_filling` if any more of them are arriving.
+pub data Stream {
+  rates: [F64; material_count] = [0.0; material_count],
+  circling: List<Material> = [],
+  is_filling: Bool = false,
+}
+
+pub fn Stream.rate(self, material: Material) -> F64 { @rates[Int(material)] }
+
+pub fn Stream.load(self) -> F64 { @rates.sum() }
+
+pub fn Stream.is_overloaded(self) -> Bool { @is_filling or @load() > F64(plant.belt_capacity) }
+
+// The share of the stream that's this material, from 0.0 to 1.0.
+pub fn Stream.purity(self, material: Material) -> F64 {
+  if @load() > 0.0 { @rate(material) / @load() } else { 0.0 }
+}
+
+// The material that there's most of, unless the stream is empty.
+pub fn Stream.main_material(self) -> Material? {
+  Material.all.filter(material => @rate(material) > 0.0).max_by(material => @rate(material))
+}
+
+// The belts are in the order of their indexes, and the presses in that of their materials.
+pub type Forecast { belts: List<Stream>, presses: List<Stream>, heap: Stream = Stream {} }
+
+pub fn Forecast.new(built: Layout, mix: Tally) -> Forecast {
+  var forecast = Forecast {
+    belts: List.filled(layout.belt_count, Stream {}),
+    presses: List.filled(material_count, Stream {}),
+  }
+
+  for material in Material.all {
+    share = F64(mix.of(material)) / F64(mix.total())
+    if share > 0.0 {
+      forecast.follow(built, material, share * F64(plant.ticks_per_second))
+    }
+  }
+
+  forecast
+}
+
+pub fn Forecast.on(self, belt: Belt) -> read Stream { @belts[belt.index()] }
+
+pub fn Forecast.at_press(self, material: Material) -> read Stream { @presses[Int(material)] }
+
+pub fn Forecast.at_heap(self) -> read Stream { @heap }
+
+// The share of a material that ends up in its own press.
+pub fn Forecast.recovery(self, material: Material) -> F64 {
+  fed = @on(:feed).rate(material)
+  if fed > 0.0 { @at_press(material).rate(material) / fed } else { 0.0 }
+}
+
+// Works out where one material goes. No machine's choice depends on the others.
+fn Forecast.follow(edit self, built: Layout, material: Material, fed: F64) {
+  trap = traps.loop_of(built, material)
+  through = flows.solve(network(built, material, fed, trap))
+
+  @carry(:feed, built.feed, material, fed)
+  for (slot, machine) in built.machines() {
+    for outlet in Outlet.all {
+      chance = chance_of(machine.sorter, material, outlet)
+      belt = Belt.from(slot, outlet)
+      if not trap.has(slot) {
+        @carry(belt, machine.target(outlet), material, through[slot] * chance)
+      } else if chance > 0.0 {
+        edit stream = @belts[belt.index()]
+        stream.circling.push(material)
+        if traps.reachable(built, material, slot).any(next => through[next] > 0.0) {
+          stream.is_filling = true
+        }
+      }
+    }
+  }
+}
+
+fn Forecast.carry(edit self, belt: Belt, target: Target, material: Material, rate: F64) {
+  @belts[belt.index()].rates[Int(material)] = rate
+  match target {
+    :press(product) => @presses[Int(product)].rates[Int(material)] += rate
+    :heap => @heap.rates[Int(material)] += rate
+    :machine(_) => {}
+  }
+}
+
+// A trap counts as an exit here, since nothing comes back from it to the rest of the plant.
+fn network(built: Layout, material: Material, fed: F64, trap: [Slot]) -> List<Node> {
+  var nodes = List.filled(max_machines, Node { onward: List.filled(max_machines, 0.0), exit: 1.0 })
+  if built.feed is :machine(first) { nodes[first].inflow = fed }
+  for (slot, machine) in built.machines() {
+    if trap.has(slot) { continue }
+    edit node = nodes[slot]
+    node.exit = 0.0
+    for outlet in Outlet.all {
+      chance = chance_of(machine.sorter, material, outlet)
+      match machine.target(outlet) {
+        :machine(next) => node.onward[next] += chance
+        else => node.exit += chance
+      }
+    }
+  }
+
+  nodes
+}
+
+fn chance_of(sorter: machines.Sorter, material: Material, outlet: Outlet) -> F64 {
+  F64(sorter.chance(material, outlet)) / F64(machines.certain)
+}
