@@ -1,6 +1,6 @@
 // What the player has built: the machines, and where each of their belts leads.
 import ./floor { Cell }
-import ./machines { Outlet, Sorter }
+import ./machines { Outlet, Sorter, Tuning }
 import ./materials { Material }
 
 pub const max_machines = 14
@@ -77,7 +77,7 @@ pub fn Layout.target(self, belt: Belt) -> Target? {
   }
 }
 
-pub fn Layout.price(self) -> Int { @machines().sum(((_, machine)) => machine.sorter.price()) }
+pub fn Layout.tune_ups(self) -> Int { @machines().sum(((_, machine)) => machine.sorter.tuning) }
 
 // ## Building
 
@@ -101,10 +101,8 @@ pub fn Layout.move(edit self, slot: Slot, to: Cell) {
   if edit @slots[slot] is some(machine) { machine.at = to }
 }
 
-pub fn Layout.tune(edit self, slot: Slot) {
-  if edit @slots[slot] is some(machine) {
-    machine.sorter = machine.sorter.tuned() else machine.sorter
-  }
+pub fn Layout.tune(edit self, slot: Slot, tuning: Tuning) {
+  if edit @slots[slot] is some(machine) { machine.sorter.tuning = tuning }
 }
 
 // Does nothing if the machine at either end has gone.

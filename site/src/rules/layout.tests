@@ -8,7 +8,7 @@ test "a machine needs a site on the floor, with room for belts around it" {
   expect built.add(magnet, Cell { x: 14, y: 6 }) fails Refusal.too_close
   expect built.add(magnet, Cell { x: 28, y: 10 }) fails Refusal.off_the_floor
   expect built.add(magnet, Cell { x: 15, y: 10 }) == 1
-  expect built.price() == 6
+  expect built.machines().size == 2
 }
 
 test "a machine can move by one cell, but not up against another" {

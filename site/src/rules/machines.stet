@@ -3,7 +3,6 @@ import ./materials { Material }
 
 // Chances are counted in hundredths of a percent, so that halving one twice is exact.
 pub const certain = 10_000
-pub const tune_up_price = 2
 
 pub type Roll = Int where 0 <= it < certain
 
@@ -14,12 +13,12 @@ pub type Tuning = Int where 0 <= it <= max_tuning
 // A machine splits its stream in two: what it picks out, and what it lets pass.
 pub type Outlet = picked | passed
 
-pub table Kind | title: Str | price: Int | habit: Str {
-  screen       | "Screen"   | 3          | "Shakes out glass and grit. Crushed cans slip through too."
-  magnet       | "Magnet"   | 3          | "Lifts out steel, with whatever is tangled up in it."
-  blower       | "Blower"   | 3          | "Blows off paper, and takes a flat can for paper too."
-  eddy         | "Eddy"     | 4          | "Flings out aluminium, and a good deal of steel with it."
-  eye          | "Eye"      | 4          | "Spots what's clear, but can't tell plastic from glass."
+pub table Kind | title: Str | habit: Str {
+  screen       | "Screen"   | "Shakes out glass and grit. Crushed cans slip through too."
+  magnet       | "Magnet"   | "Lifts out steel, with whatever is tangled up in it."
+  blower       | "Blower"   | "Blows off paper, and takes a flat can for paper too."
+  eddy         | "Eddy"     | "Flings out aluminium, and a good deal of steel with it."
+  eye          | "Eye"      | "Spots what's clear, but can't tell plastic from glass."
 }
 
 // The percentage of each material that a new machine picks out.
@@ -43,8 +42,6 @@ pub table right_outlet(kind: Kind, material: Material) -> Outlet {
 }
 
 pub data Sorter { kind: Kind, tuning: Tuning = 0 }
-
-pub fn Sorter.price(self) -> Int { @kind.price + @tuning * tune_up_price }
 
 // The same machine after one more tune-up, unless it has had them all.
 pub fn Sorter.tuned(self) -> Sorter? { Sorter { ..self, tuning: try Tuning.of(@tuning + 1) } }

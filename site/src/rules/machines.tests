@@ -18,8 +18,8 @@ test "a blower takes 14% of cans for paper, and misses 16% of the paper" {
   expect not blower.can_send(:glass, :picked)
 }
 
-test "a machine can be tuned twice, and each time adds to its price" {
+test "a machine can be tuned twice" {
   magnet = Sorter { kind: :magnet, tuning: 1 }
-  expect magnet.tuned()?.price() == 7
+  expect magnet.tuned()?.error_rate(:steel) == 500
   expect Sorter { ..magnet, tuning: 2 }.tuned() is none
 }

@@ -1,0 +1,36 @@
+// Finds the machine whose improvement would help most.
+import ./forecast { Forecast }
+import ./layout { Layout, Slot }
+import ./materials { Material, Tally }
+
+// `gain` is the share of all the pieces that one more tune-up would add to those sorted right.
+pub data Advice { slot: Slot, gain: F64 }
+
+// A gain that's smaller than this is only rounding.
+const least_gain = 1e-9
+
+// The share of the pieces that end up where they belong: a product in its own press, and anything
+// else on the heap.
+pub fn sorted_right(expected: Forecast, products: [Material]) -> F64 {
+  rates = Material.all.map(material => {
+    home = if products.has(material) { expected.at_press(material) } else { expected.at_heap() }
+    home.rate(material)
+  })
+
+  rates.sum() / expected.on(:feed).load()
+}
+
+// Tries a tune-up on each machine that can take one, and forecasts the whole plant again.
+pub fn gains(built: Layout, mix: Tally, products: [Material]) -> List<Advice> {
+  now = sorted_right(Forecast(built, mix), products)
+  built.machines().filter_map(((slot, machine)) => {
+    var trial = copy built
+    trial.tune(slot, (try machine.sorter.tuned()).tuning)
+    Advice { slot, gain: sorted_right(Forecast(trial, mix), products) - now }
+  })
+}
+
+// There's no advice if no tune-up would help.
+pub fn best(options: [Advice]) -> Advice? {
+  options.filter(option => option.gain > least_gain).max_by(option => option.gain)
+}
