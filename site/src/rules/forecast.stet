@@ -116,3 +116,9 @@ fn network(built: Layout, material: Material, fed: F64, trap: [Slot]) -> List<No
 fn chance_of(sorter: machines.Sorter, material: Material, outlet: Outlet) -> F64 {
   F64(sorter.chance(material, outlet)) / F64(machines.certain)
 }
+
+// A share from 0.0 to 1.0, rounded down so that it never flatters. The small margin keeps a share
+// such as 0.8, which a float can't hold exactly, from being read as 79.9%.
+pub fn tenths_of_percent(share: F64) -> Int {
+  (share * 1000.0 + 1e-6).floor().to_int_clamped(0, 1000)
+}

@@ -52,6 +52,18 @@ fn Target.is_in(self, slots: [Machine?; max_machines]) -> Bool {
 
 pub fn Layout.new() -> Layout { Layout {} }
 
+// Puts the machines in the first slots, and has the hopper feed the first of them.
+pub fn Layout.of(plan: [Machine]) -> Layout {
+  var built = Layout()
+  for machine in plan { _ = built.add(machine.sorter, machine.at) }
+  built.connect(:feed, :machine(0))
+  for slot, machine in plan {
+    for outlet in Outlet.all { built.connect(:from(slot, outlet), machine.target(outlet)) }
+  }
+
+  built
+}
+
 pub fn Layout.machines(self) -> List<(Slot, Machine)> {
   var found = List<(Slot, Machine)>()
   for slot in 0..max_machines {

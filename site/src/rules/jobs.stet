@@ -1,0 +1,84 @@
+// The jobs: what's delivered, what's ordered, and what the player has to work with.
+import ./floor
+import ./forecast { Forecast }
+import ./materials { Material, Tally }
+
+// An order is filled by this many good bales.
+pub const bales_per_order = 3
+
+// `purity` and `recovery` are the least that will do, in percent.
+pub data Order { material: Material, purity: Int, recovery: Int }
+
+pub table Job | title: Str       | machines: Int | tune_ups: Int {
+  open_floor  | "The open floor" | 14            | 28
+  tins        | "Second opinion" | 2             | 0
+  thrift      | "Waste not"      | 3             | 0
+  roundabout  | "The roundabout" | 5             | 0
+  flat_cans   | "Flat cans"      | 5             | 1
+  clear       | "Clear as glass" | 6             | 2
+  monday      | "Monday morning" | 14            | 4
+}
+
+pub table brief(job: Job) -> Str {
+  :open_floor => "Every machine here makes mistakes, yet the bales come out nearly pure. Rewire anything you like."
+  :tins       => "One magnet lets too much rubbish into the steel. Add another, and have it check the first one's work."
+  :thrift     => "The bales are clean, but a third of the steel goes on the heap. Send the doubtful streams round again."
+  :roundabout => "Someone looped the magnet back on itself, to catch every last can. Then the glass arrived."
+  :flat_cans  => "A blower can't tell a flat can from a sheet of paper. You have one tune-up, so spend it well."
+  :clear      => "The eye picks plastic and glass alike, and the screen drops glass and grit alike. Use both."
+  :monday     => "The whole town's bins at once, and a buyer for everything but the grit."
+}
+
+// The percentage of each material in what's delivered.
+table percent_delivered(job: Job) -> [Int; 6] {
+  // The columns are paper, plastic, steel, aluminium, glass and grit.
+  :open_floor or :monday => [24, 18, 17, 14, 17, 10]
+  :tins or :thrift       => [35, 25, 40, 0, 0, 0]
+  :roundabout            => [20, 0, 35, 0, 30, 15]
+  :flat_cans             => [50, 10, 0, 30, 0, 10]
+  :clear                 => [15, 35, 0, 0, 30, 20]
+}
+
+pub fn Job.mix(self) -> Tally { Tally { counts: percent_delivered(self) } }
+
+pub fn Job.materials(self) -> List<Material> {
+  Material.all.filter(material => @mix().of(material) > 0)
+}
+
+pub fn Job.orders(self) -> List<Order> {
+  match self {
+    :open_floor => []
+    :tins => orders_for([:steel], 97, 60)
+    :thrift => orders_for([:steel], 97, 92)
+    :roundabout => orders_for([:steel, :glass], 92, 85)
+    :flat_cans => orders_for([:paper, :aluminium], 96, 90)
+    :clear => orders_for([:plastic, :glass], 97, 93)
+    :monday => orders_for(floor.products, 93, 85)
+  }
+}
+
+fn orders_for(products: [Material], purity: Int, recovery: Int) -> List<Order> {
+  products.map(material => Order { material, purity, recovery })
+}
+
+// The materials that have a press.
+pub fn Job.products(self) -> List<Material> {
+  if self == :open_floor { floor.products } else { @orders().map(order => order.material) }
+}
+
+pub fn Job.next(self) -> Job? { Job.all.get(Int(self) + 1) }
+
+pub fn Order.is_pure_enough(self, expected: Forecast) -> Bool {
+  reaches(expected.at_press(@material).purity(@material), @purity)
+}
+
+pub fn Order.recovers_enough(self, expected: Forecast) -> Bool {
+  reaches(expected.recovery(@material), @recovery)
+}
+
+pub fn Order.is_met_by(self, expected: Forecast) -> Bool {
+  @is_pure_enough(expected) and @recovers_enough(expected)
+}
+
+// A share is judged as the page shows it, so a figure that reads as enough always is.
+fn reaches(share: F64, percent: Int) -> Bool { forecast.tenths_of_percent(share) >= percent * 10 }
