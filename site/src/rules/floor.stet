@@ -34,3 +34,8 @@ pub const spacing = 5
 pub fn Cell.is_site(self) -> Bool {
   first_site.x <= @x <= last_site.x and first_site.y <= @y <= last_site.y
 }
+
+// Belts keep to the middle of the floor, clear of the hopper, the heap and the presses.
+pub fn Cell.is_for_belts(self) -> Bool {
+  4 <= @x <= 30 and 0 <= @y < height and @distance(heap) > 3
+}
