@@ -1,4 +1,5 @@
 // The jobs: what's delivered, what's ordered, and what the player has to work with.
+import ./bales { Bale }
 import ./floor
 import ./forecast { Forecast }
 import ./materials { Material, Tally }
@@ -67,6 +68,15 @@ pub fn Job.products(self) -> List<Material> {
 }
 
 pub fn Job.next(self) -> Job? { Job.all.get(Int(self) + 1) }
+
+pub fn Order.accepts(self, bale: Bale) -> Bool {
+  // The buyer goes by the label, and gets just what counting the pieces would have given.
+  claim result
+    == (bale.material == @material
+      and materials.count(bale.pieces, @material) * 100 >= @purity * bale.pieces.size)
+
+  bale.material == @material and bale.purity >= @purity * 10
+}
 
 pub fn Order.is_pure_enough(self, expected: Forecast) -> Bool {
   reaches(expected.at_press(@material).purity(@material), @purity)

@@ -1,0 +1,34 @@
+// A layout for a job, with everything that can be worked out from it before a piece has moved.
+import ./advice { Advice }
+import ./forecast { Forecast }
+import ./jobs { Job }
+import ./layout { Layout }
+import ./materials { Material }
+import ./routes { Route }
+import ./traps
+
+// `caught` has the job's materials that some loop would never let go.
+pub type Design {
+  pub readonly job: Job,
+  pub readonly layout: Layout,
+  pub readonly routes: List<Route>,
+  pub readonly lengths: List<Int>,
+  pub readonly forecast: Forecast,
+  pub readonly gains: List<Advice>,
+  pub readonly caught: List<Material>,
+}
+
+pub fn Design.new(job: Job, built: Layout) -> Design {
+  laid = routes.lay(built)
+  Design {
+    job,
+    layout: built,
+    lengths: routes.lengths(laid),
+    routes: laid,
+    forecast: Forecast(built, job.mix()),
+    gains: advice.gains(built, job.mix(), job.products()),
+    caught: traps.caught(built).filter(material => job.materials().has(material)),
+  }
+}
+
+pub fn Design.advice(self) -> Advice? { advice.best(@gains) }

@@ -1,0 +1,68 @@
+import ./blueprints
+import ./layout { Layout }
+import ./samples { Stage, wired }
+
+fn run(edit shift: Shift, plan: Design, seconds: Int) {
+  for _ in 0..seconds * plant.ticks_per_second { _ = shift.tick(plan) }
+}
+
+fn cascade() -> Layout {
+  wired([
+    Stage { kind: :magnet, picked: :machine(1) },
+    Stage { kind: :magnet, picked: :press(:steel) },
+  ])
+}
+
+test "two magnets in a row finish the first job, and taking one away starts the order again" {
+  var shift = Shift(1)
+  run(edit shift, Design(:tins, cascade()), 25)
+  expect 0 < shift.accepted.of(:steel) and not shift.has_finished(:tins)
+
+  run(edit shift, Design(:tins, cascade()), 30)
+  expect shift.has_finished(:tins)
+
+  run(edit shift, Design(:tins, blueprints.first_layout(:tins)), 1)
+  expect shift.accepted.total() == 0
+}
+
+test "pure bales don't count while too much is being thrown away" {
+  var shift = Shift(1)
+  run(edit shift, Design(:thrift, cascade()), 60)
+  expect shift.plant.press(:steel).dock.any(bale => bale.purity >= 970)
+  expect shift.accepted.total() == 0
+}
+
+test "a bale with six strays passes an order for 97%, and one with seven doesn't" {
+  strays = each(6, 7)
+  var press = bales.Press(:steel), shift = Shift(1)
+  for k in 0..bales.bale_size {
+    _ = press.add(if k < strays { :paper } else { :steel })
+  }
+
+  shift.judge(Order { material: :steel, purity: 97, recovery: 0 }, true, press.dock)
+  expect shift.accepted.of(:steel) == 7 - strays
+}
+
+test "the roundabout is flagged before it starts, and later fills with glass" {
+  plan = Design(:roundabout, blueprints.first_layout(:roundabout))
+  expect plan.caught == [:glass]
+
+  var shift = Shift(1)
+  run(edit shift, plan, 2)
+  expect not shift.is_hopper_waiting
+  run(edit shift, plan, 120)
+  expect shift.is_hopper_waiting
+  expect shift.plant.on_belts(:glass) == shift.plant.fed.of(:glass)
+}
+
+test "a trap isn't flagged for a material that the job doesn't have" {
+  expect Design(:tins, blueprints.first_layout(:roundabout)).caught == []
+}
+
+test "the open floor keeps up with its hopper, and is never finished" {
+  plan = Design(:open_floor, blueprints.first_layout(:open_floor))
+  var shift = Shift(1)
+  run(edit shift, plan, 60)
+  expect shift.plant.fed.total() == 60 * plant.ticks_per_second
+  expect not shift.has_finished(:open_floor)
+}
