@@ -1,0 +1,21 @@
+import test_tabs { css, open_tab, wait }
+import ./probes { hue_at, hues_along, look, open_plant }
+
+with test_tabs
+
+test "the hopper's belt carries a mix, and the belt to the steel press carries steel" {
+  tab = open_plant()
+  look(tab)
+  expect hue_at(tab, 24.0, 0.0) == :white  // The bare floor.
+  expect Set.of(hues_along(tab, (3.8, 3.0), (7.2, 3.0))).size >= 4
+
+  to_press = hues_along(tab, (21.0, 3.0), (30.0, 3.0), count: 30)
+  expect to_press.has(:red) and to_press.has(:black)
+  expect to_press.count(hue => hue is :green | :blue | :white) <= 1
+}
+
+test "a browser with no GPU is told why there's no picture" {
+  tab = open_tab("/")
+  wait(100ms)
+  expect tab.is_visible("This page needs WebGPU to draw the plant.")
+}

@@ -1,0 +1,36 @@
+// The game's state: the job, what's been built for it, and the plant that's running.
+import ../rules/blueprints
+import ../rules/design { Design }
+import ../rules/jobs { Job }
+import ../rules/plant
+import ../rules/shift { Shift }
+
+pub var job = Job.open_floor
+pub var built = blueprints.first_layout(:open_floor)
+pub live plan = Design(@job, @built)
+
+pub var work = Shift(1)
+
+// How long the plant has run, including the part of a tick since the last one.
+pub var ticks = 0.0
+
+fn run_for(seconds: F64) {
+  done = @ticks.floor()
+  @ticks += seconds * F64(plant.ticks_per_second)
+  for _ in 0..(@ticks - done).to_int_clamped() { _ = @work.tick(@plan) }
+}
+
+// The first screen shows a plant that has been at work for a while.
+const head_start_seconds = 60.0
+
+task run {
+  run_for(head_start_seconds)
+  var last_frame = await Window.next_frame()
+  loop {
+    now = await Window.next_frame()
+
+    // A hidden tab gets no frames, so the gap is limited.
+    run_for(min((now - last_frame) / 1000.0, 0.25))
+    last_frame = now
+  }
+}

@@ -1,0 +1,47 @@
+// The stage: the canvas that the plant is drawn on.
+import browser
+import gpu
+import graphics
+import ../scene/scene
+import ./camera
+import ./game
+
+var screen: HTMLCanvasElement? = none
+var has_gpu: Bool? = none
+
+// A browser may take its GPU away, as after a long sleep, and then have none for a while.
+task find_gpu {
+  loop {
+    @has_gpu = await gpu.start()
+    if @has_gpu == true {
+      await gpu.lost()
+      @has_gpu = none
+    }
+
+    await sleep(2s)
+  }
+}
+
+task paint {
+  run while @has_gpu == true and @screen is some(canvas)
+
+  loop {
+    _ = await Window.next_frame()
+    graphics.resize_to_display(canvas)
+    camera.resize(canvas.client_width, canvas.client_height)
+    scene.draw(canvas, camera.in_view(), game.plan, game.work.plant, game.ticks)
+  }
+}
+
+pub view Stage() {
+  <div class="stage">
+    <canvas
+      role="img"
+      aria-label="A recycling plant from above. Belts carry colored scraps through sorting machines to presses."
+      on.mount={@screen = element}
+    ></canvas>
+    if @has_gpu == false {
+      <p class="no-gpu">"This page needs WebGPU to draw the plant."</p>
+    }
+  </div>
+}

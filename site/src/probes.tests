@@ -1,0 +1,59 @@
+// Helpers for the tests that look at the page. Places are in cells of the floor.
+import test_tabs { BrowserTab, TestColor, css, open_blank_tab, wait }
+
+// Drawing is slow without a real GPU, so it's off until a test wants to look.
+pub fn open_plant() -> BrowserTab {
+  tab = open_blank_tab()
+  tab.add_gpu()
+  tab.resize(1280, 800)
+  tab.set_frame_rate(5)
+  tab.set_gpu_drawing(false)
+  tab.visit("/")
+  wait(1s)
+  tab
+}
+
+pub fn look(tab: BrowserTab) {
+  tab.set_gpu_drawing(true)
+  wait(400ms)
+}
+
+pub fn look_away(tab: BrowserTab) { tab.set_gpu_drawing(false) }
+
+// Where a place is on the canvas, while the whole hall is in view.
+pub fn on_canvas(tab: BrowserTab, x: F64, y: F64) -> (F64, F64) {
+  canvas = tab.bounding_box(css("canvas"))
+  scale = min(canvas.width / 41.7, canvas.height / 26.8)
+  (canvas.width / 2.0 + (x - 19.85) * scale, canvas.height / 2.0 + (y - 12.0) * scale)
+}
+
+pub type Hue = black | gray | white | red | yellow | green | blue | violet
+
+fn hue_of(color: TestColor) -> Hue {
+  (r, g, b) = (color.r, color.g, color.b)
+  (least, most) = (min(r, min(g, b)), max(r, max(g, b)))
+  if most < 80 { return :black }
+  if most - least < 60 {
+    return if least > 170 { :white } else { :gray }
+  }
+
+  if most == r {
+    return if g - b > r - g { :yellow } else { :red }
+  }
+
+  if most == g { return :green }
+  if r > g { :violet } else { :blue }
+}
+
+pub fn hue_at(tab: BrowserTab, x: F64, y: F64) -> Hue {
+  (left, top) = on_canvas(tab, x, y)
+  hue_of(tab.color_at(css("canvas"), left, top))
+}
+
+// The hues at evenly spaced places on a line.
+pub fn hues_along(tab: BrowserTab, from: (F64, F64), to: (F64, F64), count: Int = 20) -> List<Hue> {
+  List.filled_by(count, k => {
+    t = F64(k) / F64(count - 1)
+    hue_at(tab, from.0 + (to.0 - from.0) * t, from.1 + (to.1 - from.1) * t)
+  })
+}

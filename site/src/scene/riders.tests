@@ -1,0 +1,13 @@
+import ../rules/floor { Cell }
+
+test "a piece moves smoothly from one end of its route to the other, and stays on the belt" {
+  corners = [(0, 0), (1, 0), (2, 0), (3, 0), (3, 1), (3, 2), (4, 3)]
+  route = Route { belt: :feed, target: :heap, cells: corners.map(((x, y)) => Cell { x, y }) }
+  expect along(route, 0.0) == vec2(0, 0) and along(route, 6.0) == vec2(4, 3)
+  for k in 0..600 {
+    (here, next) = (along(route, F32(k) / 100.0), along(route, F32(k + 1) / 100.0))
+    expect 0.005 < (next - here).length() < 0.015
+  }
+
+  expect along(route, 3.0) == vec2(2.875, 0.125)
+}
