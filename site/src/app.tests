@@ -14,6 +14,20 @@ test "the hopper's belt carries a mix, and the belt to the steel press carries s
   expect to_press.count(hue => hue is :green | :blue | :white) <= 1
 }
 
+test "each kind of machine has its color, and gauges that show what it picks" {
+  tab = open_plant()
+  look(tab)
+  machines = [(9.0, 3.0), (9.0, 9.0), (10.0, 15.0), (11.0, 21.0), (18.0, 21.0)]
+  expect machines.map(((x, y)) => hue_at(tab, x - 1.36, y))
+    == [:red, :white, :yellow, :blue, :green]
+
+  // Halfway up the gauges, only those of the materials that are mostly picked are lit.
+  expect hues_along(tab, (8.0, 4.03), (10.0, 4.03), count: 6)
+    == [:black, :black, :red, :black, :black, :black]
+  expect hues_along(tab, (17.0, 22.03), (19.0, 22.03), count: 6)
+    == [:black, :black, :black, :black, :green, :violet]
+}
+
 test "a browser with no GPU is told why there's no picture" {
   tab = open_tab("/")
   wait(100ms)

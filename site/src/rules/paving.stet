@@ -14,6 +14,7 @@ const step_cost = 10
 const turn_cost = 14
 const hugging_cost = 8
 const side_door_cost = 7
+const crowding_cost = 24
 const crossing_cost = 22
 const overlap_cost = 600
 
@@ -59,13 +60,24 @@ fn Ground.cost(self, cell: Cell, heading: Int, onward: Int) -> Int {
     return step_cost + turn_cost + 3 * hugging + overlap_cost * (patch.across + patch.down)
   }
 
+  crowding = if @has_belt_beside(cell, heading) { crowding_cost } else { 0 }
   (along, athwart) = if heading % 2 == 0 {
     (patch.across, patch.down)
   } else {
     (patch.down, patch.across)
   }
 
-  step_cost + hugging + overlap_cost * along + (crossing_cost + 4 * hugging) * athwart
+  step_cost + hugging + crowding + overlap_cost * along + (crossing_cost + 4 * hugging) * athwart
+}
+
+// Belts that run side by side are hard to tell apart. Kept apart, a return belt reads as a loop.
+fn Ground.has_belt_beside(self, cell: Cell, heading: Int) -> Bool {
+  [1, 3].any(turn => {
+    side = cell.plus(headings[(heading + turn) % 4])
+    if not side.is_for_belts() { return false }
+    patch = @patches[place_of(side)]
+    (if heading % 2 == 0 { patch.across } else { patch.down }) > 0
+  })
 }
 
 // A belt that has got as far as `cell`. `before` is its last step's place in the search's list.

@@ -7,6 +7,7 @@ import ../rules/design { Design }
 import ../rules/floor
 import ../rules/routes { Route }
 import ./ink { Ink, box, center, stripes }
+import ./sorters
 
 const half_width: F32 = 0.43
 const rail_width: F32 = 0.08
@@ -27,13 +28,19 @@ pub fn tiles(plan: Design) -> Tiles {
   var laid = Tiles {}
   for route in plan.routes {
     for k in routes.first_open..=route.last_open() {
-      tile = tile_at(route, k, ink.steel)
+      tile = tile_at(route, k, rail_color(plan, route))
       is_bridge = uses.get(route.cells[k]) != 1 and tile.heading.x == 0 and tile.onward.x == 0
       if is_bridge { laid.bridges.push(tile) } else { laid.ground.push(tile) }
     }
   }
 
   laid
+}
+
+// A belt for what a machine picks has rails in that machine's color.
+fn rail_color(plan: Design, route: Route) -> Rgb {
+  :from(slot, :picked) = route.belt else return ink.steel
+  sorters.color_of(plan.layout.machine(slot).sorter.kind)
 }
 
 fn tile_at(route: Route, k: Int, rail: Rgb) -> Tile {
