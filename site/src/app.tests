@@ -1,5 +1,5 @@
 import test_tabs { css, open_tab, wait }
-import ./probes { hue_at, hues_along, look, open_plant }
+import ./probes { Hue, hue_at, hues_along, look, open_plant }
 
 with test_tabs
 
@@ -26,6 +26,16 @@ test "each kind of machine has its color, and gauges that show what it picks" {
     == [:black, :black, :red, :black, :black, :black]
   expect hues_along(tab, (17.0, 22.03), (19.0, 22.03), count: 6)
     == [:black, :black, :black, :black, :green, :violet]
+}
+
+test "each press has bales of its own material beside it" {
+  tab = open_plant()
+  look(tab)
+  for k, hue in [Hue.red, :white, :yellow, :blue, :green] {
+    y = 2.0 + 5.0 * F64(k)
+    expect hue_at(tab, 30.8, y) == hue
+    expect hues_along(tab, (34.4, y - 1.4), (35.4, y + 1.4)).count(seen => seen == hue) >= 8
+  }
 }
 
 test "a browser with no GPU is told why there's no picture" {

@@ -4,20 +4,23 @@ import ../rules/design { Design }
 import ../rules/jobs { Job }
 import ../rules/plant
 import ../rules/shift { Shift }
+import ../scene/recent { Recent }
 
 pub var job = Job.open_floor
 pub var built = blueprints.first_layout(:open_floor)
 pub live plan = Design(@job, @built)
 
 pub var work = Shift(1)
-
-// How long the plant has run, including the part of a tick since the last one.
-pub var ticks = 0.0
+pub var lately = Recent()
 
 fn run_for(seconds: F64) {
-  done = @ticks.floor()
-  @ticks += seconds * F64(plant.ticks_per_second)
-  for _ in 0..(@ticks - done).to_int_clamped() { _ = @work.tick(@plan) }
+  until = @lately.ticks + seconds * F64(plant.ticks_per_second)
+  while @lately.ticks.floor() + 1.0 <= until {
+    @lately.ticks = @lately.ticks.floor() + 1.0
+    @lately.note(@work.tick(@plan))
+  }
+
+  @lately.ticks = until
 }
 
 // The first screen shows a plant that has been at work for a while.

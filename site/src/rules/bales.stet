@@ -4,7 +4,7 @@ import ./materials { Material, Tally }
 pub const bale_size = 200
 
 // How many finished bales wait beside a press. The oldest is shipped to make room.
-pub const dock_size = 3
+pub const dock_size = 4
 
 // `purity` is what the bale's label states, in tenths of a percent.
 pub type Bale {

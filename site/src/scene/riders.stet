@@ -49,11 +49,11 @@ pub fn along(route: Route, cells: F32) -> Vec2 {
 
 fn scrap_on(route: Route, piece: Piece, cells: F32) -> Scrap {
   to_go = F32(route.length()) - cells
-  is_falling = route.target == :heap
+  is_for_machine = route.target is :machine(_)
 
-  // Pieces fan out and tumble inside a machine, and shrink away as they fall down a chute.
-  inside = smoothstep(1.4, 0.3, if is_falling { cells } else { min(cells, to_go) })
-  size = if is_falling { smoothstep(-0.15, 0.4, to_go) } else { 1.0 }
+  // Pieces fan out and tumble inside a machine, and shrink away as they drop into anything else.
+  inside = smoothstep(1.4, 0.3, if is_for_machine { min(cells, to_go) } else { cells })
+  size = if is_for_machine { 1.0 } else { smoothstep(-0.15, 0.4, to_go) }
   spread = vec2(0.25, 0.25).mix(vec2(1.0, 0.6), inside)
   Scrap {
     at: along(route, cells) + scraps.scatter(piece.number).times(spread),

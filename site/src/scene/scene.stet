@@ -5,31 +5,46 @@ import shading { Camera2d }
 import ../rules/design { Design }
 import ../rules/plant { Plant }
 import ./belts
+import ./dock { Dock }
 import ./hall
 import ./ink
+import ./recent { Recent }
 import ./riders
 import ./scraps
-import ./sorters
+import ./sorters { Housing }
 
-// `ticks` is how long the plant has run, including the part of a tick since the last one.
-pub fn draw(canvas: HTMLCanvasElement, camera: Camera2d, plan: Design, running: Plant, ticks: F64) {
+pub fn draw(
+  canvas: HTMLCanvasElement,
+  camera: Camera2d,
+  plan: Design,
+  running: Plant,
+  lately: Recent,
+) {
   frame = Frame.new(canvas)
   pixel = camera.size.y / F32(frame.height)
-  travel = F32(ticks / F64(plant.ticks_per_cell) % 1.0)
+  seconds = lately.seconds()
+  travel = F32(lately.ticks / F64(plant.ticks_per_cell) % 1.0)
+
   tiles = belts.tiles(plan)
-  standing = plan.layout.machines().map(((_, machine)) => sorters.Housing.of(machine))
-  seconds = F32(ticks / F64(plant.ticks_per_second) % 3600.0)
-  riding = riders.place(running.pieces, plan, F32(ticks % 1.0))
+  housings = plan.layout.machines().map(((_, machine)) => Housing.of(machine))
+  riding = riders.place(running.pieces, plan, F32(lately.ticks % 1.0))
+  var bays = Dock {}
+  for material in plan.job.products() {
+    bays.add(running.press(material), lately.seconds_since_bale(material))
+  }
 
   frame.render_to_screen(ink.dark, (edit pass) => {
     pass.camera = camera
     hall.draw_floor(edit pass, pixel)
     belts.draw(edit pass, tiles.ground, travel, pixel)
-    sorters.draw_decks(edit pass, standing, seconds, pixel)
+    sorters.draw_decks(edit pass, housings, seconds, pixel)
+    bays.draw_beds(edit pass, pixel)
     scraps.draw(edit pass, riding.low, pixel)
     belts.draw(edit pass, tiles.bridges, travel, pixel)
     scraps.draw(edit pass, riding.high, pixel)
-    sorters.draw_housings(edit pass, standing, seconds, pixel)
+    scraps.draw(edit pass, bays.pieces, pixel)
+    sorters.draw_housings(edit pass, housings, seconds, pixel)
+    bays.draw_covers(edit pass, seconds, pixel)
     hall.draw_walls(edit pass, pixel)
   })
 }

@@ -8,7 +8,8 @@ import ./ink { Ink, box, circle, outline }
 
 pub const usual_radius: F32 = 0.15
 
-// `seed` settles how a scrap lies and how bright it is. One with a `halo` is ringed in white.
+// `seed` settles how a scrap lies and how bright it is. One with a `halo` is ringed in white, and
+// one with a `rim` is outlined in black.
 pub data Scrap {
   at: Vec2,
   material: Material,
@@ -16,6 +17,7 @@ pub data Scrap {
   radius: F32 = usual_radius,
   spin: F32 = 0.0,
   halo: F32 = 0.0,
+  rim: F32 = 0.0,
 }
 
 pub fn color_of(material: Material) -> Rgb { srgb(material.color) }
@@ -47,6 +49,7 @@ fn Scrap.color_at(self, at: Vec2, pixel: F32) -> Rgba {
   var paint = Ink { pixel }
   paint.fill(outline(circle(at, 1.4), 0.16), white, @halo)
   paint.blur(shape(@material, (at - ink.shadow_fall * 0.25).rotate(turn)), 0.3, ink.dark, 0.75)
+  paint.fill(body - 0.24, ink.dark, @rim)
   paint.fill(body, color)
   paint.fill(max(body, marking(@material, local)), color * 0.5, 0.7)
   paint.fill(max(body, at.dot(ink.shadow_fall) + 0.45), white, 0.14)
