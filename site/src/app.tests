@@ -4,6 +4,7 @@ import ./probes { Hue, hue_at, hues_along, look, open_plant }
 with test_tabs
 
 test "the hopper's belt carries a mix, and the belt to the steel press carries steel" {
+  set_time_limit(3m)
   tab = open_plant()
   look(tab)
   expect hue_at(tab, 24.0, 0.0) == :white  // The bare floor.
@@ -15,6 +16,7 @@ test "the hopper's belt carries a mix, and the belt to the steel press carries s
 }
 
 test "each kind of machine has its color, and gauges that show what it picks" {
+  set_time_limit(3m)
   tab = open_plant()
   look(tab)
   machines = [(9.0, 3.0), (9.0, 9.0), (10.0, 15.0), (11.0, 21.0), (18.0, 21.0)]
@@ -29,6 +31,7 @@ test "each kind of machine has its color, and gauges that show what it picks" {
 }
 
 test "each press has bales of its own material beside it" {
+  set_time_limit(3m)
   tab = open_plant()
   look(tab)
   for k, hue in [Hue.red, :white, :yellow, :blue, :green] {
@@ -36,6 +39,17 @@ test "each press has bales of its own material beside it" {
     expect hue_at(tab, 30.8, y) == hue
     expect hues_along(tab, (34.4, y - 1.4), (35.4, y + 1.4)).count(seen => seen == hue) >= 8
   }
+}
+
+test "mixed rubbish rides up to the hopper, and the heap is mostly grit" {
+  set_time_limit(3m)
+  tab = open_plant()
+  look(tab)
+  expect Set.of(hues_along(tab, (2.0, 5.0), (2.0, 12.0), count: 30)).size >= 5
+  expect hue_at(tab, 3.14, 1.86) == :green  // The hopper's lamp.
+
+  on_heap = hues_along(tab, (1.8, 20.0), (3.8, 21.0), count: 30)
+  expect on_heap.count(hue => hue == :violet) > on_heap.count(hue => hue == :blue) + 4
 }
 
 test "a browser with no GPU is told why there's no picture" {

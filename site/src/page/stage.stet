@@ -29,7 +29,7 @@ task paint {
     _ = await Window.next_frame()
     graphics.resize_to_display(canvas)
     camera.resize(canvas.client_width, canvas.client_height)
-    scene.draw(canvas, camera.in_view(), game.plan, game.work.plant, game.lately)
+    scene.draw(canvas, camera.in_view(), game.plan, game.work, game.lately)
   }
 }
 

@@ -1,13 +1,16 @@
 // Draws the whole plant, from the floor up.
 import browser
-import graphics { Frame }
+import graphics { Frame, RenderPass }
 import shading { Camera2d }
 import ../rules/design { Design }
-import ../rules/plant { Plant }
+import ../rules/plant
+import ../rules/shift { Shift }
 import ./belts
 import ./dock { Dock }
 import ./hall
+import ./heap
 import ./ink
+import ./intake
 import ./recent { Recent }
 import ./riders
 import ./scraps
@@ -17,7 +20,7 @@ pub fn draw(
   canvas: HTMLCanvasElement,
   camera: Camera2d,
   plan: Design,
-  running: Plant,
+  work: Shift,
   lately: Recent,
 ) {
   frame = Frame.new(canvas)
@@ -27,15 +30,16 @@ pub fn draw(
 
   tiles = belts.tiles(plan)
   housings = plan.layout.machines().map(((_, machine)) => Housing.of(machine))
-  riding = riders.place(running.pieces, plan, F32(lately.ticks % 1.0))
+  riding = riders.place(work.plant.pieces, plan, F32(lately.ticks % 1.0))
   var bays = Dock {}
   for material in plan.job.products() {
-    bays.add(running.press(material), lately.seconds_since_bale(material))
+    bays.add(work.plant.press(material), lately.seconds_since_bale(material))
   }
 
   frame.render_to_screen(ink.dark, (edit pass) => {
     pass.camera = camera
     hall.draw_floor(edit pass, pixel)
+    draw_yard(edit pass, plan, work, lately, pixel)
     belts.draw(edit pass, tiles.ground, travel, pixel)
     sorters.draw_decks(edit pass, housings, seconds, pixel)
     bays.draw_beds(edit pass, pixel)
@@ -45,6 +49,16 @@ pub fn draw(
     scraps.draw(edit pass, bays.pieces, pixel)
     sorters.draw_housings(edit pass, housings, seconds, pixel)
     bays.draw_covers(edit pass, seconds, pixel)
+    intake.draw_covers(edit pass, work.is_hopper_waiting, pixel)
     hall.draw_walls(edit pass, pixel)
   })
+}
+
+// Where the rubbish comes in, and where the rejects end up.
+fn draw_yard(edit pass: RenderPass, plan: Design, work: Shift, lately: Recent, pixel: F32) {
+  (fed, rejected) = (work.plant.fed.total(), work.plant.heap.total())
+  intake.draw_bed(edit pass, fed, pixel)
+  heap.draw_pen(edit pass, rejected, pixel)
+  scraps.draw(edit pass, intake.load(plan.job.mix(), fed) + heap.pile(lately), pixel)
+  heap.draw_spout_and_shade(edit pass, rejected, pixel)
 }
