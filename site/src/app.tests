@@ -52,6 +52,17 @@ test "mixed rubbish rides up to the hopper, and the heap is mostly grit" {
   expect on_heap.count(hue => hue == :violet) > on_heap.count(hue => hue == :blue) + 4
 }
 
+test "every machine is named, and every belt is tagged with its purity and load" {
+  set_time_limit(3m)
+  tab = open_plant()
+  expect tab.texts(css(".name"))[..3] == ["Magnet A", "Magnet B", "Blower C"]
+
+  // The hopper's belt is 24% paper, and carries all 80 pieces a second.
+  expect tab.count(css(".tag")) == 23
+  expect tab.texts(css(".tag")).has("24% 80/s")
+  expect tab.count(css(".bale.of-steel")) == 3
+}
+
 test "a browser with no GPU is told why there's no picture" {
   tab = open_tab("/")
   wait(100ms)

@@ -13,13 +13,20 @@ pub live plan = Design(@job, @built)
 pub var work = Shift(1)
 pub var lately = Recent()
 
+// Views read this copy of the shift, which changes a few times a second, and with each new bale.
+pub var snapshot = Shift(1)
+const ticks_per_snapshot = 20.0
+
+fn tick() {
+  @lately.ticks = @lately.ticks.floor() + 1.0
+  output = @work.tick(@plan)
+  @lately.note(output)
+  if @lately.ticks % ticks_per_snapshot == 0.0 or not output.bales.is_empty() { @snapshot = @work }
+}
+
 fn run_for(seconds: F64) {
   until = @lately.ticks + seconds * F64(plant.ticks_per_second)
-  while @lately.ticks.floor() + 1.0 <= until {
-    @lately.ticks = @lately.ticks.floor() + 1.0
-    @lately.note(@work.tick(@plan))
-  }
-
+  while @lately.ticks.floor() + 1.0 <= until { tick() }
   @lately.ticks = until
 }
 

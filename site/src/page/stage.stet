@@ -5,6 +5,7 @@ import graphics
 import ../scene/scene
 import ./camera
 import ./game
+import ./labels { Labels }
 
 var screen: HTMLCanvasElement? = none
 var has_gpu: Bool? = none
@@ -40,6 +41,7 @@ pub view Stage() {
       aria-label="A recycling plant from above. Belts carry colored scraps through sorting machines to presses."
       on.mount={@screen = element}
     ></canvas>
+    if @has_gpu == true { <Labels/> }
     if @has_gpu == false {
       <p class="no-gpu">"This page needs WebGPU to draw the plant."</p>
     }

@@ -1,0 +1,70 @@
+// The words and figures that lie over the picture, and move with it.
+import shading { Vec2, vec2 }
+import ../rules/bales { Press }
+import ../rules/floor
+import ../rules/forecast { Stream }
+import ../scene/dock
+import ../scene/ink { center }
+import ../scene/tags
+import ./camera
+import ./game
+import ./swatch { Swatch }
+import ./words
+
+// The labels are laid out at this many pixels to a cell, and then scaled as a whole.
+const unit: F32 = 32.0
+
+// The bale after these has slid out of sight.
+const bales_in_view = 3
+
+pub view Labels() {
+  live belt_tags = tags.place(game.plan)
+  seen = camera.placement
+
+  <div
+    class="labels"
+    style.transform="translate({seen.x}px, {seen.y}px) scale({seen.scale / F64(unit)})"
+  >
+    <Label at={center(floor.hopper) + vec2(0, -2)} class="place">"Hopper"</Label>
+    <Label at={center(floor.heap) + vec2(0, 3.45)} class="place">"Reject heap"</Label>
+    for (slot, machine) in game.built.machines() key slot {
+      <Label at={center(machine.at) + vec2(-0.08, -1.16)} class="name on-{machine.sorter.kind.name}">
+        {words.machine(game.built, slot)}
+      </Label>
+    }
+    for tag in @belt_tags {
+      <BeltTag at={tag.at} stream={game.plan.forecast.on(tag.belt)}/>
+    }
+    for material in game.job.products() {
+      <PressLabels press={game.snapshot.plant.press(material)}/>
+    }
+  </div>
+}
+
+pub view Label(at: Vec2, children: view(), ...span) {
+  <span style.left="{at.x * unit}px" style.top="{at.y * unit}px" ...>children()</span>
+}
+
+// A belt's expected purity, as the share of its main material, and its expected load.
+view BeltTag(at: Vec2, stream: Stream) {
+  <Label at={at} class="tag" class.overloaded={stream.is_overloaded()}>
+    if stream.main_material() is some(material) and not stream.is_filling {
+      <b><Swatch material={material}/>{words.whole_percent(stream.purity(material))}</b>
+    }
+    <span>{words.load(stream)}</span>
+  </Label>
+}
+
+view PressLabels(press: Press) {
+  material = press.material
+
+  <Label at={center(floor.press(material)) + vec2(0.95, -2.35)} class="place on-dock">
+    {material.title}
+  </Label>
+  for newer in 0..min(press.dock.size, bales_in_view) key press.bales_made - newer {
+    at = dock.bale_center(material, F32(newer + 1)) + vec2(0, 2.1)
+    <Label at={at} class="bale of-{material.name}">
+      {press.dock[press.dock.size - 1 - newer].label()}
+    </Label>
+  }
+}

@@ -1,0 +1,53 @@
+// How things and figures are written on the page.
+import ../rules/forecast { Stream }
+import ../rules/layout { Belt, Layout, Slot, Target }
+import ../rules/materials { Material }
+
+pub fn letter(slot: Slot) -> Text { "{Char(u8(65 + slot))}" }
+
+// Such as "Magnet B".
+pub fn machine(built: Layout, slot: Slot) -> Text {
+  "{built.machine(slot).sorter.kind.title} {letter(slot)}"
+}
+
+pub fn belt(built: Layout, which: Belt) -> Text {
+  :from(slot, outlet) = which else return "Hopper"
+  "{machine(built, slot)}, {outlet.name}"
+}
+
+pub fn target(built: Layout, which: Target) -> Text {
+  match which {
+    :machine(slot) => machine(built, slot)
+    :press(material) => "{material.title} press"
+    :heap => "Reject heap"
+  }
+}
+
+// Such as "paper, steel and glass".
+pub fn list(all: [Material]) -> Text {
+  names = all.map(material => "{material.name}")
+  last = names.last() else return ""
+  if names.size == 1 { last } else { "{names[..names.size - 1].join(", ")} and {last}" }
+}
+
+// Such as "98.5%". This and the next round down.
+pub fn percent(share: F64) -> Text {
+  tenths = forecast.tenths_of_percent(share)
+  "{tenths / 10}.{tenths % 10}%"
+}
+
+pub fn whole_percent(share: F64) -> Text { "{forecast.tenths_of_percent(share) / 10}%" }
+
+// Pieces a second, such as "24/s" or "0.3/s".
+pub fn rate(per_second: F64) -> Text {
+  if per_second >= 999.5 { return ">999/s" }
+  "{per_second.to_fixed(if 0.0 < per_second < 9.95 { 1 } else { 0 })}/s"
+}
+
+pub fn load(stream: Stream) -> Text {
+  if stream.is_filling { "fills" } else { rate(stream.load()) }
+}
+
+expect list([:paper, :steel, :glass]) == "paper, steel and glass" and list([:grit]) == "grit"
+expect percent(0.9699) == "96.9%" and percent(0.8) == "80.0%" and whole_percent(0.999) == "99%"
+expect [0.0, 0.26, 9.96, 24.4, 1e15].map(rate) == ["0/s", "0.3/s", "10/s", "24/s", ">999/s"]
