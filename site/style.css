@@ -1,10 +1,12 @@
 @import "stet/look";
 @palette { color: #ffc21a; gray: cool }
 
-html, body { margin: 0; height: 100%; }
-main { display: grid; height: 100dvh; }
+:root { --font-size: 14px; --spacing: 3.5px; }
 
-.stage { position: relative; overflow: hidden; background: #1b2029; }
+html, body { margin: 0; height: 100%; }
+main { display: grid; grid-template: "stage panel" minmax(0, 1fr) / minmax(0, 1fr) 21.5rem; height: 100dvh; background: #1b2029; }
+
+.stage { grid-area: stage; position: relative; overflow: hidden; background: #1b2029; }
 .stage canvas { position: absolute; inset: 0; width: 100%; height: 100%; touch-action: none; }
 .no-gpu { position: absolute; inset: 40% 0 auto; text-align: center; }
 
@@ -23,3 +25,12 @@ main { display: grid; height: 100dvh; }
 .labels .tag.overloaded { color: #fff; font-weight: 700; background: #c92a1d; }
 .labels .bale { padding: 2px 6px; border-radius: 3px; font-size: 13px; font-weight: 700; color: #1b2029; background: #f3f0e8; transition: left 0.7s ease-in-out; animation: stamp 0.9s; }
 @keyframes stamp { 0%, 70% { opacity: 0; scale: 1.6; } }
+
+/* The panel. */
+aside { grid-area: panel; display: flex; flex-direction: column; gap: 0.75rem; padding: 0.9rem 1rem; overflow-y: auto; border-left: 1px solid var(--border); background: var(--background); }
+aside > * { flex: none; }
+aside p { margin: 0; }
+aside .muted { font-size: 0.8rem; }
+aside table { font-size: 0.85rem; font-variant-numeric: tabular-nums; }
+aside .data-table :is(th, td) { padding: 0.25rem 0.4rem; white-space: nowrap; }
+aside td small { display: block; color: var(--muted-foreground); }
