@@ -9,6 +9,7 @@ main { display: grid; grid-template: "stage panel" minmax(0, 1fr) / minmax(0, 1f
 .stage { grid-area: stage; position: relative; overflow: hidden; background: #1b2029; }
 .stage canvas { position: absolute; inset: 0; width: 100%; height: 100%; touch-action: none; }
 .no-gpu { position: absolute; inset: 40% 0 auto; text-align: center; }
+.show-all { position: absolute; right: 0.75rem; bottom: 0.75rem; background: var(--background); }
 
 .swatch { display: inline-block; flex: none; width: 0.7em; height: 0.7em; margin-right: 0.35em; border-radius: 50%; }
 

@@ -1,5 +1,5 @@
 import test_tabs { css, open_tab, wait }
-import ./probes { Hue, hue_at, hues_along, look, open_plant }
+import ./probes { Hue, hue_at, hues_along, look, open_plant, point, touch }
 
 with test_tabs
 
@@ -61,6 +61,31 @@ test "every machine is named, and every belt is tagged with its purity and load"
   expect tab.count(css(".tag")) == 23
   expect tab.texts(css(".tag")).has("24% 80/s")
   expect tab.count(css(".bale.of-steel")) == 3
+}
+
+test "a machine or a belt that's clicked is highlighted" {
+  set_time_limit(3m)
+  tab = open_plant()
+  touch(tab, 19.0, 3.0)
+  look(tab)
+  expect (hue_at(tab, 19.0, 4.68), hue_at(tab, 23.0, 3.54)) == (:violet, :white)
+
+  touch(tab, 23.0, 3.0)
+  look(tab)
+  expect hue_at(tab, 19.0, 4.68) != :violet and hue_at(tab, 23.0, 3.54) == :violet
+}
+
+test "the wheel zooms in, and the labels go with the picture" {
+  set_time_limit(3m)
+  tab = open_plant()
+  name = css(".name", text: "Magnet B")
+  before = tab.bounding_box(name)
+  point(tab, 19.0, 3.0)
+  for _ in 0..2 { tab.scroll_by(css("canvas"), 0.0, -600.0) }
+  expect tab.bounding_box(name).width > 1.5 * before.width
+
+  tab.click("Show all")
+  expect tab.bounding_box(name) == before
 }
 
 test "a browser with no GPU is told why there's no picture" {

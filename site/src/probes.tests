@@ -16,15 +16,25 @@ pub fn open_plant() -> BrowserTab {
 pub fn look(tab: BrowserTab) {
   tab.set_gpu_drawing(true)
   wait(400ms)
+  tab.set_gpu_drawing(false)
 }
-
-pub fn look_away(tab: BrowserTab) { tab.set_gpu_drawing(false) }
 
 // Where a place is on the canvas, while the whole hall is in view.
 pub fn on_canvas(tab: BrowserTab, x: F64, y: F64) -> (F64, F64) {
   canvas = tab.bounding_box(css("canvas"))
   scale = min(canvas.width / 41.7, canvas.height / 26.8)
   (canvas.width / 2.0 + (x - 19.85) * scale, canvas.height / 2.0 + (y - 12.0) * scale)
+}
+
+pub fn point(tab: BrowserTab, x: F64, y: F64) {
+  (left, top) = on_canvas(tab, x, y)
+  tab.point_at(css("canvas"), left, top)
+}
+
+pub fn touch(tab: BrowserTab, x: F64, y: F64) {
+  point(tab, x, y)
+  tab.pointer_down()
+  tab.pointer_up()
 }
 
 pub type Hue = black | gray | white | red | yellow | green | blue | violet

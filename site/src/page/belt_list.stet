@@ -1,6 +1,6 @@
 // The forecast for every belt, in a table that can be sorted.
-import extra/data_table { column }
 import fields
+import extra/data_table { column }
 import ../rules/layout { Belt }
 import ../rules/materials { Material }
 import ../rules/plant
@@ -26,7 +26,11 @@ fn line_for(belt: Belt) -> Line {
 
 pub view BeltList() {
   live lines = game.built.belts().map(belt => line_for(belt))
-  live columns = [column("from", "Belt", width: 136), column("purity", "Purity", width: 96), column("load", "Load", width: 72)]
+  live columns = [
+    column("from", "Belt", width: 136),
+    column("purity", "Purity", width: 96),
+    column("load", "Load", width: 72),
+  ]
   live table = data_table.table(@lines, line => line.from, @columns, is_paged: false)
 
   <p class="muted">

@@ -1,6 +1,6 @@
 // Which part of the hall the stage shows.
-import shading { Camera2d, vec2 }
-import extra/gestures { Placement }
+import shading { Camera2d, Vec2, vec2 }
+import extra/gestures { Motion, Placement }
 import ../scene/hall
 
 // The stage's size, in the page's pixels.
@@ -20,16 +20,43 @@ live fitted = {
   }
 }
 
-pub live placement = @fitted
+// This is none until the player zooms in.
+var zoomed: Placement? = none
+const most_pixels_to_a_cell = 140.0
+
+pub live placement = @zoomed else @fitted
+pub live is_zoomed = @zoomed is not none
+
+pub fn follow(motion: Motion) {
+  var moved = @placement
+  moved.follow(
+    motion,
+    min_scale: @fitted.scale,
+    max_scale: max(most_pixels_to_a_cell, @fitted.scale),
+  )
+
+  // The view stays within what's seen from all the way out, so the hall can't be lost.
+  zoom = moved.scale / @fitted.scale
+  moved.x = moved.x.clamp(@fitted.x * zoom - @width * max(zoom - 1.0, 0.0), @fitted.x * zoom)
+  moved.y = moved.y.clamp(@fitted.y * zoom - @height * max(zoom - 1.0, 0.0), @fitted.y * zoom)
+  @zoomed = if zoom > 1.001 { moved } else { none }
+}
+
+pub fn show_all() { @zoomed = none }
+
+// The place in the hall that's drawn at this point of the stage.
+pub fn point_under(x: F64, y: F64) -> Vec2 {
+  (across, down) = @placement.point_under(x, y)
+  vec2(F32(across), F32(down))
+}
 
 pub fn resize(new_width: Int, new_height: Int) {
   (@width, @height) = (F64(max(new_width, 1)), F64(max(new_height, 1)))
 }
 
 pub fn in_view() -> Camera2d {
-  (left, top) = @placement.point_under(0.0, 0.0)
   Camera2d {
-    top_left: vec2(F32(left), F32(top)),
+    top_left: point_under(0.0, 0.0),
     size: vec2(F32(@width), F32(@height)) / F32(@placement.scale),
   }
 }

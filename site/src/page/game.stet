@@ -5,10 +5,17 @@ import ../rules/jobs { Job }
 import ../rules/plant
 import ../rules/shift { Shift }
 import ../scene/recent { Recent }
+import ../scene/things { Thing }
 
 pub var job = Job.open_floor
 pub var built = blueprints.first_layout(:open_floor)
 pub live plan = Design(@job, @built)
+
+// What was chosen may since have been removed.
+var chosen: Thing? = none
+pub live selected = if @chosen is some(thing) and thing.is_in(@plan) { thing } else { none }
+
+pub fn select(thing: Thing?) { @chosen = thing }
 
 pub var work = Shift(1)
 pub var lately = Recent()

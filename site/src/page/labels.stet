@@ -28,7 +28,10 @@ pub view Labels() {
     <Label at={center(floor.hopper) + vec2(0, -2)} class="place">"Hopper"</Label>
     <Label at={center(floor.heap) + vec2(0, 3.45)} class="place">"Reject heap"</Label>
     for (slot, machine) in game.built.machines() key slot {
-      <Label at={center(machine.at) + vec2(-0.08, -1.16)} class="name on-{machine.sorter.kind.name}">
+      <Label
+        at={center(machine.at) + vec2(-0.08, -1.16)}
+        class="name on-{machine.sorter.kind.name}"
+      >
         {words.machine(game.built, slot)}
       </Label>
     }

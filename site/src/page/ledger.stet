@@ -1,6 +1,6 @@
 // The ledger: where every piece that has been fed in is now.
-import extra/data_table { column }
 import fields
+import extra/data_table { column }
 import ../rules/materials { Material }
 import ./game
 import ./swatch { Swatch }
@@ -16,6 +16,7 @@ pub view Ledger() {
     in_bales: game.snapshot.plant.in_bales(material),
     on_heap: game.snapshot.plant.heap.of(material),
   })
+
   live columns = [
     column("material", "Pieces", sortable: false),
     column("fed", "Fed in", sortable: false),

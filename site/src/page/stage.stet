@@ -2,10 +2,13 @@
 import browser
 import gpu
 import graphics
+import icons { Icon }
+import ../scene/marks { Marks }
 import ../scene/scene
 import ./camera
 import ./game
 import ./labels { Labels }
+import ./pointer
 
 var screen: HTMLCanvasElement? = none
 var has_gpu: Bool? = none
@@ -30,7 +33,14 @@ task paint {
     _ = await Window.next_frame()
     graphics.resize_to_display(canvas)
     camera.resize(canvas.client_width, canvas.client_height)
-    scene.draw(canvas, camera.in_view(), game.plan, game.work, game.lately)
+    scene.draw(
+      canvas,
+      camera.in_view(),
+      game.plan,
+      game.work,
+      game.lately,
+      Marks(game.plan, pointer.focus),
+    )
   }
 }
 
@@ -39,9 +49,21 @@ pub view Stage() {
     <canvas
       role="img"
       aria-label="A recycling plant from above. Belts carry colored scraps through sorting machines to presses."
+      style.cursor={pointer.cursor}
       on.mount={@screen = element}
+      on.pointerdown={pointer.press(event)}
+      on.pointermove={pointer.move(event)}
+      on.pointerup={pointer.lift(event)}
+      on.pointercancel={pointer.cancel(event)}
+      on.pointerleave={pointer.leave()}
+      on.wheel={pointer.turn_wheel(event)}
     ></canvas>
     if @has_gpu == true { <Labels/> }
+    if camera.is_zoomed {
+      <button class="show-all" on.click={camera.show_all()}>
+        <Icon name={icons.minimize}/>"Show all"
+      </button>
+    }
     if @has_gpu == false {
       <p class="no-gpu">"This page needs WebGPU to draw the plant."</p>
     }

@@ -2,7 +2,7 @@
 import ./advice { Advice }
 import ./forecast { Forecast }
 import ./jobs { Job }
-import ./layout { Layout }
+import ./layout { Belt, Layout, Target }
 import ./materials { Material }
 import ./routes { Route }
 import ./traps
@@ -32,3 +32,11 @@ pub fn Design.new(job: Job, built: Layout) -> Design {
 }
 
 pub fn Design.advice(self) -> Advice? { advice.best(@gains) }
+
+// Everything that a belt can lead to.
+pub fn Design.targets(self) -> List<Target> {
+  sorters = @layout.machines().map(((slot, _)) => Target.machine(slot))
+  sorters + @job.products().map(material => Target.press(material)) + [Target.heap]
+}
+
+pub fn Design.route(self, belt: Belt) -> Route? { @routes.first_where(route => route.belt == belt) }

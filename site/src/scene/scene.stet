@@ -11,6 +11,7 @@ import ./hall
 import ./heap
 import ./ink
 import ./intake
+import ./marks { Marks }
 import ./recent { Recent }
 import ./riders
 import ./scraps
@@ -22,6 +23,7 @@ pub fn draw(
   plan: Design,
   work: Shift,
   lately: Recent,
+  marked: Marks,
 ) {
   frame = Frame.new(canvas)
   pixel = camera.size.y / F32(frame.height)
@@ -39,6 +41,7 @@ pub fn draw(
   frame.render_to_screen(ink.dark, (edit pass) => {
     pass.camera = camera
     hall.draw_floor(edit pass, pixel)
+    marked.draw_under(edit pass, pixel)
     draw_yard(edit pass, plan, work, lately, pixel)
     belts.draw(edit pass, tiles.ground, travel, pixel)
     sorters.draw_decks(edit pass, housings, seconds, pixel)
@@ -51,6 +54,7 @@ pub fn draw(
     bays.draw_covers(edit pass, seconds, pixel)
     intake.draw_covers(edit pass, work.is_hopper_waiting, pixel)
     hall.draw_walls(edit pass, pixel)
+    marked.draw_over(edit pass, pixel)
   })
 }
 
