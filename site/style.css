@@ -35,3 +35,15 @@ aside .muted { font-size: 0.8rem; }
 aside table { font-size: 0.85rem; font-variant-numeric: tabular-nums; }
 aside .data-table :is(th, td) { padding: 0.25rem 0.4rem; white-space: nowrap; }
 aside td small { display: block; color: var(--muted-foreground); }
+aside h3 { display: flex; justify-content: space-between; align-items: baseline; margin: 0; font-size: 1rem; }
+aside [role=tabpanel] { --gap: 0.6rem; }
+.hints { display: grid; gap: 0.5rem; margin: 0; padding: 0; list-style: none; color: var(--muted-foreground); }
+.hints b { color: var(--foreground); }
+.errors .picked { font-weight: 700; }
+.errors .passed { color: var(--muted-foreground); }
+.error-bar { display: inline-block; height: 0.5em; margin-right: 0.4em; border-radius: 2px; background: #ff8a5c; }
+.makeup .bar { display: flex; overflow: hidden; border-radius: 4px; }
+.makeup .bar span { flex-basis: 0; }
+.makeup .bar .swatch { display: block; width: 100%; height: 0.6rem; border-radius: 0; }
+.makeup ul { display: grid; grid-template-columns: 1fr 1fr; margin: 0.4rem 0 0; padding: 0; list-style: none; font-size: 0.85rem; }
+.makeup li { margin: 0; }

@@ -1,14 +1,24 @@
 // The panel beside the stage.
 import widgets/tabs
 import ./belt_list { BeltList }
+import ./game
+import ./inspector { Inspector }
 import ./ledger { Ledger }
 
 table Section | title: Str {
+  inspect     | "Inspect"
   belts       | "Belts"
   ledger      | "Ledger"
 }
 
-var section = Section.belts
+var section = Section.inspect
+
+// Selecting something brings its details to the front.
+task show_selection {
+  restart on game.selected
+
+  if game.selected is not none { @section = :inspect }
+}
 
 pub view Panel() {
   <aside aria-label="Figures">
@@ -23,6 +33,7 @@ pub view Panel() {
     </tabs.Tabs>
     <tabs.Panel id="figures" class="stack">
       match @section {
+        :inspect => <Inspector/>
         :belts => <BeltList/>
         :ledger => <Ledger/>
       }
