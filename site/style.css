@@ -4,7 +4,7 @@
 :root { --font-size: 14px; --spacing: 3.5px; }
 
 html, body { margin: 0; height: 100%; }
-main { display: grid; grid-template: "stage panel" minmax(0, 1fr) / minmax(0, 1fr) 21.5rem; height: 100dvh; background: #1b2029; }
+main { display: grid; grid-template: "stage panel" minmax(0, 1fr) "tools panel" auto / minmax(0, 1fr) 21.5rem; height: 100dvh; background: #1b2029; }
 
 .stage { grid-area: stage; position: relative; overflow: hidden; background: #1b2029; }
 .stage canvas { position: absolute; inset: 0; width: 100%; height: 100%; touch-action: none; }
@@ -47,3 +47,17 @@ aside [role=tabpanel] { --gap: 0.6rem; }
 .makeup .bar .swatch { display: block; width: 100%; height: 0.6rem; border-radius: 0; }
 .makeup ul { display: grid; grid-template-columns: 1fr 1fr; margin: 0.4rem 0 0; padding: 0; list-style: none; font-size: 0.85rem; }
 .makeup li { margin: 0; }
+.outlets { display: grid; grid-template-columns: 1fr 1fr; gap: 0.6rem; }
+aside label { font-size: 0.85rem; }
+
+/* The toolbar. Each button has its machine's paint. */
+main > footer { grid-area: tools; display: flex; flex-wrap: wrap; align-items: center; gap: 0.4rem 1rem; padding: 0.2rem 0.9rem 0.7rem; }
+.kinds { display: flex; flex-wrap: wrap; gap: 0.45rem; }
+.kind { height: 2.5rem; border: 0; font-weight: 700; color: #14181f; background: var(--paint); }
+.kind:hover:enabled { filter: brightness(1.12); }
+.kind-screen { --paint: #35c083; }
+.kind-magnet { --paint: #f4665e; }
+.kind-blower { --paint: #f4efe2; }
+.kind-eddy { --paint: #f2b01e; }
+.kind-eye { --paint: #47a9ee; }
+.allowance { display: grid; margin: 0; font-size: 0.8rem; line-height: 1.3; color: #b9c2cf; }

@@ -1,10 +1,16 @@
 // The page. Its rules are in rules/, its picture in scene/, and its state and views in page/.
+import widgets/toasts
+import widgets/tooltips
 import ./page/panel { Panel }
 import ./page/stage { Stage }
+import ./page/toolbar { Toolbar }
 
 view Page() {
   <main class="dark">
     <Stage/>
+    <Toolbar/>
     <Panel/>
+    <tooltips.Tooltips/>
+    <toasts.ToastList/>
   </main>
 }

@@ -1,7 +1,9 @@
 // The game's state: the job, what's been built for it, and the plant that's running.
+import extra/undo { History }
 import ../rules/blueprints
 import ../rules/design { Design }
 import ../rules/jobs { Job }
+import ../rules/layout { Layout }
 import ../rules/plant
 import ../rules/shift { Shift }
 import ../scene/recent { Recent }
@@ -10,6 +12,17 @@ import ../scene/things { Thing }
 pub var job = Job.open_floor
 pub var built = blueprints.first_layout(:open_floor)
 pub live plan = Design(@job, @built)
+
+pub var history = History<Layout>.new(max_steps: 200)
+
+// Makes a change to the layout, as one step that can be undone.
+pub fn rebuild(changed: Layout) {
+  if changed != @built { @history.record(replace(edit @built, changed)) }
+}
+
+pub fn undo() { @history.undo(edit @built) }
+
+pub fn redo() { @history.redo(edit @built) }
 
 // What was chosen may since have been removed.
 var chosen: Thing? = none

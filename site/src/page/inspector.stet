@@ -1,8 +1,11 @@
 // The details of whatever is selected.
+import icons { Icon }
 import ../rules/bales { Bale }
 import ../rules/layout { Belt, Slot }
+import ../rules/machines { Tuning }
 import ../rules/materials { Material }
 import ../rules/plant
+import ./building
 import ./error_table { ErrorTable }
 import ./game
 import ./makeup { Makeup }
@@ -33,9 +36,43 @@ view Hints() {
 view MachineDetails(slot: Slot) {
   machine = game.built.slots[slot] else return
 
-  <h3>{words.machine(game.built, slot)}</h3>
+  <h3>
+    {words.machine(game.built, slot)}
+    <button class="ghost small" on.click={building.remove(slot)}><Icon name={icons.trash_2}/>"Remove"</button>
+  </h3>
   <p class="muted">{machine.sorter.kind.habit}</p>
   <ErrorTable sorter={machine.sorter} shown={game.job.materials()}/>
+  if game.job.tune_ups > 0 { <Tuner slot={slot} tuning={machine.sorter.tuning}/> }
+  <div class="outlets">
+    <Destination belt={:from(slot, :picked)} label="Send what it picks to"/>
+    <Destination belt={:from(slot, :passed)} label="Send the rest to"/>
+  </div>
+}
+
+view Tuner(slot: Slot, tuning: Tuning) {
+  <div class="row">
+    <button disabled={not building.can_tune(slot)} on.click={building.tune_up(slot)}>
+      <Icon name={icons.wrench}/>
+      if tuning == machines.max_tuning { "Fully tuned" } else { "Halve its errors" }
+    </button>
+    if tuning > 0 {
+      <button class="ghost" on.click={building.tune_down(slot)}>"Take one back"</button>
+    }
+  </div>
+}
+
+view Destination(belt: Belt, label: Str) {
+  targets = game.plan.targets()
+  now = targets.find(game.built.target(belt) else :heap) else 0
+
+  <label>
+    {label}
+    <select value={now} on.change={building.connect(belt, targets[value])}>
+      for k, target in targets key k {
+        <option value="{k}">{words.target(game.built, target)}</option>
+      }
+    </select>
+  </label>
 }
 
 view BeltDetails(belt: Belt) {
@@ -49,6 +86,7 @@ view BeltDetails(belt: Belt) {
     <p class="muted">"It's loaded to {load_percent(stream.load())} of what it can carry."</p>
     <Makeup stream={stream}/>
   }
+  <Destination belt={belt} label="Send it to"/>
 }
 
 fn load_percent(load: F64) -> Text {

@@ -32,7 +32,7 @@ pub fn Machine.target(self, outlet: Outlet) -> Target {
   if outlet == :picked { @picked } else { @passed }
 }
 
-pub type Refusal = off_the_floor | too_close | too_many
+pub type Refusal = no_room | too_many
 
 pub type Layout {
   pub readonly feed: Target = :heap,
@@ -93,24 +93,23 @@ pub fn Layout.tune_ups(self) -> Int { @machines().sum(((_, machine)) => machine.
 
 // ## Building
 
-// Fails unless a machine could stand here. The one that's `moving` isn't in its own way.
-pub fn Layout.check_site(self, at: Cell, moving: Slot? = none) {
-  if not at.is_site() { fail Refusal.off_the_floor }
-  for (slot, machine) in @machines() {
-    if moving != slot and machine.at.distance(at) < floor.spacing { fail Refusal.too_close }
-  }
+// Whether a machine could stand here. The one that's `moving` isn't in its own way.
+pub fn Layout.has_room_at(self, at: Cell, moving: Slot? = none) -> Bool {
+  at.is_site()
+    and @machines()
+      .all(((slot, machine)) => moving == slot or machine.at.distance(at) >= floor.spacing)
 }
 
 pub fn Layout.add(edit self, sorter: Sorter, at: Cell) -> Slot {
   slot = @slots.find_where(place => place is none) else fail Refusal.too_many
-  @check_site(at)
+  if not @has_room_at(at) { fail Refusal.no_room }
   @slots[slot] = Machine { sorter, at }
   slot
 }
 
+// The machine stays where it is if there's no room for it.
 pub fn Layout.move(edit self, slot: Slot, to: Cell) {
-  @check_site(to, moving: slot)
-  if edit @slots[slot] is some(machine) { machine.at = to }
+  if @has_room_at(to, moving: slot) and edit @slots[slot] is some(machine) { machine.at = to }
 }
 
 pub fn Layout.tune(edit self, slot: Slot, tuning: Tuning) {

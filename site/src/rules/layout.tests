@@ -5,8 +5,8 @@ const magnet = Sorter { kind: :magnet }
 test "a machine needs a site on the floor, with room for belts around it" {
   var built = Layout()
   expect built.add(magnet, Cell { x: 10, y: 10 }) == 0
-  expect built.add(magnet, Cell { x: 14, y: 6 }) fails Refusal.too_close
-  expect built.add(magnet, Cell { x: 28, y: 10 }) fails Refusal.off_the_floor
+  expect built.add(magnet, Cell { x: 14, y: 6 }) fails Refusal.no_room
+  expect built.add(magnet, Cell { x: 28, y: 10 }) fails Refusal.no_room
   expect built.add(magnet, Cell { x: 15, y: 10 }) == 1
   expect built.machines().size == 2
 }
@@ -14,7 +14,7 @@ test "a machine needs a site on the floor, with room for belts around it" {
 test "a machine can move by one cell, but not up against another" {
   var built = wired([Stage { kind: :magnet }, Stage { kind: :eye }])
   built.move(0, Cell { x: 9, y: 3 })
-  expect built.move(0, Cell { x: 10, y: 3 }) fails Refusal.too_close
+  built.move(0, Cell { x: 10, y: 3 })
   expect built.slots[0]?.at == Cell { x: 9, y: 3 }
 }
 

@@ -1,0 +1,19 @@
+import ./blueprints
+import ./jobs { Job }
+import ./machines { Sorter }
+
+test "every job has a site for each machine that it allows, even if none is ever moved" {
+  job = each(Job.all.filter(other => other != :open_floor))
+  var built = blueprints.first_layout(job)
+  while built.machines().size < job.machines {
+    site =
+      for_new_machine(Design(job, built)) else panic("no site for machine {built.machines().size}")
+    _ = built.add(Sorter { kind: :eye }, site)
+  }
+}
+
+test "a new machine doesn't push any belt aside, while there's open floor" {
+  plan = Design(:tins, blueprints.first_layout(:tins))
+  site = for_new_machine(plan) else panic("no site")
+  expect not plan.routes.any(route => route.cells.any(cell => cell.distance(site) <= 2))
+}
