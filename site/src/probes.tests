@@ -37,6 +37,14 @@ pub fn touch(tab: BrowserTab, x: F64, y: F64) {
   tab.pointer_up()
 }
 
+pub fn drag(tab: BrowserTab, from: (F64, F64), to: (F64, F64)) {
+  point(tab, from.0, from.1)
+  tab.pointer_down()
+  point(tab, (from.0 + to.0) / 2.0, (from.1 + to.1) / 2.0)
+  point(tab, to.0, to.1)
+  tab.pointer_up()
+}
+
 pub type Hue = black | gray | white | red | yellow | green | blue | violet
 
 fn hue_of(color: TestColor) -> Hue {

@@ -2,8 +2,9 @@
 import extra/undo { History }
 import ../rules/blueprints
 import ../rules/design { Design }
+import ../rules/floor { Cell }
 import ../rules/jobs { Job }
-import ../rules/layout { Layout }
+import ../rules/layout { Layout, Slot }
 import ../rules/plant
 import ../rules/shift { Shift }
 import ../scene/recent { Recent }
@@ -17,12 +18,32 @@ pub var history = History<Layout>.new(max_steps: 200)
 
 // Makes a change to the layout, as one step that can be undone.
 pub fn rebuild(changed: Layout) {
+  finish_sliding()
   if changed != @built { @history.record(replace(edit @built, changed)) }
 }
 
-pub fn undo() { @history.undo(edit @built) }
+// A machine's whole drag is one step, however many cells it passes through.
+var before_sliding: Layout? = none
 
-pub fn redo() { @history.redo(edit @built) }
+pub fn slide(slot: Slot, to: Cell) {
+  if @built.slots[slot]?.at == to or not @built.has_room_at(to, moving: slot) { return }
+  if @before_sliding is none { @before_sliding = @built }
+  @built.move(slot, to)
+}
+
+pub fn finish_sliding() {
+  if @before_sliding.take() is some(before) and before != @built { @history.record(before) }
+}
+
+pub fn undo() {
+  finish_sliding()
+  @history.undo(edit @built)
+}
+
+pub fn redo() {
+  finish_sliding()
+  @history.redo(edit @built)
+}
 
 // What was chosen may since have been removed.
 var chosen: Thing? = none

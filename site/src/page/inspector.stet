@@ -28,6 +28,8 @@ pub view Inspector() {
 
 view Hints() {
   <ul class="hints">
+    <li><b>"Drag a belt"</b> " onto a machine, a press or the heap, to send it there. A chute is a belt too."</li>
+    <li><b>"Drag a machine"</b> " to move it."</li>
     <li><b>"Click"</b> " a machine for its error rates, or a belt for what it carries."</li>
     <li><b>"Scroll"</b> " to zoom in. A ringed scrap has just been sent the wrong way."</li>
   </ul>

@@ -1,8 +1,9 @@
 // Highlights, which draw the eye to a belt or a machine.
 import gpu
 import graphics { RenderPass }
-import shading { Quad, Rgb, Vec2, saturate, srgb, vec2, white }
+import shading { Quad, Rgb, Vec2, direction, saturate, srgb, vec2, white }
 import ../rules/design { Design }
+import ../rules/layout { Belt }
 import ../rules/routes { Route }
 import ./ink { Ink, outline }
 import ./riders
@@ -10,17 +11,21 @@ import ./things { Footprint, Thing }
 
 const selected_color = srgb(0x7a3cff)
 
+// A belt whose end the player is dragging.
+pub data Aim { belt: Belt, to: Vec2 }
+
 // What the player is attending to.
-pub data Focus { selected: Thing? = none, hovered: Thing? = none }
+pub data Focus { selected: Thing? = none, hovered: Thing? = none, aim: Aim? = none }
 
 data Stroke { from: Vec2, to: Vec2, radius: F32, color: Rgb }
 data Ring { around: Footprint, color: Rgb }
 
-// `glows` go under the belts, and `rings` over everything.
-pub type Marks { glows: List<Stroke> = [], rings: List<Ring> = [] }
+// `glows` go under the belts, and the rest over everything.
+pub type Marks { glows: List<Stroke> = [], rings: List<Ring> = [], arrow: List<Stroke> = [] }
 
 pub fn Marks.new(plan: Design, focus: Focus) -> Marks {
   var marks = Marks {}
+  if focus.aim is some(aim) { marks.show_aim(plan, aim) }
   if focus.hovered is some(thing) {
     marks.highlight(plan, thing, selected_color.mix(white, 0.35))
   }
@@ -36,6 +41,17 @@ fn Marks.highlight(edit self, plan: Design, thing: Thing, color: Rgb) {
   } else if thing is :belt(belt) and plan.route(belt) is some(route) {
     @glow(route, 0.62, color)
   }
+}
+
+// Rings everything that the belt could be dropped on, and points from its start to the pointer.
+fn Marks.show_aim(edit self, plan: Design, aim: Aim) {
+  for target in plan.targets() { @highlight(plan, Thing.of(target), white) }
+
+  from = ink.center((plan.route(aim.belt) else return).cells[routes.first_open])
+  back = (from - aim.to).normalize_or_zero() * 0.75
+  tails = [from, aim.to + back.rotate(direction(0.55)), aim.to + back.rotate(direction(-0.55))]
+  for tail in tails { @arrow.push(Stroke { from: tail, to: aim.to, radius: 0.19, color: white }) }
+  for tail in tails { @arrow.push(Stroke { from: tail, to: aim.to, radius: 0.13, color: selected_color }) }
 }
 
 fn Marks.glow(edit self, route: Route, radius: F32, color: Rgb) {
@@ -63,6 +79,7 @@ pub fn Marks.draw_over(self, edit pass: RenderPass, pixel: F32) {
       paint.color
     },
   )
+  draw_strokes(edit pass, @arrow, pixel)
 }
 
 fn draw_strokes(edit pass: RenderPass, strokes: List<Stroke>, pixel: F32) {
