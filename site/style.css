@@ -61,3 +61,14 @@ main > footer { grid-area: tools; display: flex; flex-wrap: wrap; align-items: c
 .kind-eddy { --paint: #f2b01e; }
 .kind-eye { --paint: #47a9ee; }
 .allowance { display: grid; margin: 0; font-size: 0.8rem; line-height: 1.3; color: #b9c2cf; }
+
+/* Warnings and advice, in the hall and in the panel. */
+.labels .tag em { position: absolute; bottom: 100%; padding: 1px 4px; border-radius: 4px; font-style: normal; font-weight: 700; color: #fff; background: #7a3cff; }
+.labels .flag { padding: 3px 8px; border-radius: 99px; font-size: 12.5px; font-weight: 700; box-shadow: 0 1px 3px #0007; }
+.labels .advised { color: #1b1203; background: #ff9a2e; }
+.labels .trapping { color: #fff; background: #c92a1d; }
+.labels .unfed { color: #fff; background: #7a3cff; }
+.warning-note { padding: 0.55rem 0.7rem; border-radius: var(--radius); font-size: 0.9rem; color: #fff; background: #a5231a; }
+.advice { display: flex; align-items: center; gap: 0.6rem; padding: 0.5rem 0.7rem; border-radius: var(--radius); font-size: 0.85rem; background: #ff9a2e1c; }
+.advice > button { flex: none; }
+.advice .link { font-size: inherit; font-weight: 700; color: #ffab4f; }

@@ -28,7 +28,10 @@ pub view Inspector() {
 
 view Hints() {
   <ul class="hints">
-    <li><b>"Drag a belt"</b> " onto a machine, a press or the heap, to send it there. A chute is a belt too."</li>
+    <li>
+      <b>"Drag a belt"</b>
+      " onto a machine, a press or the heap, to send it there. A chute is a belt too."
+    </li>
     <li><b>"Drag a machine"</b> " to move it."</li>
     <li><b>"Click"</b> " a machine for its error rates, or a belt for what it carries."</li>
     <li><b>"Scroll"</b> " to zoom in. A ringed scrap has just been sent the wrong way."</li>
@@ -38,10 +41,12 @@ view Hints() {
 view MachineDetails(slot: Slot) {
   machine = game.built.slots[slot] else return
 
-  <h3>
-    {words.machine(game.built, slot)}
-    <button class="ghost small" on.click={building.remove(slot)}><Icon name={icons.trash_2}/>"Remove"</button>
-  </h3>
+  <div class="row">
+    <h3>{words.machine(game.built, slot)}</h3>
+    <button class="ghost small end" on.click={building.remove(slot)}>
+      <Icon name={icons.trash_2}/>"Remove"
+    </button>
+  </div>
   <p class="muted">{machine.sorter.kind.habit}</p>
   <ErrorTable sorter={machine.sorter} shown={game.job.materials()}/>
   if game.job.tune_ups > 0 { <Tuner slot={slot} tuning={machine.sorter.tuning}/> }
@@ -79,6 +84,7 @@ view Destination(belt: Belt, label: Str) {
 
 view BeltDetails(belt: Belt) {
   if game.built.target(belt) is none { return }
+
   stream = game.plan.forecast.on(belt)
 
   <h3>{words.belt(game.built, belt)} <small>{words.load(stream)}</small></h3>

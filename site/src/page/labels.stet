@@ -2,10 +2,13 @@
 import shading { Vec2, vec2 }
 import ../rules/bales { Press }
 import ../rules/floor
-import ../rules/forecast { Stream }
+import ../rules/layout { Belt, Slot }
+import ../rules/machines { Outlet }
+import ../rules/materials { Material }
 import ../scene/dock
 import ../scene/ink { center }
 import ../scene/tags
+import ./building
 import ./camera
 import ./game
 import ./swatch { Swatch }
@@ -36,8 +39,14 @@ pub view Labels() {
       </Label>
     }
     for tag in @belt_tags {
-      <BeltTag at={tag.at} stream={game.plan.forecast.on(tag.belt)}/>
+      <BeltTag at={tag.at} belt={tag.belt}/>
     }
+    if game.plan.advice() is some(best) {
+      <Label at={center(game.built.machine(best.slot).at) + vec2(0, -1.95)} class="flag advised">
+        if building.tune_ups_left > 0 { "Best to tune" } else { "Weakest link" }
+      </Label>
+    }
+    for (slot, _) in game.built.machines() key slot { <MachineFlag slot={slot}/> }
     for material in game.job.products() {
       <PressLabels press={game.snapshot.plant.press(material)}/>
     }
@@ -48,9 +57,29 @@ pub view Label(at: Vec2, children: view(), ...span) {
   <span style.left="{at.x * unit}px" style.top="{at.y * unit}px" ...>children()</span>
 }
 
+// Says what's wrong with a machine, if anything.
+view MachineFlag(slot: Slot) {
+  machine = game.built.slots[slot] else return
+  at = center(machine.at) + vec2(0, 1.9)
+  caught = Material.all.filter(material => {
+    Outlet.all.any(outlet => game.plan.forecast.on(:from(slot, outlet)).circling.has(material))
+  })
+
+  if not caught.is_empty() {
+    <Label at={at} class="flag trapping">
+      "No way out for {if caught.size > 2 { "{caught.size} materials" } else { words.list(caught) }}"
+    </Label>
+  } else if not game.built.belts().any(belt => game.built.target(belt) == :machine(slot)) {
+    <Label at={at} class="flag unfed">"Drag a belt here"</Label>
+  }
+}
+
 // A belt's expected purity, as the share of its main material, and its expected load.
-view BeltTag(at: Vec2, stream: Stream) {
+view BeltTag(at: Vec2, belt: Belt) {
+  stream = game.plan.forecast.on(belt)
+
   <Label at={at} class="tag" class.overloaded={stream.is_overloaded()}>
+    if belt is :from(slot, outlet) and game.selected == :machine(slot) { <em>{outlet.name}</em> }
     if stream.main_material() is some(material) and not stream.is_filling {
       <b><Swatch material={material}/>{words.whole_percent(stream.purity(material))}</b>
     }

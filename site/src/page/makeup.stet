@@ -13,12 +13,16 @@ pub view Makeup(stream: Stream) {
     if ranked.is_empty() { <p class="muted">"Nothing comes this way."</p> }
     <div class="bar" aria-hidden="true">
       for material in ranked {
-        <span style.flex-grow="{stream.purity(material) * 1000.0}"><Swatch material={material}/></span>
+        <span style.flex-grow="{stream.purity(material) * 1000.0}">
+          <Swatch material={material}/>
+        </span>
       }
     </div>
     <ul>
       for material in ranked {
-        <li><Swatch material={material}/>"{words.percent(stream.purity(material))} {material.name}"</li>
+        <li>
+          <Swatch material={material}/>"{words.percent(stream.purity(material))} {material.name}"
+        </li>
       }
     </ul>
   </div>

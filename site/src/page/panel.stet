@@ -4,6 +4,7 @@ import ./belt_list { BeltList }
 import ./game
 import ./inspector { Inspector }
 import ./ledger { Ledger }
+import ./notices { Advice, Warning }
 
 table Section | title: Str {
   inspect     | "Inspect"
@@ -22,6 +23,8 @@ task show_selection {
 
 pub view Panel() {
   <aside aria-label="Figures">
+    <Warning/>
+    <Advice/>
     <tabs.Tabs
       id="figures"
       aria-label="Figures"

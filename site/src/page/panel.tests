@@ -1,5 +1,5 @@
 import test_tabs { css, open_tab, wait }
-import ../probes { open_plant, touch }
+import ../probes { hues_along, look, open_plant, touch }
 
 with test_tabs
 
@@ -48,14 +48,33 @@ test "a machine shows its error rates, which a tune-up has halved" {
   expect tab.texts(css(".errors tbody tr"))[2] == "Steel passed 1.5%"
 }
 
-test "a belt shows what it carries, and a press shows the count behind its last bale's label" {
+test "a belt shows what it carries" {
   set_time_limit(3m)
   tab = open_plant()
   touch(tab, 5.0, 3.0)
   expect tab.is_visible("It's loaded to 67% of what it can carry.")
   expect tab.texts(css(".makeup li"))[..2] == ["24.0% paper", "18.0% plastic"]
+}
 
-  touch(tab, 35.0, 2.0)
-  expect tab.texts(css(".last-bale")) == ["Bale 3 is 99.5% pure: 199 steel, 1 grit."]
-  expect tab.texts(css(".bale.of-steel"))[0] == "99.5%"
+test "a bale's label, its count in the panel and the strays in its picture agree" {
+  set_time_limit(3m)
+  tab = open_plant()
+  touch(tab, 35.0, 22.0)
+  look(tab)
+
+  // This reads as "Bale 3 is 95.5% pure: 191 glass, 9 plastic."
+  said = tab.texts(css(".last-bale"))[0].words().list()
+  (glass, plastic) = (said[5].to_int() else -1, said[7].to_int() else -1)
+  expect said[6] == "glass," and said[8].starts_with("plastic") and plastic > 0
+  expect said[3] == "{(F64(glass) / 2.0).to_fixed(1)}%"
+  expect tab.texts(css(".bale.of-glass"))[0] == said[3]
+
+  // A bottle is long enough to reach over its neighbors' middles.
+  var blue = 0
+  for column in 0..10 {
+    x = 34.92 + (F64(column) - 4.5) * 0.165
+    blue += hues_along(tab, (x, 22.0 - 1.5675), (x, 22.0 + 1.5675)).count(hue => hue == :blue)
+  }
+
+  expect plastic <= blue <= 2 * plastic
 }

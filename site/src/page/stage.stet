@@ -30,7 +30,8 @@ task paint {
   run while @has_gpu == true and @screen is some(canvas)
 
   loop {
-    _ = await Window.next_frame()
+    now = await Window.next_frame()
+    pulse = F32((now / 250.0).sin()) * 0.5 + 0.5
     graphics.resize_to_display(canvas)
     camera.resize(canvas.client_width, canvas.client_height)
     scene.draw(
@@ -39,7 +40,7 @@ task paint {
       game.plan,
       game.work,
       game.lately,
-      Marks(game.plan, pointer.focus),
+      Marks(game.plan, pointer.focus, pulse),
     )
   }
 }

@@ -33,10 +33,22 @@ pub view Toolbar() {
       <span>"{building.tune_ups_left.with_noun("tune-up", "tune-ups")} left"</span>
     </p>
     <div class="row end">
-      <button class="ghost icon" aria-label="Undo" data-tip="Undo" disabled={not game.history.can_undo()} on.click={game.undo()}>
+      <button
+        class="ghost icon"
+        aria-label="Undo"
+        data-tip="Undo"
+        disabled={not game.history.can_undo()}
+        on.click={game.undo()}
+      >
         <Icon name={icons.undo_2}/>
       </button>
-      <button class="ghost icon" aria-label="Redo" data-tip="Redo" disabled={not game.history.can_redo()} on.click={game.redo()}>
+      <button
+        class="ghost icon"
+        aria-label="Redo"
+        data-tip="Redo"
+        disabled={not game.history.can_redo()}
+        on.click={game.redo()}
+      >
         <Icon name={icons.redo_2}/>
       </button>
     </div>

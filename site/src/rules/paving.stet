@@ -16,6 +16,7 @@ const hugging_cost = 8
 const side_door_cost = 7
 const crowding_cost = 24
 const crossing_cost = 22
+const tight_turn_cost = 40
 const overlap_cost = 600
 
 // `across` and `down` count the belts that run through the cell each way. A bend counts as both.
@@ -116,15 +117,23 @@ pub fn Ground.find_way(self, from: Cell, to: Cell) -> List<Cell> {
     for heading in step.turns() {
       cell = step.cell.plus(headings[heading])
       if not (@is_open(cell) or cell.is_under(to)) { continue }
-      is_side_door = cell.is_under(to) and cell.x != to.x and cell.y != to.y
-      door_cost = if is_side_door { side_door_cost } else { 0 }
-      cost = step.cost + @cost(step.cell, step.heading, heading) + door_cost
+      cost = step.cost + @cost(step.cell, step.heading, heading) + end_cost(step, cell, from, to)
       next = Step { cell, heading, cost, before: steps.size - 1 }
       frontier.push(next, (a, b) => a.promise(to) < b.promise(to))
     }
   }
 
   panic("a machine is walled in")
+}
+
+// A belt would rather arrive by a middle door. One that leads back to its own machine swings wide,
+// so that there's a loop to see.
+fn end_cost(step: Step, next: Cell, from: Cell, to: Cell) -> Int {
+  is_side_door = next.is_under(to) and next.x != to.x and next.y != to.y
+  is_tight_turn =
+    from == to and step.cell.distance(to) <= 3 and next != step.cell.plus(headings[step.heading])
+  (if is_side_door { side_door_cost } else { 0 })
+    + (if is_tight_turn { tight_turn_cost } else { 0 })
 }
 
 // The least that a whole way through this step could cost.

@@ -10,6 +10,8 @@ import ./riders
 import ./things { Footprint, Thing }
 
 const selected_color = srgb(0x7a3cff)
+const alarm_color = srgb(0xff2e1f)
+const advice_color = srgb(0xff7a00)
 
 // A belt whose end the player is dragging.
 pub data Aim { belt: Belt, to: Vec2 }
@@ -18,13 +20,17 @@ pub data Aim { belt: Belt, to: Vec2 }
 pub data Focus { selected: Thing? = none, hovered: Thing? = none, aim: Aim? = none }
 
 data Stroke { from: Vec2, to: Vec2, radius: F32, color: Rgb }
-data Ring { around: Footprint, color: Rgb }
+
+// A ring with a `gap` is only drawn at its corners, from that far out.
+data Ring { around: Footprint, color: Rgb, gap: F32 = -1.0 }
 
 // `glows` go under the belts, and the rest over everything.
 pub type Marks { glows: List<Stroke> = [], rings: List<Ring> = [], arrow: List<Stroke> = [] }
 
-pub fn Marks.new(plan: Design, focus: Focus) -> Marks {
+// `pulse` swings between 0.0 and 1.0.
+pub fn Marks.new(plan: Design, focus: Focus, pulse: F32) -> Marks {
   var marks = Marks {}
+  marks.show_forecast(plan, pulse)
   if focus.aim is some(aim) { marks.show_aim(plan, aim) }
   if focus.hovered is some(thing) {
     marks.highlight(plan, thing, selected_color.mix(white, 0.35))
@@ -32,6 +38,22 @@ pub fn Marks.new(plan: Design, focus: Focus) -> Marks {
 
   if focus.selected is some(thing) { marks.highlight(plan, thing, selected_color) }
   marks
+}
+
+fn Marks.show_forecast(edit self, plan: Design, pulse: F32) {
+  for route in plan.routes {
+    stream = plan.forecast.on(route.belt)
+    if not stream.circling.is_empty() or stream.is_overloaded() {
+      @glow(route, 0.66 + pulse * 0.14, alarm_color)
+    }
+  }
+
+  if plan.advice() is some(best) {
+    around = things.footprint(plan, :machine(best.slot))
+    swell = 0.12 + pulse * 0.14
+    wider = Footprint { ..around, half_size: around.half_size + vec2(swell, swell) }
+    @rings.push(Ring { around: wider, color: advice_color, gap: 0.9 })
+  }
 }
 
 fn Marks.highlight(edit self, plan: Design, thing: Thing, color: Rgb) {
@@ -50,8 +72,13 @@ fn Marks.show_aim(edit self, plan: Design, aim: Aim) {
   from = ink.center((plan.route(aim.belt) else return).cells[routes.first_open])
   back = (from - aim.to).normalize_or_zero() * 0.75
   tails = [from, aim.to + back.rotate(direction(0.55)), aim.to + back.rotate(direction(-0.55))]
-  for tail in tails { @arrow.push(Stroke { from: tail, to: aim.to, radius: 0.19, color: white }) }
-  for tail in tails { @arrow.push(Stroke { from: tail, to: aim.to, radius: 0.13, color: selected_color }) }
+  for tail in tails {
+    @arrow.push(Stroke { from: tail, to: aim.to, radius: 0.19, color: white })
+  }
+
+  for tail in tails {
+    @arrow.push(Stroke { from: tail, to: aim.to, radius: 0.13, color: selected_color })
+  }
 }
 
 fn Marks.glow(edit self, route: Route, radius: F32, color: Rgb) {
@@ -73,7 +100,9 @@ pub fn Marks.draw_over(self, edit pass: RenderPass, pixel: F32) {
     ring => Quad.rectangle(ring.around.at, ring.around.half_size * 2.0 + vec2(1, 1), 0.0),
     (spot, ring) => {
       var paint = Ink { pixel }
-      line = outline(ring.around.distance(spot.position_2d()) - 0.16, 0.09)
+      from_center = (spot.position_2d() - ring.around.at).abs()
+      whole = outline(ring.around.distance(spot.position_2d()) - 0.16, 0.09)
+      line = max(whole, ring.gap - min(from_center.x, from_center.y))
       paint.fill(line - 0.04, white, 0.8)
       paint.fill(line, ring.color)
       paint.color

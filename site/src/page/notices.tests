@@ -1,0 +1,50 @@
+import test_tabs { css, wait }
+import ../probes { drag, hue_at, hues_along, look, open_plant, touch }
+
+with test_tabs
+
+test "a loop that glass can't leave is flagged at once, and stops the hopper only later" {
+  set_time_limit(3m)
+  tab = open_plant()
+  expect tab.count(css(".trap")) == 0
+
+  // What the first magnet passes now goes straight back into it.
+  drag(tab, (8.0, 6.0), (9.0, 3.0))
+  expect tab.texts(css(".trap")) == [
+    "There's a loop that glass can never leave. It will fill up and stop the hopper, unless you give it a way out.",
+  ]
+  expect tab.texts(css(".trapping")) == ["No way out for glass"]
+
+  wait(30s)
+  expect tab.has_text(css(".trap"), "It's full, and the hopper has stopped.")
+  look(tab)
+  expect hue_at(tab, 3.14, 1.86) == :red  // The hopper's lamp.
+
+  tab.click("Undo")
+  expect tab.count(css(".trap, .trapping")) == 0
+}
+
+test "an overloaded belt is named, and glows red" {
+  set_time_limit(3m)
+  tab = open_plant()
+  touch(tab, 11.0, 21.0)
+  tab.type("Send the rest to", "Magnet A")
+  expect tab.has_text(css(".overload"), "Magnet A, passed is due")
+  look(tab)
+
+  // The floor is crossed between the first two machines of the main line, where that belt runs.
+  expect hues_along(tab, (6.0, 6.0), (11.0, 6.0), count: 40).count(hue => hue == :red) >= 4
+}
+
+test "the machine that would help most is marked, and tuning it gains what was promised" {
+  set_time_limit(3m)
+  tab = open_plant()
+  expect tab.texts(css(".advice p")) == [
+    "90.6% of all pieces end up where they belong. Halving the errors of Blower C would help most, and make that 91.8%.",
+  ]
+  look(tab)
+  expect hues_along(tab, (7.0, 10.2), (7.4, 10.2), count: 9).any(hue => hue is :red | :yellow)
+
+  tab.click("Tune it")
+  expect tab.texts(css(".advice b")) == ["91.8%"]
+}
