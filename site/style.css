@@ -4,7 +4,7 @@
 :root { --font-size: 14px; --spacing: 3.5px; }
 
 html, body { margin: 0; height: 100%; }
-main { display: grid; grid-template: "stage panel" minmax(0, 1fr) "tools panel" auto / minmax(0, 1fr) 21.5rem; height: 100dvh; background: #1b2029; }
+main { display: grid; grid-template: "top panel" auto "stage panel" minmax(0, 1fr) "tools panel" auto / minmax(0, 1fr) 21.5rem; height: 100dvh; background: #1b2029; }
 
 .stage { grid-area: stage; position: relative; overflow: hidden; background: #1b2029; }
 .stage canvas { position: absolute; inset: 0; width: 100%; height: 100%; touch-action: none; }
@@ -25,6 +25,8 @@ main { display: grid; grid-template: "stage panel" minmax(0, 1fr) "tools panel" 
 .labels .tag .swatch { margin-right: 2px; }
 .labels .tag.overloaded { color: #fff; font-weight: 700; background: #c92a1d; }
 .labels .bale { padding: 2px 6px; border-radius: 3px; font-size: 13px; font-weight: 700; color: #1b2029; background: #f3f0e8; transition: left 0.7s ease-in-out; animation: stamp 0.9s; }
+.labels .bale.good { background: #8ff0b5; }
+.labels .bale.bad { color: #fff; background: #c92a1d; }
 @keyframes stamp { 0%, 70% { opacity: 0; scale: 1.6; } }
 
 /* The panel. */
@@ -72,3 +74,14 @@ main > footer { grid-area: tools; display: flex; flex-wrap: wrap; align-items: c
 .advice { display: flex; align-items: center; gap: 0.6rem; padding: 0.5rem 0.7rem; border-radius: var(--radius); font-size: 0.85rem; background: #ff9a2e1c; }
 .advice > button { flex: none; }
 .advice .link { font-size: inherit; font-weight: 700; color: #ffab4f; }
+
+/* The top bar, and the job. */
+main > header { grid-area: top; display: flex; flex-wrap: wrap; align-items: center; gap: 0.4rem 0.6rem; padding: 0.6rem 0.9rem 0.1rem; }
+main > header h1 { margin: 0 0.6rem 0 0; font-size: 1.15rem; }
+main > header select { width: auto; }
+main > header .end { margin-left: auto; }
+.job { --gap: 0.5rem; }
+.job h2 { margin: 0; font-size: 1.2rem; }
+.orders .enough { color: #6fe3a0; }
+.orders .short { color: #ff8f80; }
+.done { padding: 0.5rem 0.7rem; border-radius: var(--radius); color: #8ff0b5; background: #35d98a24; }

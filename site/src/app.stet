@@ -4,9 +4,11 @@ import widgets/tooltips
 import ./page/panel { Panel }
 import ./page/stage { Stage }
 import ./page/toolbar { Toolbar }
+import ./page/top_bar { TopBar }
 
 view Page() {
   <main class="dark">
+    <TopBar/>
     <Stage/>
     <Toolbar/>
     <Panel/>

@@ -71,17 +71,41 @@ fn run_for(seconds: F64) {
   @lately.ticks = until
 }
 
-// The first screen shows a plant that has been at work for a while.
-const head_start_seconds = 60.0
+// A plant has usually been at work for a while when it's first seen. The roundabout hasn't, so that
+// its warning comes before its loop fills.
+table head_start_seconds(starting: Job) -> F64 {
+  :open_floor => 80.0
+  :roundabout => 0.0
+  else        => 30.0
+}
+
+pub fn start(next: Job) {
+  (@job, @built) = (next, blueprints.first_layout(next))
+  (@chosen, @before_sliding) = (none, none)
+  @history.clear()
+  (@work, @lately) = (Shift(Random.below(1_000_000)), Recent())
+  run_for(head_start_seconds(next))
+  @snapshot = @work
+}
+
+pub table Speed | title: Str | factor: F64 {
+  paused        | "Pause"    | 0.0
+  normal        | "1×"       | 1.0
+  fast          | "4×"       | 4.0
+}
+
+pub var speed = Speed.normal
+
+pub fn set_speed(new_speed: Speed) { (@speed, @snapshot) = (new_speed, @work) }
 
 task run {
-  run_for(head_start_seconds)
+  start(:open_floor)
   var last_frame = await Window.next_frame()
   loop {
     now = await Window.next_frame()
 
     // A hidden tab gets no frames, so the gap is limited.
-    run_for(min((now - last_frame) / 1000.0, 0.25))
+    run_for(min((now - last_frame) / 1000.0, 0.25) * @speed.factor)
     last_frame = now
   }
 }

@@ -60,17 +60,16 @@ pub view Label(at: Vec2, children: view(), ...span) {
 // Says what's wrong with a machine, if anything.
 view MachineFlag(slot: Slot) {
   machine = game.built.slots[slot] else return
-  at = center(machine.at) + vec2(0, 1.9)
   caught = Material.all.filter(material => {
     Outlet.all.any(outlet => game.plan.forecast.on(:from(slot, outlet)).circling.has(material))
   })
 
   if not caught.is_empty() {
-    <Label at={at} class="flag trapping">
+    <Label at={center(machine.at) + vec2(0, 1.95)} class="flag trapping">
       "No way out for {if caught.size > 2 { "{caught.size} materials" } else { words.list(caught) }}"
     </Label>
   } else if not game.built.belts().any(belt => game.built.target(belt) == :machine(slot)) {
-    <Label at={at} class="flag unfed">"Drag a belt here"</Label>
+    <Label at={center(machine.at) + vec2(0, -1.95)} class="flag unfed">"Drag a belt here"</Label>
   }
 }
 
@@ -89,14 +88,22 @@ view BeltTag(at: Vec2, belt: Belt) {
 
 view PressLabels(press: Press) {
   material = press.material
+  order = game.job.orders().first_where(wanted => wanted.material == material)
 
   <Label at={center(floor.press(material)) + vec2(0.95, -2.35)} class="place on-dock">
     {material.title}
   </Label>
   for newer in 0..min(press.dock.size, bales_in_view) key press.bales_made - newer {
     at = dock.bale_center(material, F32(newer + 1)) + vec2(0, 2.1)
-    <Label at={at} class="bale of-{material.name}">
-      {press.dock[press.dock.size - 1 - newer].label()}
+    bale = press.dock[press.dock.size - 1 - newer]
+    verdict = order.map(wanted => wanted.accepts(bale))
+    <Label
+      at={at}
+      class="bale of-{material.name}"
+      class.good={verdict == true}
+      class.bad={verdict == false}
+    >
+      {bale.label()}
     </Label>
   }
 }

@@ -3,6 +3,7 @@ import widgets/tabs
 import ./belt_list { BeltList }
 import ./game
 import ./inspector { Inspector }
+import ./job_card { JobCard }
 import ./ledger { Ledger }
 import ./notices { Advice, Warning }
 
@@ -22,7 +23,8 @@ task show_selection {
 }
 
 pub view Panel() {
-  <aside aria-label="Figures">
+  <aside>
+    <JobCard/>
     <Warning/>
     <Advice/>
     <tabs.Tabs

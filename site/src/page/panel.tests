@@ -19,8 +19,9 @@ test "every row of the ledger adds up, and the rows come to all that the hopper 
     total += counts[0]
   }
 
-  // It had a minute's head start at 80 pieces a second, and has since run nine quarter seconds.
-  expect total == 60 * 80 + 9 * 20
+  // It had a head start of 80 seconds at 80 pieces a second, and has since run nine quarter
+  // seconds.
+  expect total == 80 * 80 + 9 * 20
 }
 
 test "the list of belts gives each one's expected purity and load" {

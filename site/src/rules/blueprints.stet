@@ -7,15 +7,15 @@ import ./machines { Kind, Sorter, Tuning }
 pub fn first_layout(job: Job) -> Layout {
   plan: List<Machine> = match job {
     :open_floor => showpiece()
-    :tins => [place(:magnet, 12, 9, :press(:steel), :heap)]
+    :tins => [place(:magnet, 12, 15, :press(:steel), :heap)]
     :thrift => [
-      place(:magnet, 12, 9, :machine(1), :heap),
-      place(:magnet, 22, 6, :press(:steel), :heap),
+      place(:magnet, 12, 15, :machine(1), :heap),
+      place(:magnet, 21, 9, :press(:steel), :heap),
     ]
-    :roundabout => [place(:magnet, 14, 8, :press(:steel), :machine(0))]
-    :flat_cans => [place(:blower, 12, 8, :press(:paper), :press(:aluminium))]
-    :clear => [place(:eye, 11, 12, :press(:plastic), :heap)]
-    :monday => [place(:magnet, 9, 3, :press(:steel), :heap)]
+    :roundabout => [place(:magnet, 15, 15, :press(:steel), :machine(0))]
+    :flat_cans => [place(:blower, 15, 15, :press(:paper), :press(:aluminium))]
+    :clear => [place(:eye, 15, 15, :press(:plastic), :heap)]
+    :monday => [place(:magnet, 9, 9, :press(:steel), :heap)]
   }
 
   Layout.of(plan) catch e { panic("a blueprint can't be built: {e.name}") }

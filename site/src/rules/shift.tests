@@ -50,7 +50,9 @@ test "the roundabout is flagged before it starts, and later fills with glass" {
   var shift = Shift(1)
   run(edit shift, plan, 2)
   expect not shift.is_hopper_waiting
-  run(edit shift, plan, 120)
+
+  // The hopper starts again once, when everything but the glass has drained out.
+  run(edit shift, plan, 180)
   expect shift.is_hopper_waiting
   expect shift.plant.on_belts(:glass) == shift.plant.fed.of(:glass)
 }

@@ -8,7 +8,7 @@ test "every job has a site for each machine that it allows, even if none is ever
   while built.machines().size < job.machines {
     site =
       for_new_machine(Design(job, built)) else panic("no site for machine {built.machines().size}")
-    _ = built.add(Sorter { kind: :eye }, site)
+    expect built.add(Sorter { kind: :eye }, site) succeeds
   }
 }
 

@@ -2,7 +2,7 @@ import ../rules/blueprints
 
 test "a point finds the machine, belt, press or heap that's drawn there" {
   plan = Design(:tins, blueprints.first_layout(:tins))
-  expect thing_at(plan, vec2(13.4, 8.0)) == :machine(0)
+  expect thing_at(plan, vec2(13.4, 14.0)) == :machine(0)
   expect thing_at(plan, vec2(2.0, 3.0)) == :belt(:feed)
   expect thing_at(plan, vec2(30.0, 3.0)) == :belt(:from(0, :picked))
   expect thing_at(plan, vec2(37.0, 2.0)) == :press(:steel)

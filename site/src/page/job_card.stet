@@ -1,0 +1,102 @@
+// The job in hand, and how its orders are coming along.
+import fields
+import icons { Icon }
+import extra/data_table { column }
+import ../rules/jobs { Order }
+import ../rules/materials { Material }
+import ./game
+import ./swatch { Swatch }
+import ./words
+
+pub view JobCard() {
+  <div class="job stack">
+    <h2>{game.job.title}</h2>
+    <p>{jobs.brief(game.job)}</p>
+    if game.job == :open_floor {
+      <button class="primary" on.click={game.start(:tins)}>
+        "Take the first job" <Icon name={icons.arrow_right}/>
+      </button>
+    } else {
+      <Orders key={game.job}/>
+      <Progress/>
+    }
+  </div>
+}
+
+view Progress() {
+  if game.snapshot.has_finished(game.job) {
+    <div class="done row" role="status">
+      <b>
+        if game.job.next() is none { "That's every job done." } else { "Job done." }
+      </b>
+      <button class="primary end" on.click={game.start(game.job.next() else :open_floor)}>
+        if game.job.next() is none { "Back to the open floor" } else { "Next job" }
+      </button>
+    </div>
+  } else if game.job.orders().all(order => order.is_met_by(game.plan.forecast)) {
+    <p class="muted">
+      "The figures are good. Now each press has to make {jobs.bales_per_order} bales that are pure enough."
+    </p>
+  } else {
+    <p class="muted">
+      "Recovery is how much of a material reaches its press. Bales count once both figures are good."
+    </p>
+  }
+}
+
+data Line { material: Material, purity: Figure, recovery: Figure, bales: Int }
+data Figure { share: F64, needed: Int, is_enough: Bool }
+Line is fields.Fields
+Figure is fields.Fields
+
+fn line_for(order: Order) -> Line {
+  (expected, material) = (game.plan.forecast, order.material)
+  Line {
+    material,
+    purity: Figure {
+      share: expected.at_press(material).purity(material),
+      needed: order.purity,
+      is_enough: order.is_pure_enough(expected),
+    },
+    recovery: Figure {
+      share: expected.recovery(material),
+      needed: order.recovery,
+      is_enough: order.recovers_enough(expected),
+    },
+    bales: game.snapshot.accepted.of(material),
+  }
+}
+
+view Orders() {
+  live lines = game.job.orders().map(order => line_for(order))
+  live columns = [
+    column("material", "Order", sortable: false),
+    column("purity.share", "Purity", sortable: false),
+    column("recovery.share", "Recovery", sortable: false),
+    column("bales", "Bales", sortable: false),
+  ]
+  live table = data_table.table(@lines, line => "{line.material.name}", @columns)
+
+  <data_table.Table table={@table} label="Orders" cards={false} class="orders">
+    view cell(line, field) {
+      match field {
+        "material" => {
+          <Swatch material={line.material}/>
+          {line.material.title}
+        }
+        "purity.share" => <Measure figure={line.purity}/>
+        "recovery.share" => <Measure figure={line.recovery}/>
+        else => "{line.bales} of {jobs.bales_per_order}"
+      }
+    }
+  </data_table.Table>
+}
+
+view Measure(figure: Figure) {
+  <b class={if figure.is_enough { "enough" } else { "short" }}>
+    {words.percent(figure.share)}
+  </b>
+  <small>
+    if figure.is_enough { "✓ {figure.needed}%" } else { "needs {figure.needed}%" }
+  </small>
+}

@@ -1,0 +1,53 @@
+import test_tabs { css, open_tab, wait }
+import ../probes { drag, hues_along, look, open_plant, touch }
+
+with test_tabs
+
+test "the first job is done by having a second magnet check the first" {
+  set_time_limit(3m)
+  tab = open_plant()
+  tab.click("Take the first job")
+
+  // Of each 100 pieces, a magnet picks 32 of steel, 2.8 of paper and 1.5 of plastic.
+  expect tab.texts(css(".orders tbody tr")) == ["Steel 88.1% needs 97% 80.0% ✓ 60% 0 of 3"]
+  expect tab.count(css(".bale.bad")) > 0 and tab.count(css(".bale.good")) == 0
+
+  tab.click("Add magnet")
+  expect tab.is_disabled("Add magnet") and tab.is_visible("Drag a belt here")
+  drag(tab, (30.0, 3.0), (21.0, 9.0))
+  touch(tab, 21.0, 9.0)
+  tab.type("Send what it picks to", "Steel press")
+  expect tab.texts(css(".orders tbody tr")) == ["Steel 98.7% ✓ 97% 64.0% ✓ 60% 0 of 3"]
+  expect not tab.is_visible("Job done.")
+
+  tab.click("4×")
+  wait(20s)
+  expect tab.is_visible("Job done.") and tab.count(css(".bale.good")) > 0
+  tab.click("Next job")
+  expect tab.texts(css("h2")) == ["Waste not"] and tab.is_disabled("Undo")
+}
+
+test "the roundabout's loop glows red before a piece has been fed" {
+  set_time_limit(3m)
+  tab = open_plant()
+  tab.click("Pause")
+  tab.type("Job", "3. The roundabout")
+  tab.click("Ledger")
+  look(tab)
+  expect tab.texts(css(".ledger tbody tr"))[2] == "Glass 0 0 0 0"
+  expect tab.has_text(css(".trap"), "glass can never leave")
+  expect hues_along(tab, (12.0, 12.0), (12.0, 18.0), count: 40).count(hue => hue == :red) >= 2
+}
+
+test "a job's tune-ups run out, and starting over can be undone" {
+  tab = open_tab("/")
+  tab.type("Job", "4. Flat cans")
+  tab.click("Add eddy")
+  tab.click("Halve its errors")
+  expect tab.is_disabled("Halve its errors")
+
+  tab.click("Start over")
+  expect tab.texts(css(".allowance span")) == ["4 machines left to add", "1 tune-up left"]
+  tab.click("Undo")
+  expect tab.texts(css(".allowance span")) == ["3 machines left to add", "0 tune-ups left"]
+}

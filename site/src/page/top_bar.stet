@@ -1,0 +1,31 @@
+// The bar over the stage, for choosing a job and the speed.
+import icons { Icon }
+import ../rules/blueprints
+import ../rules/jobs { Job }
+import ./game { Speed }
+
+pub view TopBar() {
+  <header>
+    <h1>"Good Sorting From Bad Sorters"</h1>
+    <select aria-label="Job" value={game.job} on.change={game.start(value)}>
+      for job in Job.all {
+        <option value={job.name}>{title(job)}</option>
+      }
+    </select>
+    <button class="ghost" on.click={game.rebuild(blueprints.first_layout(game.job))}>
+      <Icon name={icons.rotate_ccw}/>
+      "Start over"
+    </button>
+    <div class="segmented end" role="group" aria-label="Speed">
+      for speed in Speed.all {
+        <button aria-pressed={game.speed == speed} on.click={game.set_speed(speed)}>
+          {speed.title}
+        </button>
+      }
+    </div>
+  </header>
+}
+
+fn title(job: Job) -> Text {
+  if job == :open_floor { job.title } else { "{Int(job)}. {job.title}" }
+}
