@@ -1,6 +1,8 @@
 // The game's state: the job, what's been built for it, and the plant that's running.
 import extra/undo { History }
-import ../rules/blueprints
+import storage
+import widgets/toasts
+import ../rules/career { Career }
 import ../rules/design { Design }
 import ../rules/floor { Cell }
 import ../rules/jobs { Job }
@@ -10,8 +12,11 @@ import ../rules/shift { Shift }
 import ../scene/recent { Recent }
 import ../scene/things { Thing }
 
-pub var job = Job.open_floor
-pub var built = blueprints.first_layout(:open_floor)
+live saved = storage.slot("career", Career())
+pub live jobs_done = @saved.value.done
+
+pub var job = @saved.value.job
+pub var built = @saved.value.layout_for(@job)
 pub live plan = Design(@job, @built)
 
 pub var history = History<Layout>.new(max_steps: 200)
@@ -80,7 +85,7 @@ table head_start_seconds(starting: Job) -> F64 {
 }
 
 pub fn start(next: Job) {
-  (@job, @built) = (next, blueprints.first_layout(next))
+  (@job, @built) = (next, @saved.value.layout_for(next))
   (@chosen, @before_sliding) = (none, none)
   @history.clear()
   (@work, @lately) = (Shift(Random.below(1_000_000)), Recent())
@@ -99,7 +104,7 @@ pub var speed = Speed.normal
 pub fn set_speed(new_speed: Speed) { (@speed, @snapshot) = (new_speed, @work) }
 
 task run {
-  start(:open_floor)
+  start(@job)
   var last_frame = await Window.next_frame()
   loop {
     now = await Window.next_frame()
@@ -108,4 +113,19 @@ task run {
     run_for(min((now - last_frame) / 1000.0, 0.25) * @speed.factor)
     last_frame = now
   }
+}
+
+task save {
+  restart on @job, @built
+
+  (now, layout_now) = (@job, @built)
+  @saved.change(career => career.keep(now, layout_now))
+}
+
+task celebrate {
+  run while @snapshot.has_finished(@job) and not @jobs_done.has(@job)
+
+  finished = @job
+  toasts.show("Every order is filled. “{finished.title}” is done.", kind: :success)
+  @saved.change(career => career.finish(finished))
 }

@@ -23,6 +23,7 @@ test "the first job is done by having a second magnet check the first" {
   tab.click("4×")
   wait(20s)
   expect tab.is_visible("Job done.") and tab.count(css(".bale.good")) > 0
+  expect tab.texts(css("header option"))[1..3] == ["1. Second opinion ✓", "2. Waste not"]
   tab.click("Next job")
   expect tab.texts(css("h2")) == ["Waste not"] and tab.is_disabled("Undo")
 }
@@ -50,4 +51,17 @@ test "a job's tune-ups run out, and starting over can be undone" {
   expect tab.texts(css(".allowance span")) == ["4 machines left to add", "1 tune-up left"]
   tab.click("Undo")
   expect tab.texts(css(".allowance span")) == ["3 machines left to add", "0 tune-ups left"]
+}
+
+test "each job's layout is still there after another job, and after a reload" {
+  tab = open_tab("/")
+  tab.type("Job", "4. Flat cans")
+  tab.click("Add eddy")
+  tab.type("Job", "2. Waste not")
+  expect tab.is_visible("1 machine left to add")
+  tab.type("Job", "4. Flat cans")
+  expect tab.is_visible("3 machines left to add")
+
+  tab.reload()
+  expect tab.texts(css("h2")) == ["Flat cans"] and tab.is_visible("3 machines left to add")
 }

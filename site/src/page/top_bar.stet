@@ -27,5 +27,6 @@ pub view TopBar() {
 }
 
 fn title(job: Job) -> Text {
-  if job == :open_floor { job.title } else { "{Int(job)}. {job.title}" }
+  if job == :open_floor { return job.title }
+  "{Int(job)}. {job.title}{if game.jobs_done.has(job) { " ✓" } else { "" }}"
 }

@@ -1,10 +1,12 @@
 // The floor's grid of cells, and where its fixed equipment stands. y runs down.
+import json { Json }
 import ./materials { Material }
 
 pub const width = 40
 pub const height = 25
 
 pub data Cell { x: Int, y: Int }
+pub Cell is Json
 
 pub fn Cell.plus(self, step: Cell) -> Cell { Cell { x: @x + step.x, y: @y + step.y } }
 

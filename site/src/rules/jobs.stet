@@ -1,4 +1,5 @@
 // The jobs: what's delivered, what's ordered, and what the player has to work with.
+import json { Json }
 import ./bales { Bale }
 import ./floor
 import ./forecast { Forecast }
@@ -19,6 +20,8 @@ pub table Job | title: Str       | machines: Int | tune_ups: Int {
   clear       | "Clear as glass" | 6             | 2
   monday      | "Monday morning" | 14            | 4
 }
+
+pub Job is Json
 
 pub table brief(job: Job) -> Str {
   :open_floor => "Every machine here makes mistakes, yet the bales come out nearly pure. Rewire anything you like."

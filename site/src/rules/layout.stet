@@ -1,4 +1,5 @@
 // What the player has built: the machines, and where each of their belts leads.
+import json { Json }
 import ./floor { Cell }
 import ./machines { Outlet, Sorter, Tuning }
 import ./materials { Material }
@@ -9,6 +10,7 @@ pub const max_machines = 14
 pub type Slot = Int where 0 <= it < max_machines
 
 pub type Target = machine(Slot) | press(Material) | heap
+pub Target is Json
 
 // A belt is known by where it starts.
 pub type Belt = feed | from(slot: Slot, outlet: Outlet)
@@ -27,6 +29,7 @@ pub fn Belt.index(self) -> Int {
 
 // An outlet that isn't belted to anything drops down a chute to the heap.
 pub data Machine { sorter: Sorter, at: Cell, picked: Target = :heap, passed: Target = :heap }
+pub Machine is Json
 
 pub fn Machine.target(self, outlet: Outlet) -> Target {
   if outlet == :picked { @picked } else { @passed }
@@ -45,6 +48,8 @@ pub type Layout {
       machine.picked.is_in(@slots) and machine.passed.is_in(@slots)
     }
   }
+
+pub Layout is Json
 
 fn Target.is_in(self, slots: [Machine?; max_machines]) -> Bool {
   if self is :machine(slot) { slots[slot] is not none } else { true }

@@ -1,4 +1,5 @@
 // The sorting machines, and the mistakes that each one makes.
+import json { Json }
 import ./materials { Material }
 
 // Chances are counted in hundredths of a percent, so that halving one twice is exact.
@@ -21,6 +22,8 @@ pub table Kind | title: Str | habit: Str {
   eye          | "Eye"      | "Spots what's clear, but can't tell plastic from glass."
 }
 
+pub Kind is Json
+
 // The percentage of each material that a new machine picks out.
 table percent_picked(kind: Kind) -> [Int; 6] {
   // The columns are paper, plastic, steel, aluminium, glass and grit.
@@ -42,6 +45,7 @@ pub table right_outlet(kind: Kind, material: Material) -> Outlet {
 }
 
 pub data Sorter { kind: Kind, tuning: Tuning = 0 }
+pub Sorter is Json
 
 // The same machine after one more tune-up, unless it has had them all.
 pub fn Sorter.tuned(self) -> Sorter? { Sorter { ..self, tuning: try Tuning.of(@tuning + 1) } }

@@ -1,4 +1,5 @@
 // The six kinds of rubbish, and counts of them.
+import json { Json }
 
 pub table Material | title: Str  | color: u32 {
   paper            | "Paper"     | 0xf7f0dc
@@ -8,6 +9,8 @@ pub table Material | title: Str  | color: u32 {
   glass            | "Glass"     | 0x35d98a
   grit             | "Grit"      | 0xa97ff0
 }
+
+pub Material is Json
 
 pub const material_count = 6
 

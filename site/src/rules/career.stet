@@ -1,0 +1,47 @@
+// What's kept between visits: the jobs that are done, and the layout that was left in each.
+import json { Json }
+import ./blueprints
+import ./jobs { Job }
+import ./layout { Layout, Target }
+
+data Draft { job: Job, layout: Layout }
+Draft is Json
+
+pub type Career {
+  pub readonly job: Job = :open_floor,
+  pub readonly done: List<Job> = [],
+  drafts: List<Draft> = [],
+}
+
+pub Career is Json
+
+pub fn Career.new() -> Career { Career {} }
+
+pub fn Career.keep(edit self, job: Job, built: Layout) {
+  @job = job
+  @drafts.retain(draft => draft.job != job)
+  @drafts.push(Draft { job, layout: built })
+}
+
+pub fn Career.finish(edit self, job: Job) {
+  if not @done.has(job) { @done.push(job) }
+}
+
+// What's saved may have been written by hand, or by a version whose jobs were different.
+pub fn Career.layout_for(self, job: Job) -> Layout {
+  draft = @drafts.first_where(saved => saved.job == job and is_allowed(saved.layout, job))
+  draft?.layout else blueprints.first_layout(job)
+}
+
+fn is_allowed(built: Layout, job: Job) -> Bool {
+  machines = built.machines()
+  machines.size <= job.machines
+    and built.tune_ups() <= job.tune_ups
+    and machines.all(((_, machine)) => machine.at.is_site())
+    and machines.all(((slot, machine)) => built.has_room_at(machine.at, moving: slot))
+    and built.belts().all(belt => is_in_job(built.target(belt), job))
+}
+
+fn is_in_job(target: Target?, job: Job) -> Bool {
+  if target is some(:press(material)) { job.products().has(material) } else { true }
+}
