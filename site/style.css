@@ -85,3 +85,16 @@ main > header .end { margin-left: auto; }
 .orders .enough { color: #6fe3a0; }
 .orders .short { color: #ff8f80; }
 .done { padding: 0.5rem 0.7rem; border-radius: var(--radius); color: #8ff0b5; background: #35d98a24; }
+.help { --gap: 0.6rem; width: min(40rem, 92vw); max-width: none; }
+.help :is(h2, p) { margin: 0; }
+.help dl.shortcuts { display: block; columns: 15rem; margin: 0; font-size: 0.85rem; }
+
+/* On a narrow screen the panel goes under the stage, and the page scrolls. */
+@media (max-width: 860px) {
+  main { grid-template: "top" auto "stage" max(66vw, 16rem) "tools" auto "panel" 1fr / minmax(0, 1fr); height: auto; min-height: 100dvh; }
+  main > header h1 { flex-basis: 100%; }
+  main > header .end { margin-left: 0; }
+  aside { border-left: 0; }
+  .kinds { flex: 1 0 100%; flex-wrap: nowrap; gap: 0.3rem; }
+  .kind { flex: 1; flex-direction: column; gap: 0; height: 3rem; padding: 0; font-size: 0.8rem; }
+}

@@ -61,6 +61,9 @@ test "every machine is named, and every belt is tagged with its purity and load"
   expect tab.count(css(".tag")) == 23
   expect tab.texts(css(".tag")).has("24% 80/s")
   expect tab.count(css(".bale.of-steel")) == 3
+
+  tab.click("Belt tags")
+  expect tab.count(css(".tag")) == 0
 }
 
 test "a machine or a belt that's clicked is highlighted" {
@@ -92,4 +95,30 @@ test "a browser with no GPU is told why there's no picture" {
   tab = open_tab("/")
   wait(100ms)
   expect tab.is_visible("This page needs WebGPU to draw the plant.")
+}
+
+test "everything fits a phone's screen" {
+  tab = open_tab("/")
+  tab.resize(390, 800)
+  tab.type("Job", "6. Monday morning")
+  tab.click("Add eye")
+  expect not tab.overflows_horizontally(css("html"))
+  expect tab.bounding_box(css("canvas")).height > 240.0
+}
+
+test "the picture comes back after the GPU is lost" {
+  set_time_limit(3m)
+  tab = open_plant()
+  tab.lose_gpu()
+  wait(10s)
+  look(tab)
+  expect hue_at(tab, 7.64, 3.0) == :red
+}
+
+test "nothing that a visitor clicks or types breaks the page" {
+  set_time_limit(3m)
+  tab = open_tab("/")
+  tab.set_frame_rate(2)
+  tab.run_random_steps(120)
+  expect tab.count(css("h2")) > 0
 }

@@ -1,5 +1,6 @@
 // The changes that the player can make to the plant, within what the job allows.
 import widgets/toasts
+import ../rules/floor { Cell }
 import ../rules/layout { Belt, Layout, Slot, Target }
 import ../rules/machines { Kind, Sorter, Tuning }
 import ../rules/sites
@@ -28,6 +29,10 @@ pub fn add(kind: Kind) {
 }
 
 pub fn remove(slot: Slot) { change((edit built) => built.remove(slot)) }
+
+pub fn nudge(slot: Slot, step: Cell) {
+  change((edit built) => built.move(slot, built.machine(slot).at.plus(step)))
+}
 
 pub fn connect(belt: Belt, target: Target) { change((edit built) => built.connect(belt, target)) }
 

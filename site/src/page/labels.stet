@@ -20,8 +20,12 @@ const unit: F32 = 32.0
 // The bale after these has slid out of sight.
 const bales_in_view = 3
 
+pub var shows_tags = true
+
+pub fn show_tags(is_shown: Bool) { @shows_tags = is_shown }
+
 pub view Labels() {
-  live belt_tags = tags.place(game.plan)
+  live belt_tags = if @shows_tags { tags.place(game.plan) } else { [] }
   seen = camera.placement
 
   <div

@@ -3,6 +3,8 @@ import icons { Icon }
 import ../rules/blueprints
 import ../rules/jobs { Job }
 import ./game { Speed }
+import ./keys
+import ./labels
 
 pub view TopBar() {
   <header>
@@ -16,13 +18,20 @@ pub view TopBar() {
       <Icon name={icons.rotate_ccw}/>
       "Start over"
     </button>
-    <div class="segmented end" role="group" aria-label="Speed">
+    <label class="end">
+      <input type="checkbox" role="switch" checked={labels.shows_tags} on.change={labels.show_tags(checked)}/>
+      "Belt tags"
+    </label>
+    <div class="segmented" role="group" aria-label="Speed">
       for speed in Speed.all {
         <button aria-pressed={game.speed == speed} on.click={game.set_speed(speed)}>
           {speed.title}
         </button>
       }
     </div>
+    <button class="ghost icon" aria-label="Help" data-tip="Help" on.click={keys.show_help()}>
+      <Icon name={icons.circle_question_mark}/>
+    </button>
   </header>
 }
 
