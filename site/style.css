@@ -53,7 +53,7 @@ aside [role=tabpanel] { --gap: 0.6rem; }
 aside label { font-size: 0.85rem; }
 
 /* The toolbar. Each button has its machine's paint. */
-main > footer { grid-area: tools; display: flex; flex-wrap: wrap; align-items: center; gap: 0.4rem 1rem; padding: 0.2rem 0.9rem 0.7rem; }
+main > footer { grid-area: tools; display: flex; flex-wrap: wrap; align-items: center; gap: 0.4rem 1rem; padding: 0.5rem 0.9rem; }
 .kinds { display: flex; flex-wrap: wrap; gap: 0.45rem; }
 .kind { height: 2.5rem; border: 0; font-weight: 700; color: #14181f; background: var(--paint); }
 .kind:hover:enabled { filter: brightness(1.12); }
@@ -76,7 +76,7 @@ main > footer { grid-area: tools; display: flex; flex-wrap: wrap; align-items: c
 .advice .link { font-size: inherit; font-weight: 700; color: #ffab4f; }
 
 /* The top bar, and the job. */
-main > header { grid-area: top; display: flex; flex-wrap: wrap; align-items: center; gap: 0.4rem 0.6rem; padding: 0.6rem 0.9rem 0.1rem; }
+main > header { grid-area: top; display: flex; flex-wrap: wrap; align-items: center; gap: 0.4rem 0.6rem; padding: 0.45rem 0.9rem; }
 main > header h1 { margin: 0 0.6rem 0 0; font-size: 1.15rem; }
 main > header select { width: auto; }
 main > header .end { margin-left: auto; }

@@ -12,6 +12,7 @@ import ./heap
 import ./ink
 import ./intake
 import ./marks { Marks }
+import ./pallets
 import ./recent { Recent }
 import ./riders
 import ./scraps
@@ -45,6 +46,7 @@ pub fn draw(
     draw_yard(edit pass, plan, work, lately, pixel)
     belts.draw(edit pass, tiles.ground, travel, pixel)
     sorters.draw_decks(edit pass, housings, seconds, pixel)
+    pallets.draw(edit pass, plan.job.products(), pixel)
     bays.draw_beds(edit pass, pixel)
     scraps.draw(edit pass, riding.low, pixel)
     belts.draw(edit pass, tiles.bridges, travel, pixel)
