@@ -1,6 +1,6 @@
 // The game's state: the job, what's been built for it, and the plant that's running.
-import extra/undo { History }
 import storage
+import extra/undo { History }
 import widgets/toasts
 import ../rules/career { Career }
 import ../rules/design { Design }

@@ -19,7 +19,12 @@ pub view TopBar() {
       "Start over"
     </button>
     <label class="end">
-      <input type="checkbox" role="switch" checked={labels.shows_tags} on.change={labels.show_tags(checked)}/>
+      <input
+        type="checkbox"
+        role="switch"
+        checked={labels.shows_tags}
+        on.change={labels.show_tags(checked)}
+      />
       "Belt tags"
     </label>
     <div class="segmented" role="group" aria-label="Speed">

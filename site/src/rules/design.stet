@@ -2,7 +2,7 @@
 import ./advice { Advice }
 import ./forecast { Forecast }
 import ./jobs { Job }
-import ./layout { Belt, Layout, Target }
+import ./layout { Belt, Layout, Slot, Target }
 import ./materials { Material }
 import ./routes { Route }
 import ./traps
@@ -17,6 +17,12 @@ pub type Design {
   pub readonly gains: List<Advice>,
   pub readonly caught: List<Material>,
 }
+  // Every trap for something in the delivery is flagged, and nothing else is.
+  claim every material: Material {
+    @caught.has(material)
+      == (@job.mix().of(material) > 0
+        and any slot: Slot { traps.is_trapped(@layout, material, slot) })
+  }
 
 pub fn Design.new(job: Job, built: Layout) -> Design {
   laid = routes.lay(built)
@@ -27,7 +33,7 @@ pub fn Design.new(job: Job, built: Layout) -> Design {
     routes: laid,
     forecast: Forecast(built, job.mix()),
     gains: advice.gains(built, job.mix(), job.products()),
-    caught: traps.caught(built).filter(material => job.materials().has(material)),
+    caught: traps.caught(built).filter(material => job.mix().of(material) > 0),
   }
 }
 

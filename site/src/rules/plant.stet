@@ -133,6 +133,13 @@ type Fate = riding(Piece) | pressed(Material) | rejected
 fn Piece.ride(self, layout: Layout, lengths: [Int], edit rng: Rng) -> Fate {
   claim if result is :riding(moved) { moved.material == @material }
 
+  // A piece only goes where its belt leads, and only by an outlet that the trap search knows of.
+  claim match result {
+    :riding(moved) => moved.belt == @belt or is_way_on(layout, self, moved.belt)
+    :pressed(product) => layout.target(@belt) == :press(product)
+    :rejected => (layout.target(@belt) else :heap) == :heap
+  }
+
   target = layout.target(@belt) else return :rejected
   progress = @progress + pace(lengths[@belt.index()])
   if progress < belt_end { return :riding(Piece { ..self, progress }) }
@@ -147,6 +154,12 @@ fn Piece.ride(self, layout: Layout, lengths: [Int], edit rng: Rng) -> Fate {
       :riding(Piece { ..self, belt: :from(slot, outlet), progress: 0, is_astray })
     }
   }
+}
+
+spec fn is_way_on(layout: Layout, piece: Piece, next: Belt) -> Bool {
+  :from(slot, outlet) = next else return false
+  machine = layout.slots[slot] else return false
+  layout.target(piece.belt) == :machine(slot) and machine.sorter.can_send(piece.material, outlet)
 }
 
 // The progress that a piece makes in one tick, on a belt that's this many cells long.

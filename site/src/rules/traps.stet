@@ -18,7 +18,7 @@ spec fn can_leave(built: Layout, material: Material, slot: Slot, steps: Int) -> 
   }
 }
 
-spec fn is_trapped(built: Layout, material: Material, slot: Slot) -> Bool {
+pub spec fn is_trapped(built: Layout, material: Material, slot: Slot) -> Bool {
   built.slots[slot] is not none and every steps: Int { not can_leave(built, material, slot, steps) }
 }
 
@@ -36,6 +36,7 @@ fn has_way_out(built: Layout, material: Material, slot: Slot, is_free: [Bool]) -
 
 // For each slot, whether a piece that enters its machine will stay on the belts for ever.
 pub fn trapped(built: Layout, material: Material) -> List<Bool> {
+  claim terminates
   claim result.size == max_machines
   claim every slot: Slot { result[slot] == is_trapped(built, material, slot) }
 
@@ -44,6 +45,11 @@ pub fn trapped(built: Layout, material: Material) -> List<Bool> {
   loop {
     invariant is_free.size == max_machines and rounds >= 0
     invariant every slot: Slot { is_free[slot] == can_leave(built, material, slot, rounds) }
+    invariant every slot: Slot {
+      if is_free[slot] { has_way_out(built, material, slot, is_free) }
+    }
+
+    decreases max_machines - is_free.count(free => free)
 
     wider = List.filled_by(max_machines, slot => has_way_out(built, material, slot, is_free))
     if wider == is_free { break }

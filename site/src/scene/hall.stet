@@ -41,7 +41,10 @@ fn paint_markings(edit paint: Ink, at: Vec2) {
   wear = 0.3 + noise(at * 1.7) * 0.4
   working_floor = box(at - vec2(17.6, 12.0), vec2(11.4, 11.5), 0.6)
   in_bay = vec2(modulo(at.x, 6.0), modulo(at.y, 6.0)) - vec2(3, 3)
-  corners = max(outline(box(in_bay, vec2(1.75, 1.75), 0.1), 0.05), 1.15 - min(in_bay.x.abs(), in_bay.y.abs()))
+  corners = max(
+    outline(box(in_bay, vec2(1.75, 1.75), 0.1), 0.05),
+    1.15 - min(in_bay.x.abs(), in_bay.y.abs()),
+  )
   paint.fill(max(corners, working_floor), white, wear)
 
   walkway = max(outline(at.x - 6.4, 0.06), stripes(at.y, 1.0, 0.3))
@@ -55,7 +58,11 @@ fn paint_markings(edit paint: Ink, at: Vec2) {
 fn daylight(at: Vec2) -> F32 {
   slanted = vec2(at.x + at.y * 0.35, at.y)
   row = smoothstep(0.25, -0.25, stripes(slanted.x - 3.0, 13.0, 2.2))
-  row * smoothstep(-0.12, 0.12, min(stripes(slanted.y, 3.4, 0.14), stripes(slanted.x - 3.0, 13.0, 0.1)))
+  row * smoothstep(
+    -0.12,
+    0.12,
+    min(stripes(slanted.y, 3.4, 0.14), stripes(slanted.x - 3.0, 13.0, 0.1)),
+  )
 }
 
 // The walls are drawn last, so that bales can slide out of sight under them.
