@@ -35,7 +35,7 @@ aside > * { flex: none; }
 aside p { margin: 0; }
 aside .muted { font-size: 0.8rem; }
 aside table { font-size: 0.85rem; font-variant-numeric: tabular-nums; }
-aside .data-table :is(th, td) { padding: 0.25rem 0.4rem; white-space: nowrap; }
+aside .data-table :is(th, td) { height: auto; padding: 0.3rem 0.4rem; white-space: nowrap; }
 aside td small { display: block; color: var(--muted-foreground); }
 aside h3 { display: flex; justify-content: space-between; align-items: baseline; margin: 0; font-size: 1rem; }
 aside [role=tabpanel] { --gap: 0.6rem; }
@@ -82,6 +82,8 @@ main > header select { width: auto; }
 main > header .end { margin-left: auto; }
 .job { --gap: 0.5rem; }
 .job h2 { margin: 0; font-size: 1.2rem; }
+.orders td small { display: inline; }
+aside .orders.data-table :is(th, td) { padding-inline: 0.2rem; }
 .orders .enough { color: #6fe3a0; }
 .orders .short { color: #ff8f80; }
 .done { padding: 0.5rem 0.7rem; border-radius: var(--radius); color: #8ff0b5; background: #35d98a24; }

@@ -91,6 +91,21 @@ test "the wheel zooms in, and the labels go with the picture" {
   expect tab.bounding_box(name) == before
 }
 
+test "a chute is a hole with a striped rim, and scraps pass out of sight under a bridge" {
+  set_time_limit(3m)
+  tab = open_plant()
+  tab.click("Add blower")
+  tab.type("Send the rest to", "Eddy F")
+  look(tab)
+  expect hues_along(tab, (10.6, 24.44), (11.4, 24.44)).has(:yellow)
+  expect hue_at(tab, 11.0, 24.25) == :black
+
+  // The new belt is empty, and crosses over the paper between the blowers.
+  expect hues_along(tab, (13.8, 9.0), (15.2, 9.0)).has(:white)
+  expect hues_along(tab, (12.75, 9.0), (13.25, 9.0)).all(hue => hue is :black | :gray)
+  expect hue_at(tab, 13.38, 9.0) == :gray
+}
+
 test "a browser with no GPU is told why there's no picture" {
   tab = open_tab("/")
   wait(100ms)

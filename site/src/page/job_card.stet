@@ -86,7 +86,7 @@ view Orders() {
         }
         "purity.share" => <Measure figure={line.purity}/>
         "recovery.share" => <Measure figure={line.recovery}/>
-        else => "{line.bales} of {jobs.bales_per_order}"
+        else => "{line.bales}/{jobs.bales_per_order}"
       }
     }
   </data_table.Table>
@@ -96,7 +96,5 @@ view Measure(figure: Figure) {
   <b class={if figure.is_enough { "enough" } else { "short" }}>
     {words.percent(figure.share)}
   </b>
-  <small>
-    if figure.is_enough { "✓ {figure.needed}%" } else { "needs {figure.needed}%" }
-  </small>
+  <small>" {if figure.is_enough { "≥" } else { "<" }} {figure.needed}"</small>
 }

@@ -9,7 +9,7 @@ test "the first job is done by having a second magnet check the first" {
   tab.click("Take the first job")
 
   // Of each 100 pieces, a magnet picks 32 of steel, 2.8 of paper and 1.5 of plastic.
-  expect tab.texts(css(".orders tbody tr")) == ["Steel 88.1% needs 97% 80.0% ✓ 60% 0 of 3"]
+  expect tab.texts(css(".orders tbody tr")) == ["Steel 88.1% < 97 80.0% ≥ 60 0/3"]
   expect tab.count(css(".bale.bad")) > 0 and tab.count(css(".bale.good")) == 0
 
   tab.click("Add magnet")
@@ -17,7 +17,7 @@ test "the first job is done by having a second magnet check the first" {
   drag(tab, (30.0, 3.0), (21.0, 9.0))
   touch(tab, 21.0, 9.0)
   tab.type("Send what it picks to", "Steel press")
-  expect tab.texts(css(".orders tbody tr")) == ["Steel 98.7% ✓ 97% 64.0% ✓ 60% 0 of 3"]
+  expect tab.texts(css(".orders tbody tr")) == ["Steel 98.7% ≥ 97 64.0% ≥ 60 0/3"]
   expect not tab.is_visible("Job done.")
 
   tab.click("4×")

@@ -37,7 +37,9 @@ pub fn Cell.is_site(self) -> Bool {
   first_site.x <= @x <= last_site.x and first_site.y <= @y <= last_site.y
 }
 
+pub const last_belt_column = 30
+
 // Belts keep to the middle of the floor, clear of the hopper, the heap and the presses.
 pub fn Cell.is_for_belts(self) -> Bool {
-  4 <= @x <= 30 and 0 <= @y < height and @distance(heap) > 3
+  4 <= @x <= last_belt_column and 0 <= @y < height and @distance(heap) > 3
 }

@@ -17,6 +17,7 @@ const side_door_cost = 7
 const crowding_cost = 24
 const crossing_cost = 22
 const tight_turn_cost = 40
+const by_dock_cost = 100
 const overlap_cost = 600
 
 // `across` and `down` count the belts that run through the cell each way. A bend counts as both.
@@ -160,9 +161,10 @@ pub fn Ground.find_chute(self, from: Cell) -> List<Cell> {
       hole = door.cell.plus(headings[heading])
       if not @is_open(hole) { continue }
 
-      // A chute fills its cell as a bend does.
+      // A chute fills its cell as a bend does. One beside the dock would seem to feed a press.
+      misleading = if hole.x == floor.last_belt_column { by_dock_cost } else { 0 }
       cost = door.cost + @cost(door.cell, door.heading, heading) + @cost(hole, 0, 1)
-      stubs.push((cost, [door.behind(), door.cell, hole]))
+      stubs.push((cost + misleading, [door.behind(), door.cell, hole]))
     }
   }
 

@@ -58,3 +58,9 @@ test "machines that face each other are joined by a straight belt" {
   expect lengths(laid)[Belt.from(0, :picked).index()] == 6
   expect lengths(laid)[Belt.from(0, :passed).index()] == 3
 }
+
+test "a chute keeps away from the mouths of the presses" {
+  var built = Layout()
+  _ = built.add(Sorter { kind: :eye }, Cell { x: 27, y: 3 })
+  expect lay(built).all(route => route.cells.all(cell => cell.x < 30))
+}

@@ -11,3 +11,10 @@ test "a piece moves smoothly from one end of its route to the other, and stays o
 
   expect along(route, 3.0) == vec2(2.875, 0.125)
 }
+
+test "a piece that's sent the wrong way is ringed as it comes out, and not for long" {
+  route = Route { belt: :feed, target: :heap, cells: List.filled_by(9, x => Cell { x, y: 0 }) }
+  stray = Piece { number: 1, material: :paper, is_astray: true }
+  expect [2.0, 6.0].map(cells => scrap_on(route, stray, F32(cells)).halo) == [1, 0]
+  expect scrap_on(route, Piece { ..stray, is_astray: false }, 2.0).halo == 0
+}
