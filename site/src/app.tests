@@ -13,6 +13,9 @@ test "the hopper's belt carries a mix, and the belt to the steel press carries s
   to_press = hues_along(tab, (21.0, 3.0), (30.0, 3.0), count: 30)
   expect to_press.has(:red) and to_press.has(:black)
   expect to_press.count(hue => hue is :green | :blue | :white) <= 1
+
+  // The main line runs down the floor, and has plenty of plastic and glass left by here.
+  expect hues_along(tab, (10.0, 16.8), (10.0, 19.2)).count(hue => hue is :blue | :green) >= 3
 }
 
 test "each kind of machine has its color, and gauges that show what it picks" {
@@ -22,6 +25,10 @@ test "each kind of machine has its color, and gauges that show what it picks" {
   machines = [(9.0, 3.0), (9.0, 9.0), (10.0, 15.0), (11.0, 21.0), (18.0, 21.0)]
   expect machines.map(((x, y)) => hue_at(tab, x - 1.36, y))
     == [:red, :white, :yellow, :blue, :green]
+
+  // The magnet's horseshoe, and the white of the eye.
+  expect hue_at(tab, 19.0, 2.52) == :red
+  expect hues_along(tab, (10.5, 20.86), (11.5, 20.86)).count(hue => hue == :white) >= 4
 
   // Halfway up the gauges, only those of the materials that are mostly picked are lit.
   expect hues_along(tab, (8.0, 4.03), (10.0, 4.03), count: 6)
@@ -39,6 +46,9 @@ test "each press has bales of its own material beside it" {
     expect hue_at(tab, 30.8, y) == hue
     expect hues_along(tab, (34.4, y - 1.4), (35.4, y + 1.4)).count(seen => seen == hue) >= 8
   }
+
+  // The next bale grows from the far side of the chamber.
+  expect hues_along(tab, (33.44, 0.5), (33.44, 3.5)).count(hue => hue == :red) >= 15
 }
 
 test "mixed rubbish rides up to the hopper, and the heap is mostly grit" {
@@ -56,6 +66,12 @@ test "every machine is named, and every belt is tagged with its purity and load"
   set_time_limit(3m)
   tab = open_plant()
   expect tab.texts(css(".name"))[..3] == ["Magnet A", "Magnet B", "Blower C"]
+
+  name = tab.bounding_box(css(".name", text: "Eye J"))
+  (x, y) = probes.on_canvas(tab, 25.92, 19.84)
+  top = tab.bounding_box(css("canvas")).y
+  expect (name.x + name.width / 2.0 - x).abs() < 2.0
+  expect (name.y + name.height / 2.0 - top - y).abs() < 2.0
 
   // The hopper's belt is 24% paper, and carries all 80 pieces a second.
   expect tab.count(css(".tag")) == 23

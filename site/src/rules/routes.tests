@@ -64,3 +64,15 @@ test "a chute keeps away from the mouths of the presses" {
   _ = built.add(Sorter { kind: :eye }, Cell { x: 27, y: 3 })
   expect lay(built).all(route => route.cells.all(cell => cell.x < 30))
 }
+
+test "belts find a way wherever the machines are put" (places: List<(u8, u8, u8)>) {
+  var built = Layout()
+  for (x, y, next) in places {
+    at = Cell { x: 8 + Int(x) % 20, y: 3 + Int(y) % 19 }
+    slot = built.add(Sorter { kind: :eye }, at) catch _ { continue }
+    built.connect(:from(slot, :picked), :machine(Int(next) % (slot + 1)))
+    built.connect(:feed, :machine(slot))
+  }
+
+  expect_sound(built)
+}
