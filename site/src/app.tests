@@ -76,6 +76,9 @@ test "every machine is named, and every belt is tagged with its purity and load"
   // The hopper's belt is 24% paper, and carries all 80 pieces a second.
   expect tab.count(css(".tag")) == 23
   expect tab.texts(css(".tag")).has("24% 80/s")
+
+  // The second magnet's belt to the press has 13.6 pieces of steel a second, less the 12% lost.
+  expect tab.texts(css(".tag")).has("99% 12/s")
   expect tab.count(css(".bale.of-steel")) == 3
 
   tab.click("Belt tags")

@@ -57,7 +57,7 @@ pub view Labels() {
   </div>
 }
 
-pub view Label(at: Vec2, children: view(), ...span) {
+view Label(at: Vec2, children: view(), ...span) {
   <span style.left="{at.x * unit}px" style.top="{at.y * unit}px" ...>children()</span>
 }
 

@@ -3,7 +3,7 @@ import ../rules/forecast { Stream }
 import ../rules/layout { Belt, Layout, Slot, Target }
 import ../rules/materials { Material }
 
-pub fn letter(slot: Slot) -> Text { "{Char(u8(65 + slot))}" }
+fn letter(slot: Slot) -> Text { "{Char(u8(65 + slot))}" }
 
 // Such as "Magnet B".
 pub fn machine(built: Layout, slot: Slot) -> Text {

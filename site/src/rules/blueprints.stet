@@ -39,7 +39,7 @@ fn showpiece() -> List<Machine> {
   ]
 }
 
-pub fn place(
+fn place(
   kind: Kind,
   x: Int,
   y: Int,

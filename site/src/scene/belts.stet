@@ -109,7 +109,7 @@ fn Tile.color_at(self, place: Vec2, travel: F32, pixel: F32) -> Rgba {
 }
 
 // A hole in the floor, with a striped rim.
-pub fn paint_chute(edit paint: Ink, at: Vec2) {
+fn paint_chute(edit paint: Ink, at: Vec2) {
   rim = box(at, vec2(0.5, 0.5), 0.12)
   paint.fill(rim, ink.hazard)
   paint.fill(max(rim, stripes(at.x + at.y, 0.34, 0.085)), ink.dark)

@@ -57,7 +57,7 @@ fn Dock.add_pieces(edit self, pieces: [Material], product: Material, at: Vec2, n
 }
 
 // A bale is packed a column at a time, from its far side back toward the ram.
-pub fn place_in_bale(k: Int) -> Vec2 {
+fn place_in_bale(k: Int) -> Vec2 {
   vec2(F32(columns - 1) / 2.0 - F32(k / rows), F32(k % rows) - F32(rows - 1) / 2.0) * piece_pitch
 }
 

@@ -10,7 +10,7 @@ import ./ink { Ink, box, center, circle }
 import ./scraps
 import ./works
 
-pub const half_size = vec2(1.52, 1.52)
+const half_size = vec2(1.52, 1.52)
 
 // `picks` has the chance that each material is picked out, from 0.0 to 1.0.
 pub data Housing { at: Vec2, kind: Kind, tuning: u32, picks: [F32; materials.material_count] }
