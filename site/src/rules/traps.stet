@@ -43,7 +43,6 @@ pub fn trapped(built: Layout, material: Material) -> List<Bool> {
   // Freedom spreads back from the exits, by one machine in each round.
   var is_free = List.filled(max_machines, false), rounds = 0
   loop {
-    invariant is_free.size == max_machines and rounds >= 0
     invariant every slot: Slot { is_free[slot] == can_leave(built, material, slot, rounds) }
     invariant every slot: Slot {
       if is_free[slot] { has_way_out(built, material, slot, is_free) }
@@ -82,9 +81,6 @@ proof fn longer_ways_add_nothing(built: Layout, material: Material, is_free: [Bo
   decreases max(steps, 0)
 
   if steps > 0 { longer_ways_add_nothing(built, material, is_free, steps - 1) }
-  prove every slot: Slot {
-    if can_leave(built, material, slot, steps) { has_way_out(built, material, slot, is_free) }
-  }
 }
 
 // The materials that are caught somewhere in the layout.
