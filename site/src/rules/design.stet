@@ -4,6 +4,7 @@ import ./forecast { Forecast }
 import ./jobs { Job }
 import ./layout { Belt, Layout, Slot, Target }
 import ./materials { Material }
+import ./plant { Lengths }
 import ./routes { Route }
 import ./traps
 
@@ -12,7 +13,7 @@ pub type Design {
   pub readonly job: Job,
   pub readonly layout: Layout,
   pub readonly routes: List<Route>,
-  pub readonly lengths: List<Int>,
+  pub readonly lengths: Lengths,
   pub readonly forecast: Forecast,
   pub readonly gains: List<Advice>,
   pub readonly caught: List<Material>,

@@ -9,7 +9,8 @@ import ./materials { Material, Tally }
 pub const ticks_per_second = 80
 pub const ticks_per_cell = 20
 
-// A belt is full when it carries this many pieces a second. The hopper waits while any belt is.
+// A belt is full when it carries this many pieces a second. The hopper waits while any belt is, but
+// no belt ever stops, so those that lead to a full one can take it well past this.
 pub const belt_capacity = 120
 
 // However the belts are laid out, the hopper also waits while this many pieces are on them.
@@ -43,7 +44,7 @@ pub type Plant {
     @fed.of(material)
       == count_of(@pieces, material) + count_baled(@presses, material) + @heap.of(material)
   }
-  claim @pieces.size <= max_pieces
+  claim @pieces.size <= 8000
   claim @presses.size == materials.material_count
 
 spec fn count_of(pieces: [Piece], material: Material) -> Int {
@@ -72,12 +73,29 @@ pub fn Plant.in_bales(self, material: Material) -> Int {
 
 pub fn Plant.press(self, material: Material) -> read Press { @presses[Int(material)] }
 
-// Here and below, `lengths` has each belt's length in cells, by its index.
-pub fn Plant.has_room(self, lengths: [Int]) -> Bool {
-  claim if result { @pieces.size < max_pieces }
+// Each belt's length in cells, by its index.
+pub type Lengths = List<Int> where it.size == layout.belt_count
+
+// A belt runs at four cells a second, so 120 pieces a second is 30 to a cell.
+pub spec fn is_backed_up(pieces: [Piece], lengths: Lengths) -> Bool {
+  pieces.size >= 8000 or any piece in pieces {
+    count_on(pieces, piece.belt.index()) >= 30 * lengths[piece.belt.index()]
+  }
+}
+
+spec fn count_on(pieces: [Piece], belt_index: Int) -> Int {
+  pieces.count(piece => piece.belt.index() == belt_index)
+}
+
+pub fn Plant.has_room(self, lengths: Lengths) -> Bool {
+  claim result == not is_backed_up(@pieces, lengths)
 
   var room = lengths.map(cells => cells * ticks_per_cell * belt_capacity / ticks_per_second)
-  for piece in @pieces {
+  for at, piece in @pieces {
+    invariant room.size == lengths.size
+    invariant every k in 0..room.size { room[k] == 30 * lengths[k] - count_on(@pieces[..at], k) }
+    invariant every seen in @pieces[..at] { room[seen.belt.index()] > 0 }
+
     room[piece.belt.index()] -= 1
     if room[piece.belt.index()] <= 0 { return false }
   }
@@ -86,9 +104,10 @@ pub fn Plant.has_room(self, lengths: [Int]) -> Bool {
 }
 
 // Puts a piece on the hopper's belt, and returns false if there's no room for it.
-pub fn Plant.feed(edit self, material: Material, lengths: [Int]) -> Bool {
-  claim result == old @has_room(lengths)
+pub fn Plant.feed(edit self, material: Material, lengths: Lengths) -> Bool {
+  claim result == not is_backed_up(old @pieces, lengths)
   claim @fed.of(material) == old @fed.of(material) + (if result { 1 } else { 0 })
+  claim @pieces.size == old @pieces.size + (if result { 1 } else { 0 })
 
   if not @has_room(lengths) { return false }
   @pieces.push(Piece { number: @fed.total(), material })
@@ -97,8 +116,8 @@ pub fn Plant.feed(edit self, material: Material, lengths: [Int]) -> Bool {
 }
 
 // Moves every piece on by one tick.
-pub fn Plant.tick(edit self, layout: Layout, lengths: [Int], edit rng: Rng) -> Output {
-  claim @fed == old @fed
+pub fn Plant.tick(edit self, layout: Layout, lengths: Lengths, edit rng: Rng) -> Output {
+  claim @fed == old @fed and @pieces.size <= old @pieces.size
 
   var output = Output {}, riding = List<Piece>()
   for at, piece in @pieces {
@@ -130,7 +149,7 @@ pub fn Plant.tick(edit self, layout: Layout, lengths: [Int], edit rng: Rng) -> O
 type Fate = riding(Piece) | pressed(Material) | rejected
 
 // A piece whose belt has been taken away is swept onto the heap.
-fn Piece.ride(self, layout: Layout, lengths: [Int], edit rng: Rng) -> Fate {
+fn Piece.ride(self, layout: Layout, lengths: Lengths, edit rng: Rng) -> Fate {
   claim if result is :riding(moved) { moved.material == @material }
 
   // A piece only goes where its belt leads, and only by an outlet that the trap search knows of.

@@ -33,6 +33,13 @@ test "a magnet misses about a fifth of the steel, and those pieces are astray" {
   expect plant.pieces.all(piece => piece.is_astray == (piece.belt == :from(0, :passed)))
 }
 
+test "a belt is full at 30 pieces to a cell, and all the belts at 8,000 however long they are" {
+  (cells, most) = each((1, 30), (5, 150), (300, 8000))
+  var plant = Plant()
+  while plant.feed(:paper, List.filled(layout.belt_count, cells)) {}
+  expect plant.pieces.size == most
+}
+
 test "the hopper waits once a loop is full, and goes on when the loop is opened" {
   var plant = Plant()
   var built = wired([Stage { kind: :magnet, passed: :machine(0) }])

@@ -17,6 +17,11 @@ pub type Shift {
 pub fn Shift.new(seed: Int) -> Shift { Shift { rng: random.new(seed) } }
 
 pub fn Shift.tick(edit self, plan: Design) -> Output {
+  // The hopper waits just while a belt is full, and until it goes on, the belts gain no pieces.
+  claim @is_hopper_waiting == plant.is_backed_up(old @plant.pieces, plan.lengths)
+  claim @plant.fed.counts.sum() == old @plant.fed.counts.sum() + Int(not @is_hopper_waiting)
+  claim if @is_hopper_waiting { @plant.pieces.size <= old @plant.pieces.size }
+
   mix = plan.job.mix()
   material = mix.pick(@rng.below(mix.total()))
   @is_hopper_waiting = not @plant.feed(material, plan.lengths)

@@ -57,6 +57,42 @@ test "the roundabout is flagged before it starts, and later fills with glass" {
   expect shift.plant.on_belts(:glass) == shift.plant.fed.of(:glass)
 }
 
+// What a belt holds, as the pieces a second that pass along it at four cells a second.
+fn load_on(shift: Shift, plan: Design, belt: layout.Belt) -> Int {
+  shift.plant.pieces.count(piece => piece.belt == belt) * 4 / plan.lengths[belt.index()]
+}
+
+test "the roundabout's loop goes on to about twice full, with what was already on its way" {
+  plan = Design(:roundabout, blueprints.first_layout(:roundabout))
+  var shift = Shift(each(0..4)), peak = 0
+  for _ in 0..90 * plant.ticks_per_second {
+    before = load_on(shift, plan, :from(0, :passed))
+    _ = shift.tick(plan)
+    expect shift.is_hopper_waiting == (before >= 120)
+    peak = max(peak, load_on(shift, plan, :from(0, :passed)))
+  }
+
+  expect 220 <= peak <= 260
+  expect 120 <= load_on(shift, plan, :from(0, :passed)) <= 160
+}
+
+test "a layout never holds more than it would with every belt just full" (stages: List<Stage>) {
+  // Nothing can leave this plant, so it has to fill.
+  closed = stages[..min(stages.size, 2)].map(stage => Stage {
+    ..stage,
+    picked: if stage.picked is :machine(_) { stage.picked } else { :machine(0) },
+    passed: if stage.passed is :machine(_) { stage.passed } else { :machine(1) },
+  })
+
+  if closed.is_empty() { return }
+
+  plan = Design(:open_floor, wired(closed))
+  var shift = Shift(1)
+  run(edit shift, plan, 25)
+  expect shift.plant.pieces.size == shift.plant.fed.total() < 25 * plant.ticks_per_second
+  expect shift.plant.pieces.size <= plan.routes.sum(route => 30 * route.length())
+}
+
 test "a trap isn't flagged for a material that the job doesn't have" {
   expect Design(:tins, blueprints.first_layout(:roundabout)).caught == []
 }
