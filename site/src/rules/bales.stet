@@ -34,6 +34,7 @@ pub type Press {
   shipped: Tally = Tally {},
 }
   claim @loose.size < bale_size and @dock.size <= dock_size
+  claim every bale in @dock { bale.material == @material }
 
 pub fn Press.new(material: Material) -> Press { Press { material } }
 
@@ -63,8 +64,10 @@ pub fn Press.add(edit self, piece: Material) -> Bale? {
 
   claim (result is none) == (old @loose.size + 1 < bale_size)
   claim if result is some(bale) {
-    bale.pieces == old @loose + [piece] and bale.material == @material
+    bale.pieces == old @loose + [piece] and bale.material == @material and @dock.last() == bale
   }
+
+  claim @bales_made == old @bales_made + Int(result is not none) and @material == old @material
 
   @loose.push(piece)
   if @loose.size < bale_size { return none }
@@ -80,6 +83,7 @@ fn Press.ship_oldest(edit self) {
   require not @dock.is_empty()
   claim every material: Material { held(self, material) == held(old self, material) }
   claim @dock == old @dock[1..] and @loose == old @loose and @material == old @material
+  claim @bales_made == old @bales_made
 
   @shipped.add_all(@dock[0].pieces)
   _ = @dock.remove(0)

@@ -73,6 +73,10 @@ pub fn Sorter.sort(self, material: Material, roll: Roll) -> Outlet {
   // A piece never takes a way that the machine's table rules out.
   claim @can_send(material, result)
 
+  // The rolls that send it the wrong way are a run at one end, just as long as its error rate.
+  spec from_end = if right_outlet(@kind, material) == :picked { certain - 1 - roll } else { roll }
+  claim (result != right_outlet(@kind, material)) == (from_end < @error_rate(material))
+
   if roll < @chance(material, :picked) { :picked } else { :passed }
 }
 

@@ -15,6 +15,8 @@ pub Material is Json
 pub const material_count = 6
 
 pub fn count(pieces: [Material], material: Material) -> Int {
+  claim result == pieces.count_of(material)
+
   pieces.count(piece => piece == material)
 }
 

@@ -1,8 +1,8 @@
 // The running plant: every piece that has been fed in, and where it is now.
 import random { Rng }
 import ./bales { Bale, Press }
-import ./layout { Belt, Layout, Target }
-import ./machines { Roll }
+import ./layout { Belt, Layout, Slot, Target }
+import ./machines { Outlet, Sorter }
 import ./materials { Material, Tally }
 
 // The hopper feeds one piece at each tick.
@@ -46,6 +46,7 @@ pub type Plant {
   }
   claim @pieces.size <= 8000
   claim @presses.size == materials.material_count
+  claim every material: Material { @presses[Int(material)].material == material }
 
 spec fn count_of(pieces: [Piece], material: Material) -> Int {
   pieces.count(piece => piece.material == material)
@@ -119,6 +120,30 @@ pub fn Plant.feed(edit self, material: Material, lengths: Lengths) -> Bool {
 pub fn Plant.tick(edit self, layout: Layout, lengths: Lengths, edit rng: Rng) -> Output {
   claim @fed == old @fed and @pieces.size <= old @pieces.size
 
+  // Each press, and the heap, gains just the pieces that reach the end of a belt that leads to it.
+  claim every product: Material {
+    every material: Material {
+      bales.held(@presses[Int(product)], material)
+        == bales.held(old @presses[Int(product)], material)
+          + count_arriving(old @pieces, material, :press(product), layout, lengths)
+    }
+  }
+
+  claim every material: Material {
+    @heap.of(material)
+      == old @heap.of(material) + count_arriving(old @pieces, material, :heap, layout, lengths)
+  }
+
+  // The output has as many bales and rejects as were made.
+  claim every product: Material {
+    result.bales.count(bale => bale.material == product)
+      == @presses[Int(product)].bales_made - old @presses[Int(product)].bales_made
+  }
+
+  claim every material: Material {
+    result.rejects.count_of(material) == @heap.of(material) - old @heap.of(material)
+  }
+
   var output = Output {}, riding = List<Piece>()
   for at, piece in @pieces {
     invariant riding.size <= at and @presses.size == materials.material_count
@@ -128,6 +153,19 @@ pub fn Plant.tick(edit self, layout: Layout, lengths: Lengths, edit rng: Rng) ->
           + count_of(@pieces[at..], material)
           + count_baled(@presses, material)
           + @heap.of(material)
+    }
+
+    invariant every product: Material {
+      every material: Material {
+        bales.held(@presses[Int(product)], material)
+          == bales.held(old @presses[Int(product)], material)
+            + count_arriving(@pieces[..at], material, :press(product), layout, lengths)
+      }
+    }
+
+    invariant every material: Material {
+      @heap.of(material)
+        == old @heap.of(material) + count_arriving(@pieces[..at], material, :heap, layout, lengths)
     }
 
     match piece.ride(layout, lengths, edit rng) {
@@ -152,11 +190,24 @@ type Fate = riding(Piece) | pressed(Material) | rejected
 fn Piece.ride(self, layout: Layout, lengths: Lengths, edit rng: Rng) -> Fate {
   claim if result is :riding(moved) { moved.material == @material }
 
-  // A piece only goes where its belt leads, and only by an outlet that the trap search knows of.
-  claim match result {
-    :riding(moved) => moved.belt == @belt or is_way_on(layout, self, moved.belt)
-    :pressed(product) => layout.target(@belt) == :press(product)
-    :rejected => (layout.target(@belt) else :heap) == :heap
+  // A piece moves on until it reaches the end of its belt, and then goes where that leads.
+  claim match arrival(self, layout, lengths) {
+    none => result == :riding(Piece { ..self, progress: @progress + pace(lengths[@belt.index()]) })
+    some(:machine(slot)) => result is :riding(moved) and is_way_on(layout, slot, moved)
+    some(:press(product)) => result == :pressed(product)
+    some(:heap) => result == :rejected
+  }
+
+  // What sorts it is that machine as it stands, with its tune-ups, and the roll is a fresh one.
+  claim before Sorter.sort(sorter, material, roll) {
+    layout.target(@belt) is some(:machine(slot))
+      and layout.slots[slot]?.sorter == sorter
+      and material == @material
+      and last Rng.below(_, 10_000) returned roll
+  }
+
+  claim if result is :riding(moved) and arrival(self, layout, lengths) is some(:machine(_)) {
+    moved.belt is :from(_, outlet) and Sorter.sort returned outlet
   }
 
   target = layout.target(@belt) else return :rejected
@@ -175,10 +226,29 @@ fn Piece.ride(self, layout: Layout, lengths: Lengths, edit rng: Rng) -> Fate {
   }
 }
 
-spec fn is_way_on(layout: Layout, piece: Piece, next: Belt) -> Bool {
-  :from(slot, outlet) = next else return false
+// What a piece reaches during this tick, or none if it's still on its way.
+spec fn arrival(piece: Piece, layout: Layout, lengths: Lengths) -> Target? {
+  target = layout.target(piece.belt) else return :heap
+  if piece.progress + pace(lengths[piece.belt.index()]) >= belt_end { target } else { none }
+}
+
+spec fn count_arriving(
+  pieces: [Piece],
+  material: Material,
+  target: Target,
+  layout: Layout,
+  lengths: Lengths,
+) -> Int {
+  pieces.count(piece => piece.material == material and arrival(piece, layout, lengths) == target)
+}
+
+// Whether a piece is at the start of one of this machine's belts, and one that the trap search
+// knows its material can take.
+spec fn is_way_on(layout: Layout, slot: Slot, piece: Piece) -> Bool {
   machine = layout.slots[slot] else return false
-  layout.target(piece.belt) == :machine(slot) and machine.sorter.can_send(piece.material, outlet)
+  piece.progress == 0 and any outlet: Outlet {
+    piece.belt == :from(slot, outlet) and machine.sorter.can_send(piece.material, outlet)
+  }
 }
 
 // The progress that a piece makes in one tick, on a belt that's this many cells long.

@@ -33,6 +33,25 @@ test "a magnet misses about a fifth of the steel, and those pieces are astray" {
   expect plant.pieces.all(piece => piece.is_astray == (piece.belt == :from(0, :passed)))
 }
 
+test "every machine errs as often as its table says, with each number of tune-ups" {
+  sorter = Sorter { kind: each(machines.Kind.all), tuning: each(0, 1, 2) }
+  built = wired([Stage { kind: sorter.kind, tuning: sorter.tuning, picked: :press(:steel) }])
+  short = List.filled(layout.belt_count, 1)
+  var plant = Plant(), rng = random.new(3)
+  for k in 0..6 * 3000 + 40 {
+    if k < 6 * 3000 { expect plant.feed(Material.all[k % 6], short) }
+    _ = plant.tick(built, short, edit rng)
+  }
+
+  expect plant.pieces.is_empty()
+  for material in Material.all {
+    should_be_picked = machines.right_outlet(sorter.kind, material) == :picked
+    wrong = if should_be_picked { plant.heap.of(material) } else { plant.in_bales(material) }
+    expected = 3000.0 * F64(sorter.error_rate(material)) / 10_000.0
+    expect (F64(wrong) - expected).abs() <= 4.0 * expected.sqrt()
+  }
+}
+
 test "a belt is full at 30 pieces to a cell, and all the belts at 8,000 however long they are" {
   (cells, most) = each((1, 30), (5, 150), (300, 8000))
   var plant = Plant()
