@@ -1,9 +1,23 @@
 // Helpers for the tests that look at the page. Places are in cells of the floor.
+import json
 import test_tabs { BrowserTab, TestColor, css, open_blank_tab, wait }
+import ./rules/career { Career }
+import ./rules/jobs { Job }
+import ./rules/layout { Layout }
 
 // Drawing is slow without a real GPU, so it's off until a test wants to look.
-pub fn open_plant() -> BrowserTab {
+pub fn open_plant() -> BrowserTab { start(open_blank_tab()) }
+
+// Opens the page for a player who left this layout in this job.
+pub fn open_job(job: Job, built: Layout) -> BrowserTab {
+  var career = Career()
+  career.keep(job, built)
   tab = open_blank_tab()
+  tab.store(:local, "career", json.encode(career))
+  start(tab)
+}
+
+fn start(tab: BrowserTab) -> BrowserTab {
   tab.add_gpu()
   tab.resize(1280, 800)
   tab.set_frame_rate(5)

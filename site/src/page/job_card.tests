@@ -1,5 +1,6 @@
 import test_tabs { css, open_tab, wait }
-import ../probes { drag, hues_along, look, open_plant, touch }
+import ../probes { drag, hues_along, look, open_job, open_plant, touch }
+import ../rules/samples
 
 with test_tabs
 
@@ -26,6 +27,27 @@ test "the first job is done by having a second magnet check the first" {
   expect tab.texts(css("header option"))[1..3] == ["1. Second opinion ✓", "2. Waste not"]
   tab.click("Next job")
   expect tab.texts(css("h2")) == ["Waste not"] and tab.is_disabled("Undo")
+}
+
+test "a job with two orders isn't done while only one of them is filled" {
+  set_time_limit(3m)
+
+  // This would do the job, but its aluminium goes on the heap.
+  var built = samples.solution(:flat_cans)
+  built.connect(:from(1, :picked), :heap)
+  tab = open_job(:flat_cans, built)
+  tab.click("4×")
+  wait(4s)
+  expect tab.texts(css(".orders tbody tr"))
+    == ["Paper 98.7% ≥ 96 98.4% ≥ 90 3/3", "Aluminium 0.0% < 96 0.0% < 90 0/3"]
+  expect tab.has_text(css(".job"), "Bales count once both figures are good.")
+  expect tab.count(css(".done")) == 0 and tab.texts(css("header option"))[4] == "4. Flat cans"
+
+  touch(tab, 14.0, 3.0)
+  tab.type("Send what it picks to", "Aluminium press")
+  expect tab.has_text(css(".job"), "The figures are good.")
+  wait(15s)
+  expect tab.count(css(".done")) == 1 and tab.texts(css("header option"))[4] == "4. Flat cans ✓"
 }
 
 test "the roundabout's loop glows red before a piece has been fed" {

@@ -49,7 +49,16 @@ pub fn Job.materials(self) -> List<Material> {
   Material.all.filter(material => @mix().of(material) > 0)
 }
 
+// Each material is ordered once at most, so its count of bales belongs to one order.
+pub spec fn are_distinct(orders: [Order]) -> Bool {
+  every later in 0..orders.size {
+    every earlier in 0..later { orders[earlier].material != orders[later].material }
+  }
+}
+
 pub fn Job.orders(self) -> List<Order> {
+  claim are_distinct(result)
+
   match self {
     :open_floor => []
     :tins => orders_for([:steel], 97, 60)

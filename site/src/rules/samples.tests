@@ -1,5 +1,6 @@
 // Layouts for the other tests.
 import ./floor { Cell }
+import ./jobs { Job }
 import ./layout { Layout, Machine, Target }
 import ./machines { Kind, Sorter, Tuning }
 
@@ -26,4 +27,54 @@ fn within(target: Target, count: Int) -> Target {
     :press(:grit) => :heap
     else => target
   }
+}
+
+fn stage(kind: Kind, picked: Target, passed: Target, tuning: Tuning = 0) -> Stage {
+  Stage { kind, picked, passed, tuning }
+}
+
+// A layout that meets all of the job's orders.
+pub fn solution(job: Job) -> Layout {
+  wired(match job {
+    :open_floor => []
+    :tins => [stage(:magnet, :machine(1), :heap), stage(:magnet, :press(:steel), :heap)]
+    :thrift => [
+      stage(:magnet, :machine(1), :machine(2)),
+      stage(:magnet, :press(:steel), :machine(0)),
+      stage(:magnet, :machine(1), :heap),
+    ]
+    :roundabout => [
+      stage(:magnet, :machine(4), :machine(1)),
+      stage(:eye, :press(:glass), :machine(2)),
+      stage(:magnet, :machine(4), :machine(3)),
+      stage(:eye, :machine(0), :heap),
+      stage(:magnet, :press(:steel), :machine(2)),
+    ]
+    :flat_cans => [
+      stage(:blower, :machine(3), :machine(4), tuning: 1),
+      stage(:eddy, :press(:aluminium), :machine(2)),
+      stage(:eddy, :machine(4), :heap),
+      stage(:blower, :press(:paper), :machine(0)),
+      stage(:blower, :machine(0), :machine(1)),
+    ]
+    :clear => [
+      stage(:eye, :machine(1), :heap, tuning: 2),
+      stage(:screen, :machine(3), :machine(2)),
+      stage(:screen, :machine(1), :machine(4)),
+      stage(:screen, :press(:glass), :machine(1)),
+      stage(:screen, :machine(1), :press(:plastic)),
+    ]
+    :monday => [
+      stage(:eye, :machine(9), :machine(2)),
+      stage(:magnet, :press(:steel), :machine(3), tuning: 1),
+      stage(:blower, :machine(7), :machine(1), tuning: 1),
+      stage(:eddy, :press(:aluminium), :machine(4), tuning: 1),
+      stage(:eye, :machine(5), :heap, tuning: 1),
+      stage(:screen, :machine(6), :machine(8)),
+      stage(:screen, :press(:glass), :machine(3)),
+      stage(:eddy, :machine(0), :press(:paper)),
+      stage(:screen, :machine(3), :press(:plastic)),
+      stage(:eye, :machine(5), :machine(0)),
+    ]
+  })
 }

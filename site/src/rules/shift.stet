@@ -2,8 +2,9 @@
 import random { Rng }
 import ./bales { Bale }
 import ./design { Design }
+import ./forecast { Forecast }
 import ./jobs { Job, Order }
-import ./materials { Tally }
+import ./materials { Material, Tally }
 import ./plant { Output, Plant }
 
 // `accepted` counts the bales that have gone toward each order.
@@ -13,6 +14,10 @@ pub type Shift {
   pub readonly is_hopper_waiting: Bool = false,
   rng: Rng,
 }
+  // No order is credited with more bales than it asks for, or than its press has made.
+  claim every material: Material {
+    0 <= @accepted.of(material) <= min(3, @plant.press(material).bales_made)
+  }
 
 pub fn Shift.new(seed: Int) -> Shift { Shift { rng: random.new(seed) } }
 
@@ -22,22 +27,63 @@ pub fn Shift.tick(edit self, plan: Design) -> Output {
   claim @plant.fed.counts.sum() == old @plant.fed.counts.sum() + Int(not @is_hopper_waiting)
   claim if @is_hopper_waiting { @plant.pieces.size <= old @plant.pieces.size }
 
+  claim every order in plan.job.orders() {
+    @accepted.of(order.material) == due(order, old @accepted, plan.forecast, result.bales)
+  }
+
   mix = plan.job.mix()
   material = mix.pick(@rng.below(mix.total()))
   @is_hopper_waiting = not @plant.feed(material, plan.lengths)
   output = @plant.tick(plan.layout, plan.lengths, edit @rng)
-  for order in plan.job.orders() { @judge(order, order.is_met_by(plan.forecast), output.bales) }
+  judge_all(edit @accepted, plan.job.orders(), plan.forecast, output.bales)
   output
 }
 
+// An order gains the new bales that it accepts, up to three, if the forecast meets both its
+// figures.
+spec fn due(order: Order, before: Tally, expected: Forecast, pressed: [Bale]) -> Int {
+  if not (order.is_pure_enough(expected) and order.recovers_enough(expected)) { return 0 }
+  min(3, before.of(order.material) + pressed.count(bale => order.accepts(bale)))
+}
+
+fn judge_all(edit accepted: Tally, orders: [Order], expected: Forecast, pressed: [Bale]) {
+  proved require jobs.are_distinct(orders)
+  proved require every material: Material { 0 <= accepted.of(material) <= 3 }
+  claim every order in orders {
+    accepted.of(order.material) == due(order, old accepted, expected, pressed)
+  }
+
+  claim every material: Material {
+    spec made = pressed.count(bale => bale.material == material)
+    0 <= accepted.of(material) <= min(3, old accepted.of(material) + made)
+  }
+
+  for at, order in orders {
+    invariant every k, other in orders {
+      accepted.of(other.material)
+        == if k < at {
+          due(other, old accepted, expected, pressed)
+        } else {
+          old accepted.of(other.material)
+        }
+    }
+
+    judge(edit accepted, order, order.is_met_by(expected), pressed)
+  }
+}
+
 // An order starts again if the layout stops meeting it, so one plant has to fill them all.
-fn Shift.judge(edit self, order: Order, is_met: Bool, pressed: [Bale]) {
-  edit count = @accepted.counts[Int(order.material)]
+fn judge(edit accepted: Tally, order: Order, is_met: Bool, pressed: [Bale]) {
+  edit count = accepted.counts[Int(order.material)]
   good = pressed.count(bale => order.accepts(bale))
   count = if is_met { min(count + good, jobs.bales_per_order) } else { 0 }
 }
 
 pub fn Shift.has_finished(self, job: Job) -> Bool {
+  // A job is done just when every one of its presses has filled its order.
+  claim result
+    == (job != :open_floor and every product in job.products() { @accepted.of(product) >= 3 })
+
   orders = job.orders()
   not orders.is_empty()
     and orders.all(order => @accepted.of(order.material) == jobs.bales_per_order)

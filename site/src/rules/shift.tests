@@ -1,6 +1,6 @@
 import ./blueprints
 import ./layout { Layout }
-import ./samples { Stage, wired }
+import ./samples { Stage, solution, wired }
 
 fn run(edit shift: Shift, plan: Design, seconds: Int) {
   for _ in 0..seconds * plant.ticks_per_second { _ = shift.tick(plan) }
@@ -25,6 +25,24 @@ test "two magnets in a row finish the first job, and taking one away starts the 
   expect shift.accepted.total() == 0
 }
 
+test "each job is done with the third good bale of its last order, and no sooner" {
+  set_time_limit(2m)
+  job = each(Job.all.filter(other => other != :open_floor))
+  plan = Design(job, solution(job))
+  var shift = Shift(1), good = Tally {}
+  while not job.products().all(product => good.of(product) >= 3) {
+    expect not shift.has_finished(job)
+    expect shift.plant.fed.total() < 180 * plant.ticks_per_second
+    for bale in shift.tick(plan).bales {
+      order = job.orders().first_where(wanted => wanted.material == bale.material)
+        else panic("nobody ordered that")
+      if materials.count(bale.pieces, bale.material) >= 2 * order.purity { good.add(bale.material) }
+    }
+  }
+
+  expect shift.has_finished(job)
+}
+
 test "pure bales don't count while too much is being thrown away" {
   var shift = Shift(1)
   run(edit shift, Design(:thrift, cascade()), 60)
@@ -34,13 +52,13 @@ test "pure bales don't count while too much is being thrown away" {
 
 test "a bale with six strays passes an order for 97%, and one with seven doesn't" {
   strays = each(6, 7)
-  var press = bales.Press(:steel), shift = Shift(1)
+  var press = bales.Press(:steel), accepted = Tally {}
   for k in 0..bales.bale_size {
     _ = press.add(if k < strays { :paper } else { :steel })
   }
 
-  shift.judge(Order { material: :steel, purity: 97, recovery: 0 }, true, press.dock)
-  expect shift.accepted.of(:steel) == 7 - strays
+  judge(edit accepted, Order { material: :steel, purity: 97, recovery: 0 }, true, press.dock)
+  expect accepted.of(:steel) == 7 - strays
 }
 
 test "the roundabout is flagged before it starts, and later fills with glass" {
