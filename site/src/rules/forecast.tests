@@ -1,6 +1,10 @@
 import random
+import ./blueprints
+import ./design { Design }
+import ./jobs { Job }
 import ./plant { Plant }
-import ./samples { Stage, wired }
+import ./samples { Stage, solution, wired }
+import ./shift { Shift }
 
 const steel_and_paper = Tally { counts: [3, 0, 1, 0, 0, 0] }
 const everything = Tally { counts: [1, 1, 1, 1, 1, 1] }
@@ -88,4 +92,75 @@ test "a plant that's run for 20,000 pieces does what was forecast" {
       expect (actual - expected).abs() <= 4.0 * expected.sqrt()
     }
   }
+}
+
+// What all the belts that lead to a target bring it.
+fn arriving(expected: Forecast, built: Layout, target: Target, material: Material) -> F64 {
+  belts = built.belts().filter(belt => built.target(belt) == target)
+  belts.sum(belt => expected.on(belt).rate(material))
+}
+
+// Outside a trap, only one set of rates can balance like this, so it pins down every belt.
+test "every machine shares out what reaches it as its table says" (stages: List<Stage>, job: Job) {
+  built = wired(stages)
+  expected = Design(job, built).forecast
+  for material in Material.all {
+    expect is_close(expected.on(:feed).rate(material), 0.8 * F64(job.mix().of(material)))
+    for (slot, machine) in built.machines() {
+      is_in_loop = traps.loop_of(built, material).has(slot)
+      inflow = if is_in_loop { 0.0 } else { arriving(expected, built, :machine(slot), material) }
+      for outlet in Outlet.all {
+        share = F64(machine.sorter.chance(material, outlet)) / 10_000.0
+        expect is_close(expected.on(:from(slot, outlet)).rate(material), inflow * share)
+      }
+    }
+
+    expect is_close(expected.at_heap().rate(material), arriving(expected, built, :heap, material))
+    for product in Material.all {
+      brought = arriving(expected, built, :press(product), material)
+      expect is_close(expected.at_press(product).rate(material), brought)
+    }
+  }
+}
+
+// Follows the first `count` pieces of a shift until they've all left. For each belt and material,
+// it returns how many times each piece rode that belt, by the piece's number.
+fn count_rides(plan: Design, count: Int) -> Map<(Belt, Material), Map<Int, Int>> {
+  var work = Shift(5), rides = Map<(Belt, Material), Map<Int, Int>>()
+  loop {
+    _ = work.tick(plan)
+    expect not work.is_hopper_waiting
+    if work.plant.pieces[0].number >= count { return rides }
+    for piece in work.plant.pieces {
+      is_just_fed = piece.number == work.plant.fed.total() - 1
+      if piece.number < count and (is_just_fed or piece.progress == 0) {
+        edit riders = rides.get_or_insert((piece.belt, piece.material), Map())
+        riders.get_or_insert(piece.number, 0) += 1
+      }
+    }
+  }
+}
+
+test "in every job, each belt of a running plant carries what was forecast of each material" {
+  set_time_limit(2m)
+  job = each(Job.all)
+  plan = Design(job, if job == :open_floor { blueprints.first_layout(job) } else { solution(job) })
+  rides = count_rides(plan, 12_000)
+  for belt in plan.layout.belts() {
+    for material in Material.all {
+      expected = plan.forecast.on(belt).rate(material) * 12_000.0 / 80.0
+      counts = rides.get((belt, material))?.values() else []
+
+      // A piece that goes round a loop many times adds the square of that to the variance.
+      variance = max(expected, F64(counts.sum(times => times * times)))
+      expect (F64(counts.sum()) - expected).abs() <= 4.0 * variance.sqrt()
+      if expected == 0.0 { expect counts.is_empty() }
+    }
+  }
+}
+
+test "a belt is overloaded when it's due more than 120 pieces a second" {
+  load = each(119.9, 120.0, 120.1)
+  expect Stream { rates: [100.0, 0.0, 0.0, 0.0, 0.0, load - 100.0] }.is_overloaded()
+    == (load > 120.05)
 }
