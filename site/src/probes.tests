@@ -40,6 +40,23 @@ pub fn on_canvas(tab: BrowserTab, x: F64, y: F64) -> (F64, F64) {
   (canvas.width / 2.0 + (x - 19.85) * scale, canvas.height / 2.0 + (y - 12.0) * scale)
 }
 
+// The middle of each label that matches, to the nearest cell.
+pub fn cells_of(tab: BrowserTab, labels: Str) -> List<(Int, Int)> {
+  places_of(tab, labels).map(((x, y)) => (nearest(x), nearest(y)))
+}
+
+fn nearest(cells: F64) -> Int { cells.round().to_int_clamped(-99, 99) }
+
+pub fn places_of(tab: BrowserTab, labels: Str) -> List<(F64, F64)> {
+  canvas = tab.bounding_box(css("canvas"))
+  (left, top) = on_canvas(tab, 0.0, 0.0)
+  scale = on_canvas(tab, 1.0, 0.0).0 - left
+  tab.bounding_boxes(labels).map(box => (
+    (box.x + box.width / 2.0 - canvas.x - left) / scale,
+    (box.y + box.height / 2.0 - canvas.y - top) / scale,
+  ))
+}
+
 pub fn point(tab: BrowserTab, x: F64, y: F64) {
   (left, top) = on_canvas(tab, x, y)
   tab.point_at(css("canvas"), left, top)

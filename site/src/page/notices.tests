@@ -1,5 +1,6 @@
 import test_tabs { css, wait }
-import ../probes { drag, hue_at, hues_along, look, open_plant, touch }
+import ../probes { cells_of, drag, hue_at, hues_along, look, open_job, open_plant, touch }
+import ../rules/samples
 
 with test_tabs
 
@@ -47,4 +48,29 @@ test "the machine that would help most is marked, and tuning it gains what was p
 
   tab.click("Tune it")
   expect tab.texts(css(".advice b")) == ["91.8%"]
+}
+
+test "in a job, the advice goes by that job's delivery and orders" {
+  set_time_limit(3m)
+  tab = open_plant()
+  tab.click("Take the first job")
+
+  // The magnet misses 8 of every 100 pieces, which are steel, and wrongly picks 2.8 and 1.5.
+  expect tab.texts(css(".advice p")) == [
+    "87.7% of all pieces end up where they belong. Halving the errors of Magnet A would help most, and make that 93.8%.",
+  ]
+}
+
+test "the flag is over the machine that's named, which can be tuned once there's a tune-up to spare" {
+  set_time_limit(3m)
+  tab = open_job(:flat_cans, samples.solution(:flat_cans))
+  expect tab.texts(css(".advice p")) == [
+    "96.9% of all pieces end up where they belong. Halving the errors of Eddy B would help most, and make that 97.7%.",
+  ]
+  expect tab.texts(css(".advised")) == ["Weakest link"] and not tab.is_visible("Tune it")
+  expect cells_of(tab, css(".advised")) == [(14, 1)]
+
+  touch(tab, 8.0, 3.0)
+  tab.click("Take one back")
+  expect tab.texts(css(".advised")) == ["Best to tune"] and tab.is_visible("Tune it")
 }

@@ -20,8 +20,16 @@ pub fn sorted_right(expected: Forecast, products: [Material]) -> F64 {
   rates.sum() / expected.on(:feed).load()
 }
 
+pub spec fn can_be_tuned(built: Layout, slot: Slot) -> Bool {
+  built.slots[slot] is some(machine) and machine.sorter.tuning < 2
+}
+
 // Tries a tune-up on each machine that can take one, and forecasts the whole plant again.
 pub fn gains(built: Layout, mix: Tally, products: [Material]) -> List<Advice> {
+  claim every slot: Slot {
+    result.any(option => option.slot == slot) == can_be_tuned(built, slot)
+  }
+
   now = sorted_right(Forecast(built, mix), products)
   built.machines().filter_map(((slot, machine)) => {
     var trial = copy built
@@ -32,5 +40,12 @@ pub fn gains(built: Layout, mix: Tally, products: [Material]) -> List<Advice> {
 
 // There's no advice if no tune-up would help.
 pub fn best(options: [Advice]) -> Advice? {
+  claim match result {
+    some(chosen) => options.has(chosen)
+      and chosen.gain > 0.0
+      and every other in options { not (other.gain > chosen.gain) }
+    none => every option in options { not (option.gain > 1e-9) }
+  }
+
   options.filter(option => option.gain > least_gain).max_by(option => option.gain)
 }

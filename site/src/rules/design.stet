@@ -24,8 +24,13 @@ pub type Design {
       == (@job.mix().of(material) > 0
         and any slot: Slot { traps.is_trapped(@layout, material, slot) })
   }
+  // The figures are for this layout, with this job's delivery and products.
+  claim identical(@forecast, Forecast(@layout, @job.mix()))
+  claim identical(@gains, advice.gains(@layout, @job.mix(), @job.products()))
 
 pub fn Design.new(job: Job, built: Layout) -> Design {
+  claim result.job == job and result.layout == built
+
   laid = routes.lay(built)
   Design {
     job,
@@ -38,7 +43,12 @@ pub fn Design.new(job: Job, built: Layout) -> Design {
   }
 }
 
-pub fn Design.advice(self) -> Advice? { advice.best(@gains) }
+pub fn Design.advice(self) -> Advice? {
+  claim identical(result, advice.best(@gains))
+  claim if result is some(marked) { advice.can_be_tuned(@layout, marked.slot) }
+
+  advice.best(@gains)
+}
 
 // Everything that a belt can lead to.
 pub fn Design.targets(self) -> List<Target> {

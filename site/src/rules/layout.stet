@@ -70,8 +70,22 @@ pub fn Layout.of(plan: [Machine]) -> Layout {
 }
 
 pub fn Layout.machines(self) -> List<(Slot, Machine)> {
+  claim every entry in result { @slots[entry.0] == entry.1 }
+  claim every slot: Slot {
+    if @slots[slot] is not none {
+      any entry in result { entry.0 == slot }
+    }
+  }
+
   var found = List<(Slot, Machine)>()
   for slot in 0..max_machines {
+    invariant every entry in found { @slots[entry.0] == entry.1 }
+    invariant every earlier in 0..slot {
+      if @slots[earlier] is not none {
+        any entry in found { entry.0 == earlier }
+      }
+    }
+
     if @slots[slot] is some(machine) { found.push((slot, machine)) }
   }
 
