@@ -1,6 +1,6 @@
 import test_tabs { css, wait }
 import ../probes { cells_of, drag, hue_at, hues_along, look, open_job, open_plant, touch }
-import ../rules/samples
+import ../rules/samples { Stage, wired }
 
 with test_tabs
 
@@ -23,6 +23,37 @@ test "a loop that glass can't leave is flagged at once, and stops the hopper onl
 
   tab.click("Undo")
   expect tab.count(css(".trap, .trapping")) == 0
+}
+
+test "the warning names every material that's trapped, and each loop has its own flag" {
+  set_time_limit(3m)
+
+  // A magnet never picks glass, and an eddy never picks grit.
+  tab = open_job(:roundabout, wired([
+    Stage { kind: :screen, picked: :machine(1), passed: :machine(2) },
+    Stage { kind: :magnet, passed: :machine(1) },
+    Stage { kind: :eddy, passed: :machine(2) },
+  ]))
+  expect tab.texts(css(".trap b")) == ["There's a loop that glass and grit can never leave."]
+  expect tab.texts(css(".trapping")) == ["No way out for glass", "No way out for grit"]
+  expect cells_of(tab, css(".trapping")) == [(14, 5), (20, 5)]
+
+  // Now nothing can leave the eddy. This job has no plastic or aluminium.
+  touch(tab, 20.0, 3.0)
+  tab.type("Send what it picks to", "Eddy C")
+  expect tab.texts(css(".trap b"))
+    == ["There's a loop that paper, steel, glass and grit can never leave."]
+  expect tab.texts(css(".trapping")) == ["No way out for glass", "No way out for 4 materials"]
+}
+
+test "a trap that its material can't reach is flagged too, and the warning says so" {
+  set_time_limit(3m)
+  tab = open_job(:roundabout, wired([
+    Stage { kind: :magnet, picked: :machine(1) },
+    Stage { kind: :magnet, picked: :press(:steel), passed: :machine(1) },
+  ]))
+  expect tab.texts(css(".trap"))
+    == ["There's a loop that glass can never leave. Nothing more is being caught in it, for now."]
 }
 
 test "an overloaded belt is named, and glows red" {

@@ -1,3 +1,5 @@
+import ./forecast { Forecast }
+import ./materials { Tally }
 import ./samples { Stage, wired }
 
 test "a magnet that's fed what it passes traps glass, which it never picks" {
@@ -41,4 +43,61 @@ test "a ring of all fourteen machines traps everything, until one outlet is open
 test "every trap has a loop to show" (stages: List<Stage>, material: Material) {
   built = wired(stages)
   expect caught(built).has(material) == not loop_of(built, material).is_empty()
+}
+
+// A slow model. `ways[from][to]` is whether the material can get from one machine to another, or to
+// `outside`, by one belt or more.
+const outside = max_machines
+
+fn ways_for(built: Layout, material: Material) -> List<List<Bool>> {
+  var ways = List.filled(outside + 1, List.filled(outside + 1, false))
+  for (slot, machine) in built.machines() {
+    for (target, outlet) in [(machine.picked, Outlet.picked), (machine.passed, Outlet.passed)] {
+      next = if target is :machine(other) { other } else { outside }
+      if machine.sorter.chance(material, outlet) != 0 { ways[slot][next] = true }
+    }
+  }
+
+  for via in 0..=outside {
+    for from in 0..=outside {
+      for to in 0..=outside {
+        if ways[from][via] and ways[via][to] { ways[from][to] = true }
+      }
+    }
+  }
+
+  ways
+}
+
+// Turns most of the belts that leave the plant back into it, since traps are rare otherwise.
+fn looped(stages: [Stage]) -> Layout {
+  wired(List.filled_by(min(stages.size, 6), k => Stage {
+    ..stages[k],
+    passed: if stages[k].passed is :machine(_) { stages[k].passed } else { :machine(k / 2 * 2) },
+  }))
+}
+
+test "a material circles on just the belts of its loop, which fill if the hopper leads there" (
+  stages: List<Stage>,
+  is_looped: Bool,
+) {
+  built = if is_looped { looped(stages) } else { wired(stages) }
+  expected = Forecast(built, Tally { counts: [1, 1, 1, 1, 1, 1] })
+  ways = Material.all.map(material => ways_for(built, material))
+  for (slot, machine) in built.machines() {
+    for outlet in Outlet.all {
+      // It circles here if, wherever it goes next, it can come back. From outside, it can't.
+      circling = Material.all.filter(material => {
+        way = ways[Int(material)]
+        machine.sorter.chance(material, outlet) != 0
+          and List
+            .filled_by(outside + 1, to => way[to][slot] or not way[slot][to])
+            .all(holds => holds)
+      })
+
+      stream = expected.on(:from(slot, outlet))
+      expect stream.circling == circling
+      expect stream.is_filling == circling.any(material => ways[Int(material)][0][slot])
+    }
+  }
 }
