@@ -76,12 +76,12 @@ fn run_for(seconds: F64) {
   @lately.ticks = until
 }
 
-// A plant has usually been at work for a while when it's first seen. The roundabout hasn't, so that
+// A plant has usually been at work for a while when it's first seen. One with a trap hasn't, so that
 // its warning comes before its loop fills.
-table head_start_seconds(starting: Job) -> F64 {
-  :open_floor => 80.0
-  :roundabout => 0.0
-  else        => 30.0
+table head_start_seconds(starting: Job, has_trap: Bool) -> F64 {
+  _           | true  => 0.0
+  :open_floor | false => 80.0
+  _           | false => 30.0
 }
 
 pub fn start(next: Job) {
@@ -89,7 +89,7 @@ pub fn start(next: Job) {
   (@chosen, @before_sliding) = (none, none)
   @history.clear()
   (@work, @lately) = (Shift(Random.below(1_000_000)), Recent())
-  run_for(head_start_seconds(next))
+  run_for(head_start_seconds(next, not @plan.caught.is_empty()))
   @snapshot = @work
 }
 

@@ -1,5 +1,6 @@
 import test_tabs { css, wait }
 import ../probes { cells_of, drag, hue_at, hues_along, look, open_job, open_plant, touch }
+import ../rules/jobs { Job }
 import ../rules/samples { Stage, wired }
 
 with test_tabs
@@ -54,6 +55,20 @@ test "a trap that its material can't reach is flagged too, and the warning says 
   ]))
   expect tab.texts(css(".trap"))
     == ["There's a loop that glass can never leave. Nothing more is being caught in it, for now."]
+}
+
+test "a trap in a saved layout is flagged before it fills, and not after a head start" {
+  set_time_limit(3m)
+  tab = open_job(
+    each(Job.open_floor, :clear),
+    wired([Stage { kind: :magnet, passed: :machine(0) }]),
+  )
+  expect tab.texts(css(".trap")) == [
+    "There's a loop that glass can never leave. It will fill up and stop the hopper, unless you give it a way out.",
+  ]
+
+  wait(20s)
+  expect tab.has_text(css(".trap"), "It's full, and the hopper has stopped.")
 }
 
 test "an overloaded belt is named, and glows red" {
