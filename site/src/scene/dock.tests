@@ -15,3 +15,21 @@ test "every stray is drawn, over the rest of its bale" {
     == List.filled(196, Material.steel) + List.filled(4, Material.glass)
   expect dock.pieces[197].at == bale_center(:steel, 1.0) + place_in_bale(50)
 }
+
+test "each bale on the dock is drawn with its own pieces, and the newest is nearest the press" {
+  var press = Press(:steel), dock = Dock {}
+
+  // The first bale has one stray, the second two, and so on. The sixth is half made.
+  for k in 0..5 * bale_size + 100 {
+    _ = press.add(if k % bale_size <= k / bale_size { :glass } else { :steel })
+  }
+
+  dock.add(press, 9.0)
+  drawn = [0, 1, 2, 3, 4].map(place => {
+    middle = bale_center(:steel, F32(place))
+    inside = dock.pieces.filter(scrap => (scrap.at.x - middle.x).abs() < half_bale.x)
+    (inside.size, inside.count(scrap => scrap.material == :glass))
+  })
+
+  expect drawn == [(100, 6), (200, 5), (200, 4), (200, 3), (200, 2)]
+}
