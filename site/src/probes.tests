@@ -51,10 +51,12 @@ pub fn places_of(tab: BrowserTab, labels: Str) -> List<(F64, F64)> {
   canvas = tab.bounding_box(css("canvas"))
   (left, top) = on_canvas(tab, 0.0, 0.0)
   scale = on_canvas(tab, 1.0, 0.0).0 - left
-  tab.bounding_boxes(labels).map(box => (
-    (box.x + box.width / 2.0 - canvas.x - left) / scale,
-    (box.y + box.height / 2.0 - canvas.y - top) / scale,
-  ))
+  tab.bounding_boxes(labels).map(
+    box => (
+      (box.x + box.width / 2.0 - canvas.x - left) / scale,
+      (box.y + box.height / 2.0 - canvas.y - top) / scale,
+    )
+  )
 }
 
 pub fn point(tab: BrowserTab, x: F64, y: F64) {

@@ -76,8 +76,8 @@ fn run_for(seconds: F64) {
   @lately.ticks = until
 }
 
-// A plant has usually been at work for a while when it's first seen. One with a trap hasn't, so that
-// its warning comes before its loop fills.
+// A plant has usually been at work for a while when it's first seen. One with a trap hasn't, so
+// that its warning comes before its loop fills.
 table head_start_seconds(starting: Job, has_trap: Bool) -> F64 {
   _           | true  => 0.0
   :open_floor | false => 80.0

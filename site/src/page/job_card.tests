@@ -90,3 +90,19 @@ test "each job's layout is still there after another job, and after a reload" {
   tab.reload()
   expect tab.texts(css("h2")) == ["Flat cans"] and tab.is_visible("3 machines left to add")
 }
+
+test "two tabs that work on different jobs at once each keep their layout" {
+  (first, second) = (open_tab("/"), open_tab("/"))
+  first.type("Job", "4. Flat cans")
+  second.type("Job", "5. Clear as glass")
+  for _ in 0..2 {
+    first.click("Add eddy")
+    second.click("Add screen")
+  }
+
+  first.reload()
+  first.type("Job", "4. Flat cans")
+  expect first.is_visible("2 machines left to add")
+  first.type("Job", "5. Clear as glass")
+  expect first.is_visible("3 machines left to add")
+}

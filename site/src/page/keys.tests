@@ -13,6 +13,18 @@ test "a machine can be added, tuned, removed and brought back from the keyboard"
   expect tab.is_visible("2 machines left to add")
 }
 
+test "the keys can't add more machines or tune-ups than the job allows" {
+  tab = open_tab("/")
+  tab.type("Job", "4. Flat cans")
+  tab.click("Add eddy")
+  for _ in 0..5 {
+    tab.press("t")
+    tab.press("1")
+  }
+
+  expect tab.texts(css(".allowance span")) == ["0 machines left to add", "0 tune-ups left"]
+}
+
 test "one key goes round everything in the hall, and others move a machine" {
   tab = open_tab("/")
   tab.click("Take the first job")

@@ -29,6 +29,9 @@ pub fn Career.finish(edit self, job: Job) {
 
 // What's saved may have been written by hand, or by a version whose jobs were different.
 pub fn Career.layout_for(self, job: Job) -> Layout {
+  claim result == blueprints.first_layout(job)
+    or (result.machines().size <= job.machines and result.tune_ups() <= job.tune_ups)
+
   draft = @drafts.first_where(saved => saved.job == job and is_allowed(saved.layout, job))
   draft?.layout else blueprints.first_layout(job)
 }

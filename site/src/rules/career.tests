@@ -25,6 +25,11 @@ test "a saved layout that its job wouldn't allow is ignored" {
   expect saved_with(from, to)?.layout_for(:thrift) == blueprints.first_layout(:thrift)
 }
 
+test "every job allows the layout that it begins with" {
+  job = each(Job.all)
+  expect is_allowed(blueprints.first_layout(job), job)
+}
+
 test "a saved belt that leads to no machine can't be read" {
   expect saved_with(`"machine":1`, `"machine":7`) is none
 }

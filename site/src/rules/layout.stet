@@ -137,6 +137,11 @@ pub fn Layout.tune(edit self, slot: Slot, tuning: Tuning) {
 
 // Does nothing if the machine at either end has gone.
 pub fn Layout.connect(edit self, belt: Belt, target: Target) {
+  claim every other: Belt {
+    spec is_moved = other == belt and old @target(belt) is not none and target.is_in(old @slots)
+    @target(other) == if is_moved { some(target) } else { old @target(other) }
+  }
+
   if not target.is_in(@slots) { return }
   match belt {
     :feed => @feed = target
@@ -148,6 +153,14 @@ pub fn Layout.connect(edit self, belt: Belt, target: Target) {
 
 // The belts that led to the machine become chutes.
 pub fn Layout.remove(edit self, slot: Slot) {
+  claim every belt: Belt {
+    @target(belt) == match belt {
+      :from(start, _) if start == slot => none
+      _ if old @target(belt) == :machine(slot) => some(Target.heap)
+      else => old @target(belt)
+    }
+  }
+
   @slots[slot] = none
   if @feed == :machine(slot) { @feed = :heap }
   for edit place in @slots {

@@ -1,4 +1,6 @@
+import ../rules/blueprints
 import ../rules/floor { Cell }
+import ../rules/shift { Shift }
 
 test "a piece moves smoothly from one end of its route to the other, and stays on the belt" {
   corners = [(0, 0), (1, 0), (2, 0), (3, 0), (3, 1), (3, 2), (4, 3)]
@@ -17,4 +19,19 @@ test "a piece that's sent the wrong way is ringed as it comes out, and not for l
   stray = Piece { number: 1, material: :paper, is_astray: true }
   expect [2.0, 6.0].map(cells => scrap_on(route, stray, F32(cells)).halo) == [1, 0]
   expect scrap_on(route, Piece { ..stray, is_astray: false }, 2.0).halo == 0
+}
+
+test "every piece on the belts is drawn once, as its own material and on its own belt" {
+  plan = Design(:open_floor, blueprints.first_layout(:open_floor))
+  var work = Shift(1)
+  for _ in 0..20 * plant.ticks_per_second { _ = work.tick(plan) }
+
+  riding = place(work.plant.pieces, plan, 0.5)
+  drawn = (riding.low + riding.high).sorted_by(scrap => scrap.seed)
+  expect drawn.size == work.plant.pieces.size > 500
+  for k, piece in work.plant.pieces {
+    route = plan.route(piece.belt) else panic("the belt has no route")
+    here = route.cells[piece.progress * route.length() / plant.belt_end]
+    expect drawn[k].material == piece.material and (drawn[k].at - center(here)).length() < 2.5
+  }
 }
