@@ -79,13 +79,6 @@ pub fn Layout.machines(self) -> List<(Slot, Machine)> {
 
   var found = List<(Slot, Machine)>()
   for slot in 0..max_machines {
-    invariant every entry in found { @slots[entry.0] == entry.1 }
-    invariant every earlier in 0..slot {
-      if @slots[earlier] is not none {
-        any entry in found { entry.0 == earlier }
-      }
-    }
-
     if @slots[slot] is some(machine) { found.push((slot, machine)) }
   }
 

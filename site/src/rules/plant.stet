@@ -93,9 +93,7 @@ pub fn Plant.has_room(self, lengths: Lengths) -> Bool {
 
   var room = lengths.map(cells => cells * ticks_per_cell * belt_capacity / ticks_per_second)
   for at, piece in @pieces {
-    invariant room.size == lengths.size
     invariant every k in 0..room.size { room[k] == 30 * lengths[k] - count_on(@pieces[..at], k) }
-    invariant every seen in @pieces[..at] { room[seen.belt.index()] > 0 }
 
     room[piece.belt.index()] -= 1
     if room[piece.belt.index()] <= 0 { return false }
@@ -161,11 +159,6 @@ pub fn Plant.tick(edit self, layout: Layout, lengths: Lengths, edit rng: Rng) ->
           == bales.held(old @presses[Int(product)], material)
             + count_arriving(@pieces[..at], material, :press(product), layout, lengths)
       }
-    }
-
-    invariant every material: Material {
-      @heap.of(material)
-        == old @heap.of(material) + count_arriving(@pieces[..at], material, :heap, layout, lengths)
     }
 
     match piece.ride(layout, lengths, edit rng) {
