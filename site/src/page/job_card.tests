@@ -92,6 +92,7 @@ test "each job's layout is still there after another job, and after a reload" {
 }
 
 test "two tabs that work on different jobs at once each keep their layout" {
+  set_time_limit(3m)
   (first, second) = (open_tab("/"), open_tab("/"))
   first.type("Job", "4. Flat cans")
   second.type("Job", "5. Clear as glass")

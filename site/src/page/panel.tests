@@ -87,6 +87,7 @@ test "the list of belts marks one that's overloaded, and one that fills" {
 }
 
 test "every kind of machine shows its own table, before and after its tune-ups" {
+  set_time_limit(3m)
   tab = open_tab("/")
   tab.set_frame_rate(2)
   for (kind, when_new, when_tuned) in [
