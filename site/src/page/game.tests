@@ -1,3 +1,4 @@
+import random
 import test_tabs { css, open_tab }
 
 with test_tabs
@@ -11,4 +12,54 @@ test "a tab that's left open on a job doesn't save over what another tab builds 
 
   first.reload()
   expect first.texts(css(".allowance span")) == ["1 machine left to add", "20 tune-ups left"]
+}
+
+// A slow model, which has one count of machines for each job, whichever tab adds to it.
+test "whatever two tabs do in turn, both show all that's been built, and Undo spares the other's" {
+  set_time_limit(3m)
+  (titles, allowed) = (["4. Flat cans", "6. Monday morning"], [5, 14])
+  tabs = [open_tab("/"), open_tab("/")]
+  for tab in tabs {
+    tab.set_frame_rate(1)
+    tab.type("Job", titles[0])
+  }
+
+  var rng = random.new(each(1, 2)), counts = [1, 1], last_job = 0
+  var job_in = [0, 0], can_undo = [0, 0]
+  for _ in 0..30 {
+    k = rng.below(2)
+    (tab, here, other) = (tabs[k], job_in[k], 1 - k)
+    count_before = counts[here]
+    match rng.below(8) {
+      0 => {
+        tab.reload()
+        (job_in[k], can_undo[k]) = (last_job, 0)
+      }
+      1 => {
+        tab.type("Job", titles[1 - here])
+        (job_in[k], can_undo[k], last_job) = (1 - here, 0, 1 - here)
+      }
+      2 | 3 => if can_undo[k] > 0 {
+        tab.click("Undo")
+        counts[here] -= 1
+        can_undo[k] -= 1
+      }
+      else => if counts[here] < allowed[here] {
+        tab.click("Add eye")
+        counts[here] += 1
+        can_undo[k] += 1
+      }
+    }
+
+    if counts[here] != count_before {
+      last_job = here
+      if job_in[other] == here { can_undo[other] = 0 }
+    }
+
+    for n, each_tab in tabs {
+      left = allowed[job_in[n]] - counts[job_in[n]]
+      expect each_tab.is_visible("{left.with_noun("machine", "machines")} left to add")
+      expect each_tab.is_disabled("Undo") == (can_undo[n] == 0)
+    }
+  }
 }
