@@ -12,7 +12,7 @@ import ../rules/shift { Shift }
 import ../scene/recent { Recent }
 import ../scene/things { Thing }
 
-live saved = storage.slot("career", Career())
+live saved = storage.slot("career", Career(), on.outside_change: follow_other_tab())
 pub live jobs_done = @saved.value.done
 
 pub var job = @saved.value.job
@@ -21,10 +21,27 @@ pub live plan = Design(@job, @built)
 
 pub var history = History<Layout>.new(max_steps: 200)
 
+// Only the player's own changes are saved, so a tab never writes back a layout that's out of date.
+fn build(changed: Layout) {
+  @built = changed
+  now = @job
+  @saved.change(career => career.keep(now, changed))
+}
+
+// The history is cleared, or Undo would erase the other tab's work.
+fn follow_other_tab() {
+  theirs = @saved.value.layout_for(@job)
+  if theirs == @built { return }
+  (@built, @before_sliding) = (theirs, none)
+  @history.clear()
+}
+
 // Makes a change to the layout, as one step that can be undone.
 pub fn rebuild(changed: Layout) {
   finish_sliding()
-  if changed != @built { @history.record(replace(edit @built, changed)) }
+  if changed == @built { return }
+  @history.record(@built)
+  build(changed)
 }
 
 // A machine's whole drag is one step, however many cells it passes through.
@@ -33,7 +50,9 @@ var before_sliding: Layout? = none
 pub fn slide(slot: Slot, to: Cell) {
   if @built.slots[slot]?.at == to or not @built.has_room_at(to, moving: slot) { return }
   if @before_sliding is none { @before_sliding = @built }
-  @built.move(slot, to)
+  var changed = copy @built
+  changed.move(slot, to)
+  build(changed)
 }
 
 pub fn finish_sliding() {
@@ -42,12 +61,14 @@ pub fn finish_sliding() {
 
 pub fn undo() {
   finish_sliding()
-  @history.undo(edit @built)
+  var changed = copy @built
+  if @history.undo(edit changed) { build(changed) }
 }
 
 pub fn redo() {
   finish_sliding()
-  @history.redo(edit @built)
+  var changed = copy @built
+  if @history.redo(edit changed) { build(changed) }
 }
 
 // What was chosen may since have been removed.
@@ -85,6 +106,7 @@ table head_start_seconds(starting: Job, has_trap: Bool) -> F64 {
 }
 
 pub fn start(next: Job) {
+  @saved.change(career => career.turn_to(next))
   (@job, @built) = (next, @saved.value.layout_for(next))
   (@chosen, @before_sliding) = (none, none)
   @history.clear()
@@ -113,13 +135,6 @@ task run {
     run_for(min((now - last_frame) / 1000.0, 0.25) * @speed.factor)
     last_frame = now
   }
-}
-
-task save {
-  restart on @job, @built
-
-  (now, layout_now) = (@job, @built)
-  @saved.change(career => career.keep(now, layout_now))
 }
 
 task celebrate {

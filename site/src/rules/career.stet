@@ -17,6 +17,9 @@ pub Career is Json
 
 pub fn Career.new() -> Career { Career {} }
 
+// The page opens on the job that was last chosen or worked on.
+pub fn Career.turn_to(edit self, job: Job) { @job = job }
+
 pub fn Career.keep(edit self, job: Job, built: Layout) {
   @job = job
   @drafts.retain(draft => draft.job != job)
