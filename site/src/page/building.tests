@@ -1,4 +1,4 @@
-import test_tabs { css, open_tab }
+import test_tabs { BrowserTab, css, open_tab, wait }
 import ../probes { open_plant, touch }
 
 with test_tabs
@@ -34,4 +34,27 @@ test "undo and redo go through the changes one at a time" {
   expect tab.count(css("h3")) == 0
   tab.click("Redo")
   expect tab.has_text(css("h3"), "Magnet L")
+}
+
+fn in_bales(tab: BrowserTab) -> List<Text> {
+  tab.click("Ledger")
+  tab.texts(css(".ledger tbody :is(td, th):nth-child(4)"))
+}
+
+test "a new machine that nothing feeds doesn't deliver the pieces of one that it replaced" {
+  set_time_limit(3m)
+  tab = open_tab("/")
+  tab.set_frame_rate(4)
+  tab.type("Job", "5. Clear as glass")
+  tab.click("Pause")
+  before = in_bales(tab)
+  expect before.size == 4
+
+  tab.click("Eye A")
+  tab.click("Remove")
+  tab.click(each("Add magnet", "Add eye"))
+  tab.type("Send what it picks to", "Glass press")
+  tab.click("4×")
+  wait(3s)
+  expect in_bales(tab) == before
 }
