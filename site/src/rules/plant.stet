@@ -48,6 +48,11 @@ pub type Plant {
   claim @presses.size == materials.material_count
   claim every material: Material { @presses[Int(material)].material == material }
 
+spec fn can_be_on_belt(piece: Piece, layout: Layout) -> Bool {
+  :from(slot, outlet) = piece.belt else return true
+  layout.slots[slot] is some(machine) and machine.sorter.can_send(piece.material, outlet)
+}
+
 spec fn count_of(pieces: [Piece], material: Material) -> Int {
   pieces.count(piece => piece.material == material)
 }
@@ -117,6 +122,9 @@ pub fn Plant.feed(edit self, material: Material, lengths: Lengths) -> Bool {
 // Moves every piece on by one tick.
 pub fn Plant.tick(edit self, layout: Layout, lengths: Lengths, edit rng: Rng) -> Output {
   claim @fed == old @fed and @pieces.size <= old @pieces.size
+
+  // Every piece is on a belt that's there, and that its machine could have sent it along.
+  claim every piece in @pieces { can_be_on_belt(piece, layout) }
 
   // Each press, and the heap, gains just the pieces that reach the end of a belt that leads to it.
   claim every product: Material {
