@@ -21,9 +21,16 @@ pub live plan = Design(@job, @built)
 
 pub var history = History<Layout>.new(max_steps: 200)
 
+// The plant takes each change as it's made, even while it's paused.
+fn install(changed: Layout) {
+  @built = changed
+  @lately.note(@work.rebuild(changed))
+  @snapshot = @work
+}
+
 // Only the player's own changes are saved, so a tab never writes back a layout that's out of date.
 fn build(changed: Layout) {
-  @built = changed
+  install(changed)
   now = @job
   @saved.change(career => career.keep(now, changed))
 }
@@ -32,7 +39,8 @@ fn build(changed: Layout) {
 fn follow_other_tab() {
   theirs = @saved.value.layout_for(@job)
   if theirs == @built { return }
-  (@built, @before_sliding) = (theirs, none)
+  install(theirs)
+  @before_sliding = none
   @history.clear()
 }
 
@@ -77,11 +85,11 @@ pub live selected = if @chosen is some(thing) and thing.is_in(@plan) { thing } e
 
 pub fn select(thing: Thing?) { @chosen = thing }
 
-pub var work = Shift(1)
+pub var work = Shift(1, @built)
 pub var lately = Recent()
 
 // Views read this copy of the shift, which changes a few times a second, and with each new bale.
-pub var snapshot = Shift(1)
+pub var snapshot = Shift(1, @built)
 const ticks_per_snapshot = 20.0
 
 fn tick() {
@@ -110,7 +118,7 @@ pub fn start(next: Job) {
   (@job, @built) = (next, @saved.value.layout_for(next))
   (@chosen, @before_sliding) = (none, none)
   @history.clear()
-  (@work, @lately) = (Shift(Random.below(1_000_000)), Recent())
+  (@work, @lately) = (Shift(Random.below(1_000_000), @built), Recent())
   run_for(head_start_seconds(next, not @plan.caught.is_empty()))
   @snapshot = @work
 }

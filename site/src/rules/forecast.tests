@@ -78,10 +78,10 @@ test "a plant that's run for 20,000 pieces does what was forecast" {
   ])
 
   lengths = List.filled(layout.belt_count, 1)
-  var running = Plant(), rng = random.new(7)
+  var running = Plant(built), rng = random.new(7)
   while running.fed.total() < 20_000 {
     _ = running.feed(everything.pick(rng.below(6)), lengths)
-    _ = running.tick(built, lengths, edit rng)
+    _ = running.tick(lengths, edit rng)
   }
 
   forecast = Forecast(built, everything)
@@ -126,7 +126,7 @@ test "every machine shares out what reaches it as its table says" (stages: List<
 // Follows the first `count` pieces of a shift until they've all left. For each belt and material,
 // it returns how many times each piece rode that belt, by the piece's number.
 fn count_rides(plan: Design, count: Int) -> Map<(Belt, Material), Map<Int, Int>> {
-  var work = Shift(5), rides = Map<(Belt, Material), Map<Int, Int>>()
+  var work = Shift(5, plan.layout), rides = Map<(Belt, Material), Map<Int, Int>>()
   loop {
     _ = work.tick(plan)
     expect not work.is_hopper_waiting

@@ -34,6 +34,7 @@ pub data Output { bales: List<Bale> = [], rejects: List<Material> = [] }
 
 // There's a press for each material, in their order.
 pub type Plant {
+  pub readonly layout: Layout,
   pub readonly fed: Tally = Tally {},
   pub readonly pieces: List<Piece> = [],
   pub readonly presses: List<Press>,
@@ -44,6 +45,8 @@ pub type Plant {
     @fed.of(material)
       == count_of(@pieces, material) + count_baled(@presses, material) + @heap.of(material)
   }
+  // Every piece is on a belt that's there, and that its machine could have sent it along.
+  claim every piece in @pieces { can_be_on_belt(piece, @layout) }
   claim @pieces.size <= 8000
   claim @presses.size == materials.material_count
   claim every material: Material { @presses[Int(material)].material == material }
@@ -61,8 +64,8 @@ spec fn count_baled(presses: [Press], material: Material) -> Int {
   presses.sum(press => bales.held(press, material))
 }
 
-pub fn Plant.new() -> Plant {
-  Plant { presses: Material.all.map(material => Press(material)) }
+pub fn Plant.new(built: Layout) -> Plant {
+  Plant { layout: built, presses: Material.all.map(material => Press(material)) }
 }
 
 pub fn Plant.on_belts(self, material: Material) -> Int {
@@ -119,25 +122,56 @@ pub fn Plant.feed(edit self, material: Material, lengths: Lengths) -> Bool {
   true
 }
 
-// Moves every piece on by one tick.
-pub fn Plant.tick(edit self, layout: Layout, lengths: Lengths, edit rng: Rng) -> Output {
-  claim @fed == old @fed and @pieces.size <= old @pieces.size
+// Changes the layout, and sweeps onto the heap what was on the belts of any machine that has gone.
+pub fn Plant.rebuild(edit self, changed: Layout) -> Output {
+  claim @layout == changed and @fed == old @fed and @presses == old @presses
+  claim @pieces == old @pieces.filter(piece => is_kept(piece.belt, old @layout, changed))
+  claim result.bales.is_empty()
+  claim every material: Material {
+    result.rejects.count_of(material) == @heap.of(material) - old @heap.of(material)
+  }
 
-  // Every piece is on a belt that's there, and that its machine could have sent it along.
-  claim every piece in @pieces { can_be_on_belt(piece, layout) }
+  var output = Output {}, riding = List<Piece>()
+  for at, piece in @pieces {
+    invariant every material: Material {
+      count_of(riding, material) + count_of(@pieces[at..], material) + @heap.of(material)
+        == count_of(@pieces, material) + old @heap.of(material)
+    }
+
+    if is_kept(piece.belt, @layout, changed) {
+      riding.push(piece)
+    } else {
+      @heap.add(piece.material)
+      output.rejects.push(piece.material)
+    }
+  }
+
+  (@layout, @pieces) = (changed, riding)
+  output
+}
+
+// A machine that has been moved, tuned or rewired is still the same one, and keeps its belts.
+fn is_kept(belt: Belt, before: Layout, after: Layout) -> Bool {
+  :from(slot, _) = belt else return true
+  before.slots[slot]?.sorter.kind == after.slots[slot]?.sorter.kind
+}
+
+// Moves every piece on by one tick.
+pub fn Plant.tick(edit self, lengths: Lengths, edit rng: Rng) -> Output {
+  claim @layout == old @layout and @fed == old @fed and @pieces.size <= old @pieces.size
 
   // Each press, and the heap, gains just the pieces that reach the end of a belt that leads to it.
   claim every product: Material {
     every material: Material {
       bales.held(@presses[Int(product)], material)
         == bales.held(old @presses[Int(product)], material)
-          + count_arriving(old @pieces, material, :press(product), layout, lengths)
+          + count_arriving(old @pieces, material, :press(product), @layout, lengths)
     }
   }
 
   claim every material: Material {
     @heap.of(material)
-      == old @heap.of(material) + count_arriving(old @pieces, material, :heap, layout, lengths)
+      == old @heap.of(material) + count_arriving(old @pieces, material, :heap, @layout, lengths)
   }
 
   // The output has as many bales and rejects as were made.
@@ -165,11 +199,11 @@ pub fn Plant.tick(edit self, layout: Layout, lengths: Lengths, edit rng: Rng) ->
       every material: Material {
         bales.held(@presses[Int(product)], material)
           == bales.held(old @presses[Int(product)], material)
-            + count_arriving(@pieces[..at], material, :press(product), layout, lengths)
+            + count_arriving(@pieces[..at], material, :press(product), @layout, lengths)
       }
     }
 
-    match piece.ride(layout, lengths, edit rng) {
+    match piece.ride(@layout, lengths, edit rng) {
       :riding(moved) => riding.push(moved)
       :pressed(product) => if @presses[Int(product)].add(piece.material) is some(bale) {
         output.bales.push(bale)
@@ -187,9 +221,11 @@ pub fn Plant.tick(edit self, layout: Layout, lengths: Lengths, edit rng: Rng) ->
 
 type Fate = riding(Piece) | pressed(Material) | rejected
 
-// A piece whose belt has been taken away is swept onto the heap.
 fn Piece.ride(self, layout: Layout, lengths: Lengths, edit rng: Rng) -> Fate {
-  claim if result is :riding(moved) { moved.material == @material }
+  proved require can_be_on_belt(self, layout)
+  claim if result is :riding(moved) {
+    moved.material == @material and can_be_on_belt(moved, layout)
+  }
 
   // A piece moves on until it reaches the end of its belt, and then goes where that leads.
   claim match arrival(self, layout, lengths) {
@@ -211,7 +247,7 @@ fn Piece.ride(self, layout: Layout, lengths: Lengths, edit rng: Rng) -> Fate {
     moved.belt is :from(_, outlet) and Sorter.sort returned outlet
   }
 
-  target = layout.target(@belt) else return :rejected
+  target = layout.target(@belt) else panic("the belt has no machine")
   progress = @progress + pace(lengths[@belt.index()])
   if progress < belt_end { return :riding(Piece { ..self, progress }) }
 
@@ -229,8 +265,8 @@ fn Piece.ride(self, layout: Layout, lengths: Lengths, edit rng: Rng) -> Fate {
 
 // What a piece reaches during this tick, or none if it's still on its way.
 spec fn arrival(piece: Piece, layout: Layout, lengths: Lengths) -> Target? {
-  target = layout.target(piece.belt) else return :heap
-  if piece.progress + pace(lengths[piece.belt.index()]) >= belt_end { target } else { none }
+  is_at_end = piece.progress + pace(lengths[piece.belt.index()]) >= belt_end
+  if is_at_end { layout.target(piece.belt) } else { none }
 }
 
 spec fn count_arriving(

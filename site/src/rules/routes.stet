@@ -64,8 +64,7 @@ pub fn lay(built: Layout) -> List<Route> {
   })
 }
 
-// Each belt's length, by its index. A belt that isn't there has a length of one, which is never
-// used to move a piece.
+// Each belt's length, by its index. A belt that isn't there has a length of one, and no pieces.
 pub fn lengths(all: [Route]) -> List<Int> {
   var found = List.filled(layout.belt_count, 1)
   for route in all { found[route.belt.index()] = route.length() }

@@ -4,12 +4,13 @@ import ./bales { Bale }
 import ./design { Design }
 import ./forecast { Forecast }
 import ./jobs { Job, Order }
+import ./layout { Layout }
 import ./materials { Material, Tally }
 import ./plant { Output, Plant }
 
 // `accepted` counts the bales that have gone toward each order.
 pub type Shift {
-  pub readonly plant: Plant = Plant(),
+  pub readonly plant: Plant,
   pub readonly accepted: Tally = Tally {},
   pub readonly is_hopper_waiting: Bool = false,
   rng: Rng,
@@ -19,9 +20,15 @@ pub type Shift {
     0 <= @accepted.of(material) <= min(3, @plant.press(material).bales_made)
   }
 
-pub fn Shift.new(seed: Int) -> Shift { Shift { rng: random.new(seed) } }
+pub fn Shift.new(seed: Int, built: Layout) -> Shift {
+  Shift { plant: Plant(built), rng: random.new(seed) }
+}
+
+pub fn Shift.rebuild(edit self, changed: Layout) -> Output { @plant.rebuild(changed) }
 
 pub fn Shift.tick(edit self, plan: Design) -> Output {
+  require plan.layout == @plant.layout
+
   // The hopper waits just while a belt is full, and until it goes on, the belts gain no pieces.
   claim @is_hopper_waiting == plant.is_backed_up(old @plant.pieces, plan.lengths)
   claim @plant.fed.counts.sum() == old @plant.fed.counts.sum() + Int(not @is_hopper_waiting)
@@ -34,7 +41,7 @@ pub fn Shift.tick(edit self, plan: Design) -> Output {
   mix = plan.job.mix()
   material = mix.pick(@rng.below(mix.total()))
   @is_hopper_waiting = not @plant.feed(material, plan.lengths)
-  output = @plant.tick(plan.layout, plan.lengths, edit @rng)
+  output = @plant.tick(plan.lengths, edit @rng)
   judge_all(edit @accepted, plan.job.orders(), plan.forecast, output.bales)
   output
 }

@@ -3,6 +3,7 @@ import ./layout { Layout }
 import ./samples { Stage, solution, wired }
 
 fn run(edit shift: Shift, plan: Design, seconds: Int) {
+  _ = shift.rebuild(plan.layout)
   for _ in 0..seconds * plant.ticks_per_second { _ = shift.tick(plan) }
 }
 
@@ -14,7 +15,7 @@ fn cascade() -> Layout {
 }
 
 test "two magnets in a row finish the first job, and taking one away starts the order again" {
-  var shift = Shift(1)
+  var shift = Shift(1, cascade())
   run(edit shift, Design(:tins, cascade()), 25)
   expect 0 < shift.accepted.of(:steel) and not shift.has_finished(:tins)
 
@@ -29,7 +30,7 @@ test "each job is done with the third good bale of its last order, and no sooner
   set_time_limit(2m)
   job = each(Job.all.filter(other => other != :open_floor))
   plan = Design(job, solution(job))
-  var shift = Shift(1), good = Tally {}
+  var shift = Shift(1, plan.layout), good = Tally {}
   while not job.products().all(product => good.of(product) >= 3) {
     expect not shift.has_finished(job)
     expect shift.plant.fed.total() < 180 * plant.ticks_per_second
@@ -44,7 +45,7 @@ test "each job is done with the third good bale of its last order, and no sooner
 }
 
 test "pure bales don't count while too much is being thrown away" {
-  var shift = Shift(1)
+  var shift = Shift(1, cascade())
   run(edit shift, Design(:thrift, cascade()), 60)
   expect shift.plant.press(:steel).dock.any(bale => bale.purity >= 970)
   expect shift.accepted.total() == 0
@@ -65,7 +66,7 @@ test "the roundabout is flagged before it starts, and later fills with glass" {
   plan = Design(:roundabout, blueprints.first_layout(:roundabout))
   expect plan.caught == [:glass]
 
-  var shift = Shift(1)
+  var shift = Shift(1, plan.layout)
   run(edit shift, plan, 2)
   expect not shift.is_hopper_waiting
 
@@ -82,7 +83,7 @@ fn load_on(shift: Shift, plan: Design, belt: layout.Belt) -> Int {
 
 test "the roundabout's loop goes on to about twice full, with what was already on its way" {
   plan = Design(:roundabout, blueprints.first_layout(:roundabout))
-  var shift = Shift(each(0..4)), peak = 0
+  var shift = Shift(each(0..4), plan.layout), peak = 0
   for _ in 0..90 * plant.ticks_per_second {
     before = load_on(shift, plan, :from(0, :passed))
     _ = shift.tick(plan)
@@ -105,7 +106,7 @@ test "a layout never holds more than it would with every belt just full" (stages
   if closed.is_empty() { return }
 
   plan = Design(:open_floor, wired(closed))
-  var shift = Shift(1)
+  var shift = Shift(1, plan.layout)
   run(edit shift, plan, 25)
   expect shift.plant.pieces.size == shift.plant.fed.total() < 25 * plant.ticks_per_second
   expect shift.plant.pieces.size <= plan.routes.sum(route => 30 * route.length())
@@ -117,7 +118,7 @@ test "a trap isn't flagged for a material that the job doesn't have" {
 
 test "the open floor keeps up with its hopper, and is never finished" {
   plan = Design(:open_floor, blueprints.first_layout(:open_floor))
-  var shift = Shift(1)
+  var shift = Shift(1, plan.layout)
   run(edit shift, plan, 60)
   expect shift.plant.fed.total() == 60 * plant.ticks_per_second
   expect not shift.has_finished(:open_floor)

@@ -17,7 +17,7 @@ pub fn place(pieces: [Piece], plan: Design, lead: F32) -> Riders {
 
   var riders = Riders {}
   for piece in pieces {
-    route = plan.routes[route_of[piece.belt.index()] else continue]
+    route = plan.routes[route_of[piece.belt.index()] else panic("the belt has no route")]
     progress = F32(piece.progress) + lead * F32(plant.pace(route.length()))
     cells = saturate(progress / F32(plant.belt_end)) * F32(route.length())
     scrap = scrap_on(route, piece, cells)

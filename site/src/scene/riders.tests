@@ -23,7 +23,7 @@ test "a piece that's sent the wrong way is ringed as it comes out, and not for l
 
 test "every piece on the belts is drawn once, as its own material and on its own belt" {
   plan = Design(:open_floor, blueprints.first_layout(:open_floor))
-  var work = Shift(1)
+  var work = Shift(1, plan.layout)
   for _ in 0..20 * plant.ticks_per_second { _ = work.tick(plan) }
 
   riding = place(work.plant.pieces, plan, 0.5)
