@@ -120,3 +120,16 @@ test "the flag is over the machine that's named, which can be tuned once there's
   tab.click("Take one back")
   expect tab.texts(css(".advised")) == ["Best to tune"] and tab.is_visible("Tune it")
 }
+
+test "an overloaded belt is still named while there's a trap somewhere else" {
+  set_time_limit(3m)
+
+  // Little gets out of the screen's loop, and no belt leads to the magnet's.
+  tab = open_job(:roundabout, wired([
+    Stage { kind: :screen, passed: :machine(0) },
+    Stage { kind: :magnet, passed: :machine(1) },
+  ]))
+  expect tab.texts(css(".warning-note b"))
+    == ["There's a loop that glass can never leave.", "A belt is overloaded."]
+  expect tab.has_text(css(".overload"), "Screen A, passed is due 788/s,")
+}
