@@ -2,21 +2,22 @@
 import icons { Icon }
 import ../rules/advice
 import ../rules/plant
+import ../rules/warnings
 import ./building
 import ./game
 import ./words
 
 pub view Warning() {
   caught = game.plan.caught
-  busiest = game.built.belts().max_by(belt => game.plan.forecast.on(belt).load()) else :feed
-  stream = game.plan.forecast.on(busiest)
 
   if not caught.is_empty() {
     <p role="alert" class="warning-note trap">
       <b>"There's a loop that {words.list(caught)} can never leave."</b>
       " {outlook()}"
     </p>
-  } else if stream.load() > F64(plant.belt_capacity) {
+  }
+  if warnings.overloaded_belt(game.plan) is some(busiest) {
+    stream = game.plan.forecast.on(busiest)
     <p role="alert" class="warning-note overload">
       <b>"A belt is overloaded."</b>
       " {words.belt(game.built, busiest)} is due {words.rate(stream.load())}, and can carry {plant.belt_capacity}/s. The hopper will have to wait for it."
