@@ -88,8 +88,13 @@ pub fn Layout.machines(self) -> List<(Slot, Machine)> {
 pub fn Layout.machine(self, slot: Slot) -> Machine { @slots[slot] else panic("the slot is empty") }
 
 pub fn Layout.belts(self) -> List<Belt> {
+  claim every belt: Belt { result.has(belt) == (@target(belt) is not none) }
+
   var belts: List<Belt> = [:feed]
-  for (slot, _) in @machines() { belts.extend([:from(slot, :passed), :from(slot, :picked)]) }
+  for slot in 0..max_machines {
+    if @slots[slot] is not none { belts.extend([:from(slot, :passed), :from(slot, :picked)]) }
+  }
+
   belts
 }
 

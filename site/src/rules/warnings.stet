@@ -1,7 +1,6 @@
 // What the player has to be warned of, apart from the traps themselves.
 import ./design { Design }
 import ./layout { Belt }
-import ./plant
 
 // The busiest of the overloaded belts.
 pub fn overloaded_belt(plan: Design) -> Belt? {
@@ -13,8 +12,10 @@ pub fn overloaded_belt(plan: Design) -> Belt? {
     }
   }
 
-  if not plan.caught.is_empty() { return none }
-  overloaded =
-    plan.layout.belts().filter(belt => plan.forecast.on(belt).load() > F64(plant.belt_capacity))
+  overloaded = plan.layout.belts().filter(belt => {
+    stream = plan.forecast.on(belt)
+    stream.is_overloaded() and not stream.is_filling
+  })
+
   overloaded.max_by(belt => plan.forecast.on(belt).load())
 }
