@@ -1,5 +1,6 @@
-import test_tabs { css, wait }
+import test_tabs { BrowserTab, css, wait }
 import ../probes { cells_of, drag, hue_at, hues_along, look, open_job, open_plant, touch }
+import ../rules/blueprints
 import ../rules/jobs { Job }
 import ../rules/samples { Stage, wired }
 
@@ -132,4 +133,57 @@ test "an overloaded belt is still named while there's a trap somewhere else" {
   expect tab.texts(css(".warning-note b"))
     == ["There's a loop that glass can never leave.", "A belt is overloaded."]
   expect tab.has_text(css(".overload"), "Screen A, passed is due 788/s,")
+}
+
+fn send_hopper_to_heap(tab: BrowserTab) {
+  touch(tab, 2.0, 3.0)
+  tab.type("Send it to", "Reject heap")
+}
+
+test "a full trap is still blamed for the hopper once nothing leads to it" {
+  set_time_limit(3m)
+  tab = open_job(:roundabout, blueprints.first_layout(:roundabout))
+  tab.click("4×")
+  wait(30s)
+  send_hopper_to_heap(tab)
+  wait(2s)
+  expect tab.texts(css(".warning-note")) == [
+    "There's a loop that glass can never leave. It's full, and the hopper has stopped. Give it a way out.",
+  ]
+}
+
+test "a trap isn't called full when it's another belt that the hopper is waiting for" {
+  set_time_limit(3m)
+
+  // The first screen's loop is overloaded, and only a trickle gets past the second to the magnet.
+  tab = open_job(:roundabout, wired([
+    Stage { kind: :screen, picked: :machine(1), passed: :machine(0) },
+    Stage { kind: :screen, passed: :machine(2) },
+    Stage { kind: :magnet, passed: :machine(2) },
+  ]))
+  tab.click("Ledger")
+  wait(16s)
+  fed = tab.texts(css(".ledger tbody :is(td, th):nth-child(2)"))
+  wait(1s)
+  expect tab.texts(css(".ledger tbody :is(td, th):nth-child(2)")) == fed
+  expect tab.has_text(css(".trap"), "It will fill up and stop the hopper")
+}
+
+test "a full loop that's neither a trap nor due any more is named for stopping the hopper" {
+  set_time_limit(3m)
+
+  // Steel has to fool both eyes to get out, which it does once in 40,000 rounds.
+  tab = open_job(:open_floor, wired([
+    Stage { kind: :eye, tuning: 2, picked: :machine(1), passed: :machine(0) },
+    Stage { kind: :eye, tuning: 2, passed: :machine(0) },
+  ]))
+  send_hopper_to_heap(tab)
+  wait(3s)
+  expect tab.texts(css(".warning-note"))
+    == ["The hopper has stopped. Eye A, passed is full. Give it a quicker way out."]
+
+  touch(tab, 8.0, 3.0)
+  tab.type("Send the rest to", "Reject heap")
+  wait(5s)
+  expect tab.count(css(".warning-note")) == 0
 }
