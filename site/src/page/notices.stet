@@ -2,37 +2,30 @@
 import icons { Icon }
 import ../rules/advice
 import ../rules/plant
-import ../rules/warnings
+import ../rules/warnings { Outlook }
 import ./building
 import ./game
 import ./words
 
-pub view Warning() {
-  caught = game.plan.caught
-
-  if not caught.is_empty() {
-    <p role="alert" class="warning-note trap">
-      <b>"There's a loop that {words.list(caught)} can never leave."</b>
-      " {outlook()}"
-    </p>
-  }
-  if warnings.overloaded_belt(game.plan) is some(busiest) {
-    stream = game.plan.forecast.on(busiest)
-    <p role="alert" class="warning-note overload">
-      <b>"A belt is overloaded."</b>
-      " {words.belt(game.built, busiest)} is due {words.rate(stream.load())}, and can carry {plant.belt_capacity}/s. The hopper will have to wait for it."
-    </p>
+pub view Warnings() {
+  for k, warning in warnings.all(game.plan, game.snapshot) key k {
+    match warning {
+      :trap(outlook) => <p role="alert" class="warning-note trap">
+        <b>"There's a loop that {words.list(game.plan.caught)} can never leave."</b>
+        " {describe(outlook)}"
+      </p>
+      :overload(belt) => <p role="alert" class="warning-note overload">
+        <b>"A belt is overloaded."</b>
+        " {words.belt(game.built, belt)} is due {words.rate(game.plan.forecast.on(belt).load())}, and can carry {plant.belt_capacity}/s. The hopper will have to wait for it."
+      </p>
+    }
   }
 }
 
-fn outlook() -> Str {
-  if not game.built.belts().any(belt => game.plan.forecast.on(belt).is_filling) {
-    "Nothing more is being caught in it, for now."
-  } else if game.snapshot.is_hopper_waiting {
-    "It's full, and the hopper has stopped. Give it a way out."
-  } else {
-    "It will fill up and stop the hopper, unless you give it a way out."
-  }
+table describe(outlook: Outlook) -> Str {
+  :idle    => "Nothing more is being caught in it, for now."
+  :filling => "It will fill up and stop the hopper, unless you give it a way out."
+  :full    => "It's full, and the hopper has stopped. Give it a way out."
 }
 
 pub view Advice() {

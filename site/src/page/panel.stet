@@ -5,7 +5,7 @@ import ./game
 import ./inspector { Inspector }
 import ./job_card { JobCard }
 import ./ledger { Ledger }
-import ./notices { Advice, Warning }
+import ./notices { Advice, Warnings }
 
 table Section | title: Str {
   inspect     | "Inspect"
@@ -25,7 +25,7 @@ task show_selection {
 pub view Panel() {
   <aside>
     <JobCard/>
-    <Warning/>
+    <Warnings/>
     <Advice/>
     <tabs.Tabs
       id="figures"

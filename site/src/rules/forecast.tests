@@ -129,7 +129,7 @@ fn count_rides(plan: Design, count: Int) -> Map<(Belt, Material), Map<Int, Int>>
   var work = Shift(5, plan.layout), rides = Map<(Belt, Material), Map<Int, Int>>()
   loop {
     _ = work.tick(plan)
-    expect not work.is_hopper_waiting
+    expect not work.is_hopper_waiting()
     if work.plant.pieces[0].number >= count { return rides }
     for piece in work.plant.pieces {
       is_just_fed = piece.number == work.plant.fed.total() - 1

@@ -86,10 +86,12 @@ pub fn Plant.press(self, material: Material) -> read Press { @presses[Int(materi
 pub type Lengths = List<Int> where it.size == layout.belt_count
 
 // A belt runs at four cells a second, so 120 pieces a second is 30 to a cell.
+pub spec fn is_full(pieces: [Piece], belt: Belt, lengths: Lengths) -> Bool {
+  count_on(pieces, belt.index()) >= 30 * lengths[belt.index()]
+}
+
 pub spec fn is_backed_up(pieces: [Piece], lengths: Lengths) -> Bool {
-  pieces.size >= 8000 or any piece in pieces {
-    count_on(pieces, piece.belt.index()) >= 30 * lengths[piece.belt.index()]
-  }
+  pieces.size >= 8000 or any piece in pieces { is_full(pieces, piece.belt, lengths) }
 }
 
 spec fn count_on(pieces: [Piece], belt_index: Int) -> Int {

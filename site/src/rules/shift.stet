@@ -8,11 +8,12 @@ import ./layout { Layout }
 import ./materials { Material, Tally }
 import ./plant { Output, Plant }
 
-// `accepted` counts the bales that have gone toward each order.
+// `accepted` counts the bales that have gone toward each order, and `ticks_waited` is how long the
+// hopper has now been stopped.
 pub type Shift {
   pub readonly plant: Plant,
   pub readonly accepted: Tally = Tally {},
-  pub readonly is_hopper_waiting: Bool = false,
+  pub readonly ticks_waited: Size = 0,
   rng: Rng,
 }
   // No order is credited with more bales than it asks for, or than its press has made.
@@ -24,15 +25,18 @@ pub fn Shift.new(seed: Int, built: Layout) -> Shift {
   Shift { plant: Plant(built), rng: random.new(seed) }
 }
 
+pub fn Shift.is_hopper_waiting(self) -> Bool { @ticks_waited > 0 }
+
 pub fn Shift.rebuild(edit self, changed: Layout) -> Output { @plant.rebuild(changed) }
 
 pub fn Shift.tick(edit self, plan: Design) -> Output {
   require plan.layout == @plant.layout
 
   // The hopper waits just while a belt is full, and until it goes on, the belts gain no pieces.
-  claim @is_hopper_waiting == plant.is_backed_up(old @plant.pieces, plan.lengths)
-  claim @plant.fed.counts.sum() == old @plant.fed.counts.sum() + Int(not @is_hopper_waiting)
-  claim if @is_hopper_waiting { @plant.pieces.size <= old @plant.pieces.size }
+  claim @is_hopper_waiting() == plant.is_backed_up(old @plant.pieces, plan.lengths)
+  claim @plant.fed.counts.sum() == old @plant.fed.counts.sum() + Int(not @is_hopper_waiting())
+  claim if @is_hopper_waiting() { @plant.pieces.size <= old @plant.pieces.size }
+  claim if @is_hopper_waiting() { @ticks_waited == old @ticks_waited + 1 }
 
   claim every order in plan.job.orders() {
     @accepted.of(order.material) == due(order, old @accepted, plan.forecast, result.bales)
@@ -40,7 +44,7 @@ pub fn Shift.tick(edit self, plan: Design) -> Output {
 
   mix = plan.job.mix()
   material = mix.pick(@rng.below(mix.total()))
-  @is_hopper_waiting = not @plant.feed(material, plan.lengths)
+  @ticks_waited = if @plant.feed(material, plan.lengths) { 0 } else { @ticks_waited + 1 }
   output = @plant.tick(plan.lengths, edit @rng)
   judge_all(edit @accepted, plan.job.orders(), plan.forecast, output.bales)
   output

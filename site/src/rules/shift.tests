@@ -68,11 +68,11 @@ test "the roundabout is flagged before it starts, and later fills with glass" {
 
   var shift = Shift(1, plan.layout)
   run(edit shift, plan, 2)
-  expect not shift.is_hopper_waiting
+  expect not shift.is_hopper_waiting()
 
   // The hopper starts again once, when everything but the glass has drained out.
   run(edit shift, plan, 180)
-  expect shift.is_hopper_waiting
+  expect shift.is_hopper_waiting()
   expect shift.plant.on_belts(:glass) == shift.plant.fed.of(:glass)
 }
 
@@ -87,7 +87,7 @@ test "the roundabout's loop goes on to about twice full, with what was already o
   for _ in 0..90 * plant.ticks_per_second {
     before = load_on(shift, plan, :from(0, :passed))
     _ = shift.tick(plan)
-    expect shift.is_hopper_waiting == (before >= 120)
+    expect shift.is_hopper_waiting() == (before >= 120)
     peak = max(peak, load_on(shift, plan, :from(0, :passed)))
   }
 

@@ -54,7 +54,7 @@ pub fn draw(
     scraps.draw(edit pass, bays.pieces, pixel)
     sorters.draw_housings(edit pass, housings, seconds, pixel)
     bays.draw_covers(edit pass, seconds, pixel)
-    intake.draw_covers(edit pass, work.is_hopper_waiting, pixel)
+    intake.draw_covers(edit pass, work.is_hopper_waiting(), pixel)
     hall.draw_walls(edit pass, pixel)
     marked.draw_over(edit pass, pixel)
   })
