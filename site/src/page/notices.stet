@@ -18,6 +18,14 @@ pub view Warnings() {
         <b>"A belt is overloaded."</b>
         " {words.belt(game.built, belt)} is due {words.rate(game.plan.forecast.on(belt).load())}, and can carry {plant.belt_capacity}/s. The hopper will have to wait for it."
       </p>
+      :jam(belt) => <p role="alert" class="warning-note">
+        <b>"The hopper has stopped."</b>
+        " {words.belt(game.built, belt)} is full. Give it a quicker way out."
+      </p>
+      :crowding => <p role="alert" class="warning-note">
+        <b>"The hopper has stopped."</b>
+        " It waits while there are {plant.max_pieces.with_commas()} pieces on the belts."
+      </p>
     }
   }
 }

@@ -98,10 +98,22 @@ spec fn count_on(pieces: [Piece], belt_index: Int) -> Int {
   pieces.count(piece => piece.belt.index() == belt_index)
 }
 
+pub fn Plant.full_belts(self, lengths: Lengths) -> List<Belt> {
+  claim every belt: Belt {
+    result.has(belt) == (@layout.target(belt) is not none and is_full(@pieces, belt, lengths))
+  }
+
+  @layout.belts().filter(belt => {
+    @pieces.count(piece => piece.belt.index() == belt.index()) >= room_on(lengths[belt.index()])
+  })
+}
+
+fn room_on(cells: Int) -> Int { cells * ticks_per_cell * belt_capacity / ticks_per_second }
+
 pub fn Plant.has_room(self, lengths: Lengths) -> Bool {
   claim result == not is_backed_up(@pieces, lengths)
 
-  var room = lengths.map(cells => cells * ticks_per_cell * belt_capacity / ticks_per_second)
+  var room = lengths.map(cells => room_on(cells))
   for at, piece in @pieces {
     invariant every k in 0..room.size { room[k] == 30 * lengths[k] - count_on(@pieces[..at], k) }
 

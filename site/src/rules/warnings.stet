@@ -5,9 +5,15 @@ import ./plant
 import ./shift { Shift }
 
 pub type Outlook = idle | filling | full
-pub type Warning = trap(Outlook) | overload(Belt)
 
-spec fn explains_wait(warning: Warning) -> Bool { warning is :trap(:full) | :overload(_) }
+// A trap and an overload are foreseen from the layout. A jam is a belt that's full all the same,
+// and crowding is too many pieces on the belts as a whole.
+pub type Warning = trap(Outlook) | overload(Belt) | jam(Belt) | crowding
+
+fn explains_wait(warning: Warning) -> Bool { warning is not :trap(:idle | :filling) }
+
+// A busy belt is full now and then by chance, which isn't worth a warning.
+const long_wait = 2 * plant.ticks_per_second
 
 pub fn all(plan: Design, work: Shift) -> List<Warning> {
   require plan.layout == work.plant.layout
@@ -17,7 +23,7 @@ pub fn all(plan: Design, work: Shift) -> List<Warning> {
 
   // The hopper never stands still for two seconds with nothing to say why.
   claim if work.ticks_waited >= 2 * 80 and plant.is_backed_up(pieces, plan.lengths) {
-    any warning in result { explains_wait(warning) }
+    any warning in result { warning is :trap(:full) | :overload(_) | :jam(_) | :crowding }
   }
 
   // A trap is called full just when one of its own belts is.
@@ -26,15 +32,29 @@ pub fn all(plan: Design, work: Shift) -> List<Warning> {
       not plan.forecast.on(belt).circling.is_empty() and plant.is_full(pieces, belt, plan.lengths)
     })
 
+  // No belt is blamed unless it's full.
+  claim every warning in result {
+    if warning is :jam(belt) { plant.is_full(pieces, belt, plan.lengths) }
+  }
+
+  full = work.plant.full_belts(plan.lengths)
   var found = List<Warning>()
-  if not plan.caught.is_empty() { found.push(:trap(outlook(plan, work))) }
+  if not plan.caught.is_empty() { found.push(:trap(outlook(plan, full))) }
   if overloaded_belt(plan) is some(belt) { found.push(:overload(belt)) }
+  if work.ticks_waited < long_wait or found.any(explains_wait) { return found }
+
+  if full.first() is some(belt) {
+    found.push(:jam(belt))
+  } else if work.plant.pieces.size >= plant.max_pieces {
+    found.push(:crowding)
+  }
+
   found
 }
 
-fn outlook(plan: Design, work: Shift) -> Outlook {
-  if not plan.layout.belts().any(belt => plan.forecast.on(belt).is_filling) { return :idle }
-  if work.is_hopper_waiting() { :full } else { :filling }
+fn outlook(plan: Design, full: [Belt]) -> Outlook {
+  if full.any(belt => not plan.forecast.on(belt).circling.is_empty()) { return :full }
+  if plan.layout.belts().any(belt => plan.forecast.on(belt).is_filling) { :filling } else { :idle }
 }
 
 // The busiest of the overloaded belts.
