@@ -34,7 +34,7 @@ pub view BeltList() {
   live table = data_table.table(@lines, line => line.from, @columns, is_paged: false)
 
   <p class="muted">
-    "These are expected, with the hopper running flat out. A belt can carry {plant.belt_capacity} pieces a second."
+    "These are expected, with the hopper running flat out. A belt is full at {plant.belt_capacity} pieces a second, and then the hopper waits."
   </p>
   <data_table.Table table={@table} label="Belts" cards={false} class="belt-list">
     view cell(line, field) {

@@ -91,7 +91,7 @@ view BeltDetails(belt: Belt) {
   if stream.is_filling {
     <p class="danger">"More and more {words.list(stream.circling)} will pile up here."</p>
   } else {
-    <p class="muted">"It's loaded to {load_percent(stream.load())} of what it can carry."</p>
+    <p class="muted">"It's expected to run {load_percent(stream.load())} full."</p>
     <Makeup stream={stream}/>
   }
   <Destination belt={belt} label="Send it to"/>

@@ -16,7 +16,7 @@ pub view Warnings() {
       </p>
       :overload(belt) => <p role="alert" class="warning-note overload">
         <b>"A belt is overloaded."</b>
-        " {words.belt(game.built, belt)} is due {words.rate(game.plan.forecast.on(belt).load())}, and can carry {plant.belt_capacity}/s. The hopper will have to wait for it."
+        " {words.belt(game.built, belt)} is due {words.rate(game.plan.forecast.on(belt).load())}, and is full at {plant.belt_capacity}/s. The hopper will have to wait for it."
       </p>
       :jam(belt) => <p role="alert" class="warning-note">
         <b>"The hopper has stopped."</b>

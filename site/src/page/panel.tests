@@ -128,7 +128,7 @@ test "a belt shows what it carries" {
   set_time_limit(3m)
   tab = open_plant()
   touch(tab, 5.0, 3.0)
-  expect tab.is_visible("It's loaded to 67% of what it can carry.")
+  expect tab.is_visible("It's expected to run 67% full.")
   expect tab.texts(css(".makeup li"))[..2] == ["24.0% paper", "18.0% plastic"]
 }
 
