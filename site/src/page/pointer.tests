@@ -1,5 +1,5 @@
 import test_tabs { css }
-import ../probes { drag, hue_at, look, open_plant, point }
+import ../probes { drag, hue_at, look, open_plant, point, touch }
 
 with test_tabs
 
@@ -48,4 +48,31 @@ test "a second finger turns a drag into a pinch, and the belt stays as it was" {
   tab.finger_up()
   tab.finger_up(finger: 2)
   expect tab.is_visible("Show all") and tab.is_disabled("Undo")
+}
+
+test "a click on a bridge selects the belt that's on top" {
+  set_time_limit(3m)
+  tab = open_plant()
+  tab.click("Add blower")
+  tab.type("Send the rest to", "Eddy F")
+  touch(tab, 13.0, 9.0)
+  expect tab.texts(css("h3")) == ["Blower L, passed 0/s"]
+}
+
+test "a belt that's dropped off the stage stays as it was, even if the hall goes on out of sight" {
+  set_time_limit(3m)
+  tab = open_plant()
+  canvas = css("canvas")
+  if each(false, true) { tab.scroll_by(canvas, 0.0, -200.0) }
+
+  // A belt runs through the middle of the stage, which stays put as the view zooms.
+  stage = tab.bounding_box(canvas)
+  (x, y) = (stage.width / 2.0, stage.height / 2.0)
+  tab.point_at(canvas, x, y)
+  tab.pointer_down()
+  tab.point_at(canvas, x + 50.0, y)
+  tab.point_at(canvas, stage.width + 20.0, y)
+  tab.pointer_up()
+  expect tab.texts(css("h3")) == ["Eddy E, picked 0.8/s"]
+  expect tab.is_disabled("Undo")
 }
