@@ -1,4 +1,6 @@
 import ../rules/blueprints
+import ../rules/samples { Stage, wired }
+import ./belts
 
 test "a point finds the machine, belt, press or heap that's drawn there" {
   plan = Design(:tins, blueprints.first_layout(:tins))
@@ -11,4 +13,28 @@ test "a point finds the machine, belt, press or heap that's drawn there" {
   // This job has no paper press.
   expect thing_at(plan, vec2(32.0, 7.0)) is none
   expect thing_at(plan, vec2(20.0, 20.0)) is none
+}
+
+test "wherever belts meet, a point finds the one that's drawn last" (stages: List<Stage>) {
+  plan = Design(:open_floor, wired(stages[..min(stages.size, 5)]))
+  laid = belts.tiles(plan)
+  var showing = Map<Cell, belts.Tile>()
+  for tile in laid.ground + laid.bridges { showing[cell_at(tile.at)] = tile }
+
+  for cell, tile in showing {
+    some(:belt(belt)) = thing_at(plan, tile.at) else panic("no belt is found where one is drawn")
+    cells = (plan.route(belt) else panic("the belt has no route")).cells
+    way = [cell_at(tile.at - tile.heading), cell, cell_at(tile.at + tile.onward)]
+    expect List
+      .filled_by(cells.size - 1, k => cells[k..min(k + 3, cells.size)])
+      .has(if tile.is_chute { way[..2] } else { way[..] })
+  }
+}
+
+test "nothing is found outside the hall's walls" (x: i8, y: i8) {
+  plan = Design(:monday, blueprints.first_layout(:monday))
+  point = vec2(F32(x), F32(y)) / 2.0
+  if point.x > 40.3 or point.x < -1 or point.y < -1 or point.y > 25 {
+    expect thing_at(plan, point) is none
+  }
 }
