@@ -28,7 +28,11 @@ pub live cursor: Literal = match @hovered {
 
 fn place_of(event: PointerEvent) -> Vec2 { camera.point_under(event.x, event.y) }
 
-fn thing_under(event: PointerEvent) -> Thing? { things.thing_at(game.plan, place_of(event)) }
+// A drag is followed beyond the stage's edges, where nothing of the hall can be seen.
+fn thing_under(event: PointerEvent) -> Thing? {
+  is_on_stage = 0.0 <= event.x <= event.width and 0.0 <= event.y <= event.height
+  if is_on_stage { things.thing_at(game.plan, place_of(event)) } else { none }
+}
 
 pub fn press(event: PointerEvent) {
   if event.button != 0 { return }

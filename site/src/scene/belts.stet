@@ -5,6 +5,7 @@ import math
 import shading { Quad, Rgb, Rgba, Vec2, srgb, vec2 }
 import ../rules/design { Design }
 import ../rules/floor
+import ../rules/layout { Belt }
 import ../rules/routes { Route }
 import ./ink { Ink, box, center, stripes }
 import ./sorters
@@ -29,12 +30,28 @@ pub fn tiles(plan: Design) -> Tiles {
   for route in plan.routes {
     for k in routes.first_open..=route.last_open() {
       tile = tile_at(route, k, rail_color(plan, route))
-      is_bridge = uses.get(route.cells[k]) != 1 and tile.heading.x == 0 and tile.onward.x == 0
+      is_bridge = uses.get(route.cells[k]) != 1 and tile.is_upright()
       if is_bridge { laid.bridges.push(tile) } else { laid.ground.push(tile) }
     }
   }
 
   laid
+}
+
+fn Tile.is_upright(self) -> Bool { @heading.x == 0 and @onward.x == 0 }
+
+// The belt that can be seen in a cell. Bridges are drawn last, and each belt over those before it.
+pub fn on_top_at(plan: Design, cell: floor.Cell) -> Belt? {
+  var on_ground: Belt? = none, on_bridge: Belt? = none
+  for route in plan.routes {
+    for k in routes.first_open..=route.last_open() {
+      if route.cells[k] != cell { continue }
+      is_upright = tile_at(route, k, rail_color(plan, route)).is_upright()
+      if is_upright { on_bridge = route.belt } else { on_ground = route.belt }
+    }
+  }
+
+  on_bridge else on_ground
 }
 
 // A belt for what a machine picks has rails in that machine's color.

@@ -16,6 +16,8 @@ const dock_edge: F32 = 31.3
 
 fn wall_distance(at: Vec2) -> F32 { box(at - top_left - size / 2.0, size / 2.0, 0.4) }
 
+pub fn contains(at: Vec2) -> Bool { wall_distance(at) <= 0.0 }
+
 pub fn draw_floor(edit pass: RenderPass, pixel: F32) {
   pass.fill(spot => floor_color(spot.position_2d(), pixel))
 }

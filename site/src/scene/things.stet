@@ -4,6 +4,8 @@ import ../rules/design { Design }
 import ../rules/floor { Cell }
 import ../rules/layout { Belt, Slot, Target }
 import ../rules/materials { Material }
+import ./belts
+import ./hall
 import ./ink { box, center }
 
 // The hopper counts as part of its belt.
@@ -65,6 +67,8 @@ pub fn cell_at(point: Vec2) -> Cell {
 }
 
 pub fn thing_at(plan: Design, point: Vec2) -> Thing? {
+  if not hall.contains(point) { return none }
+
   // A press's bales count as part of it.
   short_of_bales = vec2(min(point.x, F32(floor.press(:steel).x)), point.y)
   if plan.targets().first_where(target => footprint(plan, target).distance(short_of_bales) <= 0.0)
@@ -74,6 +78,5 @@ pub fn thing_at(plan: Design, point: Vec2) -> Thing? {
 
   cell = cell_at(point)
   if cell.is_under(floor.hopper) { return :belt(:feed) }
-  route = try plan.routes.first_where(route => route.open_cells().has(cell))
-  :belt(route.belt)
+  :belt(try belts.on_top_at(plan, cell))
 }

@@ -1,6 +1,5 @@
 import ../rules/blueprints
 import ../rules/samples { Stage, wired }
-import ./belts
 
 test "a point finds the machine, belt, press or heap that's drawn there" {
   plan = Design(:tins, blueprints.first_layout(:tins))
