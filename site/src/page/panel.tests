@@ -154,3 +154,12 @@ test "a bale's label, its count in the panel and the strays in its picture agree
 
   expect plastic <= blue <= 2 * plastic
 }
+
+test "a machine that's still selected shows its table when it's clicked again" {
+  set_time_limit(3m)
+  tab = open_plant()
+  touch(tab, 17.0, 9.0)
+  tab.click("Ledger")
+  touch(tab, 17.0, 9.0)
+  expect tab.texts(css("h3")) == ["Blower D"] and tab.count(css(".errors tbody tr")) == 6
+}
