@@ -83,7 +83,21 @@ pub fn redo() {
 var chosen: Thing? = none
 pub live selected = if @chosen is some(thing) and thing.is_in(@plan) { thing } else { none }
 
-pub fn select(thing: Thing?) { @chosen = thing }
+// Selecting something brings its details to the front of the panel.
+pub fn select(thing: Thing?) {
+  @chosen = thing
+  if thing is not none { @section = :inspect }
+}
+
+pub table Section | title: Str {
+  inspect         | "Inspect"
+  belts           | "Belts"
+  ledger          | "Ledger"
+}
+
+pub var section = Section.inspect
+
+pub fn show_section(shown: Section) { @section = shown }
 
 pub var work = Shift(1, @built)
 pub var lately = Recent()
