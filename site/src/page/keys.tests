@@ -1,4 +1,5 @@
 import test_tabs { css, open_tab }
+import ../probes { open_plant }
 
 with test_tabs
 
@@ -45,4 +46,27 @@ test "the help opens and closes" {
   expect tab.is_visible("A cascade buys purity.")
   tab.click("Close")
   expect not tab.is_visible("A cascade buys purity.")
+}
+
+test "what a machine's belts carry can be read from the keyboard" {
+  tab = open_tab("/")
+  tab.click("Take the first job")
+  for key in ["n", "n", "b"] { tab.press(key) }
+  expect tab.texts(css("h3")) == ["Magnet A, passed 51/s"]
+
+  // Of each 100 pieces, the magnet passes 32.2 of paper, 23.5 of plastic and 8 of steel.
+  expect tab.texts(css(".makeup li")) == ["50.5% paper", "36.8% plastic", "12.5% steel"]
+}
+
+test "the keyboard can zoom in on the picture" {
+  set_time_limit(3m)
+  tab = open_plant()
+  name = css(".name", text: "Magnet B")
+  before = tab.bounding_box(name)
+  tab.focus(css("canvas"))
+  for _ in 0..3 { tab.press("+") }
+  expect tab.bounding_box(name).width > 1.5 * before.width
+
+  tab.press("0")
+  expect tab.bounding_box(name) == before
 }
