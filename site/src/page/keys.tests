@@ -1,5 +1,11 @@
-import test_tabs { css, open_tab }
-import ../probes { open_plant }
+import shading { vec2 }
+import test_tabs { BoundingBox, css, open_tab }
+import ../probes { open_job, open_plant }
+import ../rules/design { Design }
+import ../rules/jobs { Job }
+import ../rules/samples
+import ../scene/things
+import ./words
 
 with test_tabs
 
@@ -69,4 +75,61 @@ test "the keyboard can zoom in on the picture" {
 
   tab.press("0")
   expect tab.bounding_box(name) == before
+}
+
+// The names of all the things that a click can select, found by trying every cell of the floor.
+fn clickable(plan: Design) -> Set<Text> {
+  var names = Set<Text>()
+  for k in 0..floor.width * floor.height {
+    point = vec2(F32(k % floor.width), F32(k / floor.width))
+    match things.thing_at(plan, point) else continue {
+      :belt(belt) => names.add(words.belt(plan.layout, belt))
+      thing => names.add(words.target(plan.layout, thing.target() else panic("it's no target")))
+    }
+  }
+
+  names
+}
+
+test "the keys can select everything that a click can" {
+  set_time_limit(3m)
+  job = each(Job.thrift, :monday)
+  plan = Design(job, samples.solution(job))
+  tab = open_job(job, plan.layout)
+  var reached = Set<Text>()
+  for key in ["n", "b"] {
+    for _ in plan.layout.belts() {
+      tab.press(key)
+      title = tab.texts(css("h3"))[0]
+      reached.add(if title.ends_with("/s") { title.cut_last(' ').0 } else { title })
+    }
+  }
+
+  for name in clickable(plan) { expect reached.has(name) }
+}
+
+test "the keys can bring each corner of the hall into a close view" {
+  set_time_limit(3m)
+  tab = open_plant()
+  stage = tab.bounding_box(css("canvas"))
+  tab.focus(css("canvas"))
+  for _ in 0..4 { tab.press("+") }
+  for (arrows, place) in [
+    (["up", "left"], "Hopper"),
+    (["right"], "Steel"),
+    (["down"], "Glass"),
+    (["left"], "Reject heap"),
+  ] {
+    label = css(".place", text: place)
+    expect not is_inside(tab.bounding_box(label), stage)
+    for key in arrows {
+      for _ in 0..20 { tab.press(key) }
+    }
+
+    expect is_inside(tab.bounding_box(label), stage)
+  }
+}
+
+fn is_inside(inner: BoundingBox, outer: BoundingBox) -> Bool {
+  outer.x <= inner.x <= outer.x + outer.width and outer.y <= inner.y <= outer.y + outer.height
 }
