@@ -7,7 +7,7 @@ html, body { margin: 0; height: 100%; }
 main { display: grid; grid-template: "top panel" auto "stage panel" minmax(0, 1fr) "tools panel" auto / minmax(0, 1fr) 21.5rem; height: 100dvh; background: #1b2029; }
 
 .stage { grid-area: stage; position: relative; overflow: hidden; background: #1b2029; }
-.stage canvas { position: absolute; inset: 0; width: 100%; height: 100%; touch-action: none; }
+.stage canvas { position: absolute; inset: 0; width: 100%; height: 100%; touch-action: none; outline-offset: -2px; }
 .no-gpu { position: absolute; inset: 40% 0 auto; text-align: center; }
 .show-all { position: absolute; right: 0.75rem; bottom: 0.75rem; background: var(--background); }
 

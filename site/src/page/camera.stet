@@ -42,6 +42,12 @@ pub fn follow(motion: Motion) {
   @zoomed = if zoom > 1.001 { moved } else { none }
 }
 
+pub fn press_key(event: KeyEvent) {
+  motion = gestures.key(event, @width, @height) else return
+  event.prevent_default()
+  follow(motion)
+}
+
 pub fn show_all() { @zoomed = none }
 
 // The place in the hall that's drawn at this point of the stage.

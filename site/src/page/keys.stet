@@ -12,6 +12,7 @@ import ./game
 type Action =
   | add(Kind)
   | select_next
+  | select_belt
   | deselect
   | nudge(Cell)
   | tune
@@ -27,6 +28,7 @@ fn command(id: Action, label: Str, keys: shortcuts.Keys) -> Command<Action> {
 
 live commands = Kind.all.map(kind => command(:add(kind), "Add {kind.name}", "{Int(kind) + 1}")) + [
   command(:select_next, "Select the next thing", "n"),
+  command(:select_belt, "Select the next belt", "b"),
   command(:deselect, "Select nothing", "escape"),
   command(:nudge(Cell { x: -1, y: 0 }), "Move it left", "a"),
   command(:nudge(Cell { x: 1, y: 0 }), "Move it right", "d"),
@@ -49,6 +51,7 @@ pub fn press(event: KeyEvent) {
   match @listener.press(event, @commands) else return {
     :add(kind) => building.add(kind)
     :select_next => game.select(next_thing())
+    :select_belt => game.select(next_belt())
     :deselect => game.select(none)
     :nudge(step) => if selected_machine() is some(slot) { building.nudge(slot, step) }
     :tune => if selected_machine() is some(slot) { building.tune_up(slot) }
@@ -66,7 +69,16 @@ fn selected_machine() -> Slot? {
 
 // The hopper's belt comes first, and then the machines, the presses and the heap.
 fn next_thing() -> Thing {
-  all = [Thing.belt(:feed)] + game.plan.targets().map(target => Thing.of(target))
+  next_of([Thing.belt(:feed)] + game.plan.targets().map(target => Thing.of(target)))
+}
+
+// From a machine, that's the first of its own.
+fn next_belt() -> Thing {
+  if selected_machine() is some(slot) { return :belt(:from(slot, :passed)) }
+  next_of(game.built.belts().map(belt => Thing.belt(belt)))
+}
+
+fn next_of(all: [Thing]) -> Thing {
   now = all.find_where(thing => thing == game.selected) else -1
   all[(now + 1) % all.size]
 }
@@ -91,6 +103,9 @@ pub view Help() {
       </p>
       <p>
         "A belt's tag gives the expected share of its main material, and its pieces a second. A bale's label is the exact count of its {bales.bale_size} pieces, so it varies."
+      </p>
+      <p>
+        "Tab to the picture to zoom with + and -, look around with the arrows, and show all with 0."
       </p>
       <shortcuts.Sheet commands={@commands}/>
     </dialog.Dialog>

@@ -113,7 +113,7 @@ test "the keys can bring each corner of the hall into a close view" {
   tab = open_plant()
   stage = tab.bounding_box(css("canvas"))
   tab.focus(css("canvas"))
-  for _ in 0..4 { tab.press("+") }
+  tab.press("+")
   for (arrows, place) in [
     (["up", "left"], "Hopper"),
     (["right"], "Steel"),

@@ -49,6 +49,7 @@ pub view Stage() {
   <div class="stage">
     <canvas
       role="img"
+      tabindex="0"
       aria-label="A recycling plant from above. Belts carry colored scraps through sorting machines to presses."
       style.cursor={pointer.cursor}
       on.mount={@screen = element}
@@ -57,6 +58,7 @@ pub view Stage() {
       on.pointerup={pointer.lift(event)}
       on.pointercancel={pointer.cancel(event)}
       on.pointerleave={pointer.leave()}
+      on.keydown={camera.press_key(event)}
       on.wheel={pointer.turn_wheel(event)}
     ></canvas>
     if @has_gpu == true { <Labels/> }
