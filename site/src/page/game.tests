@@ -63,3 +63,26 @@ test "whatever two tabs do in turn, both show all that's been built, and Undo sp
     }
   }
 }
+
+// A layout that went beyond its job's allowance would be replaced on the reload.
+test "whatever is built with the keys keeps to the allowance, and is there after a reload" {
+  set_time_limit(3m)
+  tab = open_tab("/")
+  tab.set_frame_rate(1)
+  tab.type("Job", "5. Clear as glass")
+  tab.click("Pause")
+  tab.focus(css("canvas"))
+  keys = ["1", "2", "5", "n", "n", "t", "t", "t", "x", "w", "a", "s", "d", "ctrl+z", "ctrl+shift+z"]
+  var rng = random.new(each(1, 2)), seen = Set<Text>()
+  for _ in 0..120 {
+    tab.press(keys[rng.below(keys.size)])
+    for left in tab.texts(css(".allowance span")) { seen.add(left) }
+  }
+
+  expect seen.has("0 machines left to add") and seen.has("0 tune-ups left")
+  expect not seen.any(left => left.starts_with("-"))
+
+  before = tab.texts(css(".allowance span, .advice"))
+  tab.reload()
+  expect tab.texts(css(".allowance span, .advice")) == before
+}

@@ -21,12 +21,20 @@ pub fn Career.new() -> Career { Career {} }
 pub fn Career.turn_to(edit self, job: Job) { @job = job }
 
 pub fn Career.keep(edit self, job: Job, built: Layout) {
+  // What's kept is what the player gets back, and every other job's layout stays as it was.
+  claim if is_allowed(built, job) { @layout_for(job) == built }
+  claim @drafts.filter(draft => draft.job != job) == old @drafts.filter(draft => draft.job != job)
+  claim @done == old @done
+
   @job = job
   @drafts.retain(draft => draft.job != job)
   @drafts.push(Draft { job, layout: built })
 }
 
 pub fn Career.finish(edit self, job: Job) {
+  claim every other: Job { @done.has(other) == (other == job or old @done.has(other)) }
+  claim @drafts == old @drafts
+
   if not @done.has(job) { @done.push(job) }
 }
 

@@ -24,6 +24,8 @@ pub type Design {
       == (@job.mix().of(material) > 0
         and any slot: Slot { traps.is_trapped(@layout, material, slot) })
   }
+  // The belts that the plant runs on are as long as those that are drawn.
+  claim identical(@routes, routes.lay(@layout)) and @lengths == routes.lengths(@routes)
   // The figures are for this layout, with this job's delivery and products.
   claim identical(@forecast, Forecast(@layout, @job.mix()))
   claim identical(@gains, advice.gains(@layout, @job.mix(), @job.products()))

@@ -27,6 +27,11 @@ pub fn Belt.index(self) -> Int {
   }
 }
 
+// No two belts share a number, so none is given another's length, pieces or forecast.
+pub proof fn indexes_differ(one: Belt, other: Belt) {
+  claim (one.index() == other.index()) == (one == other)
+}
+
 // An outlet that isn't belted to anything drops down a chute to the heap.
 pub data Machine { sorter: Sorter, at: Cell, picked: Target = :heap, passed: Target = :heap }
 pub Machine is Json
@@ -130,6 +135,15 @@ pub fn Layout.move(edit self, slot: Slot, to: Cell) {
 }
 
 pub fn Layout.tune(edit self, slot: Slot, tuning: Tuning) {
+  claim @feed == old @feed
+  claim every other: Slot {
+    if other == slot and old @slots[slot] is some(was) {
+      @slots[slot] == Machine { ..was, sorter: Sorter { ..was.sorter, tuning } }
+    } else {
+      @slots[other] == old @slots[other]
+    }
+  }
+
   if edit @slots[slot] is some(machine) { machine.sorter.tuning = tuning }
 }
 
