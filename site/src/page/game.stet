@@ -29,7 +29,7 @@ fn install(changed: Layout) {
 }
 
 // Only the player's own changes are saved, so a tab never writes back a layout that's out of date.
-fn build(changed: Layout) {
+fn install_and_save(changed: Layout) {
   install(changed)
   now = @job
   @saved.change(career => career.keep(now, changed))
@@ -49,7 +49,7 @@ pub fn rebuild(changed: Layout) {
   finish_sliding()
   if changed == @built { return }
   @history.record(@built)
-  build(changed)
+  install_and_save(changed)
 }
 
 // A machine's whole drag is one step, however many cells it passes through.
@@ -60,7 +60,7 @@ pub fn slide(slot: Slot, to: Cell) {
   if @before_sliding is none { @before_sliding = @built }
   var changed = copy @built
   changed.move(slot, to)
-  build(changed)
+  install_and_save(changed)
 }
 
 pub fn finish_sliding() {
@@ -70,13 +70,13 @@ pub fn finish_sliding() {
 pub fn undo() {
   finish_sliding()
   var changed = copy @built
-  if @history.undo(edit changed) { build(changed) }
+  if @history.undo(edit changed) { install_and_save(changed) }
 }
 
 pub fn redo() {
   finish_sliding()
   var changed = copy @built
-  if @history.redo(edit changed) { build(changed) }
+  if @history.redo(edit changed) { install_and_save(changed) }
 }
 
 // What was chosen may since have been removed.
