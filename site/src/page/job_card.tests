@@ -1,4 +1,4 @@
-import test_tabs { css, open_tab, wait }
+import test_tabs { BrowserTab, css, open_tab, wait }
 import ../probes { drag, hues_along, look, open_job, open_plant, touch }
 import ../rules/samples
 
@@ -48,6 +48,84 @@ test "a job with two orders isn't done while only one of them is filled" {
   expect tab.has_text(css(".job"), "The figures are good.")
   wait(15s)
   expect tab.count(css(".done")) == 1 and tab.texts(css("header option"))[4] == "4. Flat cans ✓"
+}
+
+const held_back = "Bales don't count until the loop has a way out."
+
+test "a job isn't done by a plant whose trap is filling, and the card says why" {
+  set_time_limit(3m)
+  tab = open_job(:roundabout, samples.good_but_for_a_trap())
+  tab.click("4×")
+  wait(25s)
+  expect tab.texts(css(".orders tbody tr"))
+    == ["Steel 95.0% ≥ 92 94.9% ≥ 85 0/3", "Glass 92.0% ≥ 92 96.1% ≥ 85 0/3"]
+  expect tab.has_text(css(".trap"), "grit can never leave") and tab.count(css(".bale.good")) > 0
+  expect tab.texts(css(".job .muted")) == [held_back]
+  expect tab.count(css(".done")) == 0 and tab.texts(css("header option"))[3] == "3. The roundabout"
+}
+
+test "a trap that nothing reaches is flagged, but the job gets done" {
+  set_time_limit(3m)
+  tab = open_job(:clear, samples.good_with_an_idle_trap())
+  expect tab.has_text(css(".job"), "The figures are good.")
+  tab.click("4×")
+  wait(20s)
+  expect tab.has_text(css(".trap"), "glass can never leave") and tab.is_visible("Job done.")
+}
+
+fn send_the_rest(tab: BrowserTab, from: (F64, F64), to: Str) {
+  touch(tab, from.0, from.1)
+  tab.type("Send the rest to", to)
+}
+
+const eye_b = (14.0, 3.0)
+const magnet_f = (14.0, 9.0)
+
+fn bale_counts(tab: BrowserTab) -> List<Text> { tab.texts(css(".orders tbody td:last-child")) }
+
+test "feeding a trap costs nothing while paused, but starts every order again once it runs" {
+  set_time_limit(3m)
+  tab = open_job(:clear, samples.good_with_an_idle_trap())
+  tab.click("4×")
+  while bale_counts(tab).has("0/3") { wait(1s) }
+  tab.click("Pause")
+  counted = bale_counts(tab)
+  expect not tab.is_visible("Job done.")
+
+  send_the_rest(tab, eye_b, "Magnet F")
+  wait(2s)
+  expect tab.texts(css(".job .muted")) == [held_back] and bale_counts(tab) == counted
+  send_the_rest(tab, eye_b, "Reject heap")
+  tab.click("1×")
+  wait(600ms)
+  expect bale_counts(tab) == counted and tab.has_text(css(".job"), "The figures are good.")
+
+  send_the_rest(tab, eye_b, "Magnet F")
+  tab.click("4×")
+  for _ in 0..10 {
+    wait(1s)
+    expect tab.texts(css(".orders tbody tr"))
+      == ["Plastic 98.8% ≥ 97 96.2% ≥ 93 0/3", "Glass 97.2% ≥ 97 95.5% ≥ 93 0/3"]
+  }
+
+  send_the_rest(tab, magnet_f, "Reject heap")
+  wait(20s)
+  expect tab.is_visible("Job done.")
+}
+
+test "a job that's done keeps its tick when a trap is fed afterwards" {
+  set_time_limit(3m)
+  tab = open_job(:clear, samples.good_with_an_idle_trap())
+  tab.click("4×")
+  wait(20s)
+  tab.click("Pause")
+  send_the_rest(tab, eye_b, "Magnet F")
+  expect bale_counts(tab) == ["3/3", "3/3"] and tab.texts(css(".job .muted")) == [held_back]
+
+  tab.click("1×")
+  wait(1s)
+  expect bale_counts(tab) == ["0/3", "0/3"] and not tab.is_visible("Job done.")
+  expect tab.texts(css("header option"))[5] == "5. Clear as glass ✓"
 }
 
 test "the roundabout's loop glows red before a piece has been fed" {

@@ -78,3 +78,30 @@ pub fn solution(job: Job) -> Layout {
     ]
   })
 }
+
+// Meets both of the roundabout's orders, but grit can never leave the eddy.
+pub fn good_but_for_a_trap() -> Layout {
+  wired([
+    stage(:magnet, :machine(3), :machine(2)),
+    stage(:magnet, :machine(0), :machine(4)),
+    stage(:eye, :press(:glass), :machine(1)),
+    stage(:eddy, :press(:steel), :machine(3)),
+    stage(:eye, :machine(2), :heap),
+  ])
+}
+
+// Meets the orders of "Clear as glass", once the first screen has had both of its tune-ups.
+pub fn eyes_and_screens(tuning: Tuning) -> List<Stage> {
+  [
+    stage(:eye, :machine(2), :machine(1)),
+    stage(:eye, :machine(2), :heap),
+    stage(:eye, :machine(3), :machine(0)),
+    stage(:screen, :press(:glass), :machine(4), tuning: tuning),
+    stage(:screen, :machine(3), :press(:plastic)),
+  ]
+}
+
+// The same, with a magnet that glass could never leave, and that nothing leads to.
+pub fn good_with_an_idle_trap() -> Layout {
+  wired(eyes_and_screens(2) + [stage(:magnet, :heap, :machine(5))])
+}

@@ -51,6 +51,22 @@ test "pure bales don't count while too much is being thrown away" {
   expect shift.accepted.total() == 0
 }
 
+test "good bales fill no order while a trap is filling, or once it's full" {
+  set_time_limit(2m)
+  plan = Design(:roundabout, samples.good_but_for_a_trap())
+  var shift = Shift(1, plan.layout)
+  for _ in 0..300 {
+    run(edit shift, plan, 1)
+    expect shift.accepted.total() == 0 and not shift.has_finished(:roundabout)
+  }
+
+  expect shift.is_hopper_waiting()
+  for order in plan.job.orders() {
+    expect order.is_met_by(plan.forecast)
+    expect shift.plant.press(order.material).dock.any(bale => order.accepts(bale))
+  }
+}
+
 test "a bale with six strays passes an order for 97%, and one with seven doesn't" {
   strays = each(6, 7)
   var press = bales.Press(:steel), accepted = Tally {}
