@@ -42,6 +42,12 @@ pub fn Shift.tick(edit self, plan: Design) -> Output {
     @accepted.of(order.material) == due(order, old @accepted, plan.forecast, result.bales)
   }
 
+  // A plant that's filling a trap has no bale to its credit, and so can't finish a job.
+  claim if plan.layout.belts().any(belt => plan.forecast.on(belt).is_filling) {
+    every order in plan.job.orders() { @accepted.of(order.material) == 0 }
+      and not @has_finished(plan.job)
+  }
+
   mix = plan.job.mix()
   material = mix.pick(@rng.below(mix.total()))
   @ticks_waited = if @plant.feed(material, plan.lengths) { 0 } else { @ticks_waited + 1 }

@@ -1,6 +1,7 @@
 import ./blueprints
-import ./layout { Layout }
+import ./layout { Layout, Target }
 import ./samples { Stage, solution, wired }
+import ./traps
 
 fn run(edit shift: Shift, plan: Design, seconds: Int) {
   _ = shift.rebuild(plan.layout)
@@ -65,6 +66,69 @@ test "good bales fill no order while a trap is filling, or once it's full" {
     expect order.is_met_by(plan.forecast)
     expect shift.plant.press(order.material).dock.any(bale => order.accepts(bale))
   }
+}
+
+// Sends the rejects of a good plant through more machines. They lead only to each other and to the
+// heap, so the orders' figures stay as they are.
+fn with_tail(tail: [Stage]) -> Layout {
+  var stages = samples.eyes_and_screens(2)
+  for stage in tail {
+    (picked, passed) = (in_tail(stage.picked, tail.size), in_tail(stage.passed, tail.size))
+    stages.push(Stage { ..stage, picked, passed })
+  }
+
+  var built = wired(stages)
+  built.connect(:from(1, :passed), :machine(5))
+  built
+}
+
+fn in_tail(target: Target, count: Int) -> Target {
+  if target is :machine(slot) { :machine(5 + slot % count) } else { :heap }
+}
+
+// Whether the orders keep their bales when the plant runs on for a moment in this layout.
+fn keeps_its_bales(changed: Layout) -> Bool {
+  var shift = Shift(1, with_tail([]))
+  good = Design(:clear, with_tail([]))
+  while shift.accepted.total() == 0 { _ = shift.tick(good) }
+  _ = shift.rebuild(changed)
+  _ = shift.tick(Design(:clear, changed))
+  shift.accepted.total() > 0
+}
+
+type Tail = List<Stage> where it.size <= 9
+
+test "orders are held back just when some of the delivery can get into a trap" (
+  tail: Tail,
+  is_looped: Bool,
+) {
+  set_time_limit(2m)
+  built = with_tail(tail.map(stage => {
+    if is_looped and stage.passed is not :machine(_) {
+      Stage { ..stage, passed: :machine(0) }
+    } else {
+      stage
+    }
+  }))
+
+  is_caught = Job.clear.materials().any(material => {
+    traps.reachable(built, material, 0).any(slot => traps.trapped(built, material)[slot])
+  })
+
+  expect keeps_its_bales(built) == not is_caught
+}
+
+test "a trap holds orders back even if less than one piece in a trillion gets to it" {
+  // The blower picks no glass, and each eddy picks about 1% of the paper and plastic, and no grit.
+  var tail: List<Stage> = [Stage { kind: :blower, picked: :machine(1) }]
+  for k in 1..8 {
+    tail.push(Stage { kind: :eddy, tuning: 2, picked: :machine(k + 1) })
+  }
+
+  tail.push(Stage { kind: :eye, picked: :machine(8), passed: :machine(8) })
+  built = with_tail(tail)
+  expect Forecast(built, Job.clear.mix()).on(:from(12, :picked)).load() < 80.0 * 1e-12
+  expect not keeps_its_bales(built)
 }
 
 test "a bale with six strays passes an order for 97%, and one with seven doesn't" {
