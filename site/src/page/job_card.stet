@@ -24,7 +24,9 @@ pub view JobCard() {
 }
 
 view Progress() {
-  if game.snapshot.has_finished(game.job) {
+  is_finished = game.snapshot.has_finished(game.job)
+
+  if is_finished {
     <div class="done row" role="status">
       <b>
         if game.job.next() is none { "That's every job done." } else { "Job done." }
@@ -33,7 +35,18 @@ view Progress() {
         if game.job.next() is none { "Back to the open floor" } else { "Next job" }
       </button>
     </div>
-  } else if game.job.orders().all(order => order.is_met_by(game.plan.forecast)) {
+  }
+
+  // A finished job can have a trap too, if it was built during a pause.
+  if game.plan.is_trap_filling() {
+    <p class="muted">"Bales don't count until the loop has a way out."</p>
+  } else if not is_finished {
+    <NextStep/>
+  }
+}
+
+view NextStep() {
+  if game.job.orders().all(order => order.is_met_by(game.plan.forecast)) {
     <p class="muted">
       "The figures are good. Now each press has to make {jobs.bales_per_order} bales that are pure enough."
     </p>

@@ -45,6 +45,11 @@ pub fn Design.new(job: Job, built: Layout) -> Design {
   }
 }
 
+// Whether any of the delivery is due to reach a loop that it can never leave, full or not.
+pub fn Design.is_trap_filling(self) -> Bool {
+  @layout.belts().any(belt => @forecast.on(belt).is_filling)
+}
+
 pub fn Design.advice(self) -> Advice? {
   claim identical(result, advice.best(@gains))
   claim if result is some(marked) { advice.can_be_tuned(@layout, marked.slot) }

@@ -2,7 +2,6 @@
 import random { Rng }
 import ./bales { Bale }
 import ./design { Design }
-import ./forecast { Forecast }
 import ./jobs { Job, Order }
 import ./layout { Layout }
 import ./materials { Material, Tally }
@@ -39,7 +38,7 @@ pub fn Shift.tick(edit self, plan: Design) -> Output {
   claim if @is_hopper_waiting() { @ticks_waited == old @ticks_waited + 1 }
 
   claim every order in plan.job.orders() {
-    @accepted.of(order.material) == due(order, old @accepted, plan.forecast, result.bales)
+    @accepted.of(order.material) == due(order, old @accepted, plan, result.bales)
   }
 
   // A plant that's filling a trap has no bale to its credit, and so can't finish a job.
@@ -52,22 +51,23 @@ pub fn Shift.tick(edit self, plan: Design) -> Output {
   material = mix.pick(@rng.below(mix.total()))
   @ticks_waited = if @plant.feed(material, plan.lengths) { 0 } else { @ticks_waited + 1 }
   output = @plant.tick(plan.lengths, edit @rng)
-  judge_all(edit @accepted, plan.job.orders(), plan.forecast, output.bales)
+  judge_all(edit @accepted, plan.job.orders(), plan, output.bales)
   output
 }
 
 // An order gains the new bales that it accepts, up to three, if the forecast meets both its
-// figures.
-spec fn due(order: Order, before: Tally, expected: Forecast, pressed: [Bale]) -> Int {
-  if not (order.is_pure_enough(expected) and order.recovers_enough(expected)) { return 0 }
+// figures and has no trap filling.
+spec fn due(order: Order, before: Tally, plan: Design, pressed: [Bale]) -> Int {
+  if not (order.is_pure_enough(plan.forecast) and order.recovers_enough(plan.forecast)) { return 0 }
+  if any belt in plan.layout.belts() { plan.forecast.on(belt).is_filling } { return 0 }
   min(3, before.of(order.material) + pressed.count(bale => order.accepts(bale)))
 }
 
-fn judge_all(edit accepted: Tally, orders: [Order], expected: Forecast, pressed: [Bale]) {
+fn judge_all(edit accepted: Tally, orders: [Order], plan: Design, pressed: [Bale]) {
   proved require jobs.are_distinct(orders)
   proved require every material: Material { 0 <= accepted.of(material) <= 3 }
   claim every order in orders {
-    accepted.of(order.material) == due(order, old accepted, expected, pressed)
+    accepted.of(order.material) == due(order, old accepted, plan, pressed)
   }
 
   claim every material: Material {
@@ -75,25 +75,26 @@ fn judge_all(edit accepted: Tally, orders: [Order], expected: Forecast, pressed:
     0 <= accepted.of(material) <= min(3, old accepted.of(material) + made)
   }
 
+  is_held_back = plan.is_trap_filling()
   for at, order in orders {
     invariant every k, other in orders {
       accepted.of(other.material)
         == if k < at {
-          due(other, old accepted, expected, pressed)
+          due(other, old accepted, plan, pressed)
         } else {
           old accepted.of(other.material)
         }
     }
 
-    judge(edit accepted, order, order.is_met_by(expected), pressed)
+    judge(edit accepted, order, order.is_met_by(plan.forecast) and not is_held_back, pressed)
   }
 }
 
-// An order starts again if the layout stops meeting it, so one plant has to fill them all.
-fn judge(edit accepted: Tally, order: Order, is_met: Bool, pressed: [Bale]) {
+// An order starts again whenever its bales can't count, so one plant has to fill them all.
+fn judge(edit accepted: Tally, order: Order, can_count: Bool, pressed: [Bale]) {
   edit count = accepted.counts[Int(order.material)]
   good = pressed.count(bale => order.accepts(bale))
-  count = if is_met { min(count + good, jobs.bales_per_order) } else { 0 }
+  count = if can_count { min(count + good, jobs.bales_per_order) } else { 0 }
 }
 
 pub fn Shift.has_finished(self, job: Job) -> Bool {

@@ -1,4 +1,5 @@
 import ./blueprints
+import ./forecast { Forecast }
 import ./layout { Layout, Target }
 import ./samples { Stage, solution, wired }
 import ./traps
@@ -129,6 +130,12 @@ test "a trap holds orders back even if less than one piece in a trillion gets to
   built = with_tail(tail)
   expect Forecast(built, Job.clear.mix()).on(:from(12, :picked)).load() < 80.0 * 1e-12
   expect not keeps_its_bales(built)
+}
+
+test "an overloaded belt holds no order back" {
+  built = with_tail([Stage { kind: :eye, tuning: 2, passed: :machine(0) }])
+  expect Forecast(built, Job.clear.mix()).on(:from(5, :passed)).load() > 120.0
+  expect keeps_its_bales(built)
 }
 
 test "a bale with six strays passes an order for 97%, and one with seven doesn't" {

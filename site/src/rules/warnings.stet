@@ -54,7 +54,7 @@ pub fn all(plan: Design, work: Shift) -> List<Warning> {
 
 fn outlook(plan: Design, full: [Belt]) -> Outlook {
   if full.any(belt => not plan.forecast.on(belt).circling.is_empty()) { return :full }
-  if plan.layout.belts().any(belt => plan.forecast.on(belt).is_filling) { :filling } else { :idle }
+  if plan.is_trap_filling() { :filling } else { :idle }
 }
 
 // The busiest of the overloaded belts.
