@@ -108,6 +108,48 @@ test "in a job, the advice goes by that job's delivery and orders" {
   ]
 }
 
+test "the last tune-up goes to the machine that meets the orders" {
+  set_time_limit(3m)
+  tab = open_job(:clear, wired(samples.eyes_and_screens(1)))
+  expect tab.texts(css(".orders .short")) == ["94.7%"]
+  expect tab.texts(css(".advice p")) == [
+    "96.1% of all pieces end up where they belong. The orders' shortfall is 2.3 points. Halving the errors of Screen D would help most, and every order's figures would be met.",
+  ]
+  expect cells_of(tab, css(".advised")) == [(26, 1)]
+
+  tab.click("Tune it")
+  expect tab.texts(css(".orders .enough")) == ["98.8%", "96.2%", "97.2%", "95.5%"]
+}
+
+test "the mark isn't on a machine that would take the plant further from its orders" {
+  set_time_limit(3m)
+  tab = open_job(:roundabout, wired([
+    Stage { kind: :magnet, picked: :press(:steel), passed: :machine(1) },
+    Stage { kind: :magnet, picked: :machine(0), passed: :press(:glass) },
+  ]))
+  expect tab.texts(css(".advice p")) == [
+    "63.3% of all pieces end up where they belong. The orders' shortfall is 45.0 points. Halving the errors of Magnet B would help most, and make that 44.5.",
+  ]
+}
+
+test "of two machines that would help alike, the first is marked, with its exact figures" {
+  set_time_limit(3m)
+  tab = open_job(:thrift, blueprints.first_layout(:thrift))
+
+  // Of each 100 pieces, 14.4 of steel go astray, and 0.3 of the rest. Recovery would go from
+  // 0.8 * 0.8 to 0.9 * 0.8, where 92% is ordered.
+  expect tab.texts(css(".advice p")) == [
+    "85.2% of all pieces end up where they belong. The orders' shortfall is 28.0 points. Halving the errors of Magnet A would help most, and make that 20.0.",
+  ]
+}
+
+test "nothing is marked if the only tune-up would raise the shortfall" {
+  set_time_limit(3m)
+  tab = open_job(:tins, wired([Stage { kind: :screen, picked: :press(:steel) }]))
+  expect tab.texts(css(".advice p")) == ["57.9% of all pieces end up where they belong."]
+  expect tab.count(css(".advised")) == 0
+}
+
 test "the flag is over the machine that's named, which can be tuned once there's a tune-up to spare" {
   set_time_limit(3m)
   tab = open_job(:flat_cans, samples.solution(:flat_cans))
