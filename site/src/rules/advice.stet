@@ -24,6 +24,13 @@ pub spec fn can_be_tuned(built: Layout, slot: Slot) -> Bool {
   built.slots[slot] is some(machine) and machine.sorter.tuning < 2
 }
 
+// The layout after one more tune-up of this machine, unless it can't take one.
+pub fn tuned(built: Layout, slot: Slot) -> Layout? {
+  var trial = copy built
+  trial.tune(slot, (try built.slots[slot]?.sorter.tuned()).tuning)
+  trial
+}
+
 // Tries a tune-up on each machine that can take one, and forecasts the whole plant again.
 pub fn gains(built: Layout, mix: Tally, products: [Material]) -> List<Advice> {
   claim every slot: Slot {
@@ -31,10 +38,9 @@ pub fn gains(built: Layout, mix: Tally, products: [Material]) -> List<Advice> {
   }
 
   now = sorted_right(Forecast(built, mix), products)
-  built.machines().filter_map(((slot, machine)) => {
-    var trial = copy built
-    trial.tune(slot, (try machine.sorter.tuned()).tuning)
-    Advice { slot, gain: sorted_right(Forecast(trial, mix), products) - now }
+  built.machines().filter_map(((slot, _)) => {
+    after = Forecast(try tuned(built, slot), mix)
+    Advice { slot, gain: sorted_right(after, products) - now }
   })
 }
 

@@ -50,9 +50,33 @@ pub fn Design.is_trap_filling(self) -> Bool {
   @layout.belts().any(belt => @forecast.on(belt).is_filling)
 }
 
+pub fn Design.shortfall(self) -> F64 { jobs.shortfall(@job.orders(), @forecast) }
+
+// The plant's forecast after a tune-up of this machine, unless it can't take one.
+spec fn after_tuning(plan: Design, slot: Slot) -> Forecast? {
+  Forecast(try advice.tuned(plan.layout, slot), plan.job.mix())
+}
+
+spec fn would_meet_orders(plan: Design, slot: Slot) -> Bool {
+  after_tuning(plan, slot) is some(after)
+    and every order in plan.job.orders() { order.is_met_by(after) }
+}
+
 pub fn Design.advice(self) -> Advice? {
   claim identical(result, advice.best(@gains))
   claim if result is some(marked) { advice.can_be_tuned(@layout, marked.slot) }
+
+  // If one tune-up would meet the orders, following the mark does.
+  claim if @shortfall() > 0.0 and any slot: Slot { would_meet_orders(self, slot) } {
+    result is some(marked) and would_meet_orders(self, marked.slot)
+  }
+
+  // Following it never raises the shortfall by more than rounding, nor spoils orders that are met.
+  claim if result is some(marked) {
+    after_tuning(self, marked.slot) is some(after)
+      and jobs.shortfall(@job.orders(), after) <= @shortfall() + 1e-12
+      and (if @shortfall() == 0.0 { would_meet_orders(self, marked.slot) })
+  }
 
   advice.best(@gains)
 }

@@ -1,4 +1,5 @@
 import ./blueprints
+import ./machines
 import ./samples { Stage, solution, wired }
 
 // The pieces a second that end up where they belong in this job. It's worked out from the belts
@@ -18,20 +19,56 @@ fn pieces_right(job: Job, built: Layout) -> F64 {
   right
 }
 
-// The share of all the pieces that one more tune-up would put right.
-fn gain_from(job: Job, built: Layout, slot: Slot) -> F64 {
+// The percentage points by which the job's figures are below its orders, from the same belts.
+fn points_short(job: Job, built: Layout) -> F64 {
+  expected = Forecast(built, job.mix())
+  job.orders().sum(order => {
+    belts = built.belts().filter(belt => built.target(belt) == :press(order.material))
+    good = belts.sum(belt => expected.on(belt).rate(order.material))
+    pressed = belts.sum(belt => expected.on(belt).load())
+    purity = if pressed > 0.0 { 100.0 * good / pressed } else { 0.0 }
+    recovery = 100.0 * good / (0.8 * F64(job.mix().of(order.material)))
+    lacks = [F64(order.purity) - purity, F64(order.recovery) - recovery]
+
+    // A figure that's within a ten-millionth of a point reads as enough.
+    lacks.filter(points => points > 1e-7).sum()
+  })
+}
+
+// What one more tune-up would leave short, and the share of all the pieces that it would put right.
+data Trial { slot: Slot, points: F64, gain: F64 }
+
+fn try_tuning(job: Job, built: Layout, slot: Slot) -> Trial {
   var tuned = copy built
-  tuned.tune(slot, min(built.machine(slot).sorter.tuning + 1, 2))
-  (pieces_right(job, tuned) - pieces_right(job, built)) / 80.0
+  tuned.tune(slot, built.machine(slot).sorter.tuning + 1)
+  gain = (pieces_right(job, tuned) - pieces_right(job, built)) / 80.0
+  Trial { slot, points: points_short(job, tuned), gain }
+}
+
+// A slow model, which goes through the machines by letter, and keeps the best so far.
+fn best_trial(job: Job, built: Layout) -> Trial? {
+  var best: Trial? = none
+  for (slot, machine) in built.machines() {
+    if machine.sorter.tuning == 2 { continue }
+    trial = try_tuning(job, built, slot)
+    (points, gain) = match best {
+      some(so_far) => (so_far.points, so_far.gain + 1e-12)
+      none => (points_short(job, built), 1e-9)
+    }
+
+    is_tie = (trial.points - points).abs() <= 1e-10
+    if (if is_tie { trial.gain > gain } else { trial.points < points }) { best = trial }
+  }
+
+  best
 }
 
 fn expect_best_is_marked(job: Job, built: Layout) {
-  most = built.machines().map(((slot, _)) => gain_from(job, built, slot)).max() else 0.0
-  if Design(job, built).advice() is some(marked) {
-    expect (gain_from(job, built, marked.slot) - most).abs() < 1e-12
-    expect (marked.gain - most).abs() < 1e-12 and most > 0.0
-  } else {
-    expect most < 2e-9
+  (plan, best) = (Design(job, built), best_trial(job, built))
+  expect (100.0 * plan.shortfall() - points_short(job, built)).abs() < 1e-10
+  expect plan.advice()?.slot == best?.slot
+  if plan.advice() is some(marked) and best is some(trial) {
+    expect (marked.gain - trial.gain).abs() < 1e-12
   }
 }
 
@@ -43,6 +80,21 @@ test "in every job, the mark is on the machine that helps most, at the start and
 
 test "in any layout, the mark is on the machine that helps most" (job: Job, stages: List<Stage>) {
   expect_best_is_marked(job, wired(stages))
+}
+
+// Generated layouts seldom come near their orders, so these start from one that meets them.
+test "in a good layout with other tune-ups and a belt moved, the mark is on the one that helps most" (
+  job: Job,
+  tunings: [machines.Tuning; 10],
+  belt: Belt,
+  choice: u8,
+) {
+  var built = solution(job)
+  for slot, tuning in tunings { built.tune(slot, tuning) }
+  expect_best_is_marked(job, built)
+  targets = Design(job, built).targets()
+  built.connect(belt, targets[Int(choice) % targets.size])
+  expect_best_is_marked(job, built)
 }
 
 test "the same layout is marked differently in jobs that deliver and order different things" {

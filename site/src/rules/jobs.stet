@@ -8,8 +8,10 @@ import ./materials { Material, Tally }
 // An order is filled by this many good bales.
 pub const bales_per_order = 3
 
-// `purity` and `recovery` are the least that will do, in percent.
-pub data Order { material: Material, purity: Int, recovery: Int }
+pub type Percent = Int where 0 <= it <= 100
+
+// `purity` and `recovery` are the least that will do.
+pub data Order { material: Material, purity: Percent, recovery: Percent }
 
 pub table Job | title: Str       | machines: Int | tune_ups: Int {
   open_floor  | "The open floor" | 14            | 28
@@ -70,7 +72,7 @@ pub fn Job.orders(self) -> List<Order> {
   }
 }
 
-fn orders_for(products: [Material], purity: Int, recovery: Int) -> List<Order> {
+fn orders_for(products: [Material], purity: Percent, recovery: Percent) -> List<Order> {
   products.map(material => Order { material, purity, recovery })
 }
 
@@ -104,3 +106,34 @@ pub fn Order.is_met_by(self, expected: Forecast) -> Bool {
 
 // A share is judged as the page shows it, so a figure that reads as enough always is.
 fn reaches(share: F64, percent: Int) -> Bool { forecast.tenths_of_percent(share) >= percent * 10 }
+
+// How far the purities and recoveries are below these orders, all added up. Like them it's a share,
+// so a percentage point is 0.01.
+pub fn shortfall(orders: [Order], expected: Forecast) -> F64 {
+  // A surplus never makes up for a lack, and no lack is small enough to be taken for rounding.
+  claim if orders.all(order => order.is_met_by(expected)) {
+    result == 0.0
+  } else {
+    not (result < 1e-10)
+  }
+
+  var total = 0.0
+  for at, order in orders {
+    invariant if orders[..at].all(done => done.is_met_by(expected)) {
+      total == 0.0
+    } else {
+      not (total < 1e-10)
+    }
+
+    total += lack(expected.at_press(order.material).purity(order.material), order.purity)
+    total += lack(expected.recovery(order.material), order.recovery)
+  }
+
+  total
+}
+
+fn lack(share: F64, percent: Percent) -> F64 {
+  claim if reaches(share, percent) { result == 0.0 } else { not (result < 1e-10) }
+
+  if reaches(share, percent) { 0.0 } else { F64(percent) / 100.0 - share }
+}
