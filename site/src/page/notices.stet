@@ -38,17 +38,28 @@ table describe(outlook: Outlook) -> Str {
 
 pub view Advice() {
   right = advice.sorted_right(game.plan.forecast, game.job.products())
+  shortfall = game.plan.shortfall()
 
   <div class="advice">
     <p>
       <b>{words.percent(right)}</b>
       " of all pieces end up where they belong."
       if game.plan.advice() is some(best) {
+        if best.lowers(shortfall) {
+          " The orders' shortfall is {words.points(shortfall)} points."
+        }
         " Halving the errors of "
         <button class="link" on.click={game.select(:machine(best.slot))}>
           {words.machine(game.built, best.slot)}
         </button>
-        " would help most, and make that {words.percent(right + best.gain)}."
+        " would help most, and "
+        if not best.lowers(shortfall) {
+          "make that {words.percent(right + best.gain)}."
+        } else if best.shortfall > 0.0 {
+          "make that {words.points(best.shortfall)}."
+        } else {
+          "every order's figures would be met."
+        }
       }
     </p>
     if game.plan.advice() is some(best) and building.can_tune(best.slot) {

@@ -102,9 +102,10 @@ test "in a job, the advice goes by that job's delivery and orders" {
   tab = open_plant()
   tab.click("Take the first job")
 
-  // The magnet misses 8 of every 100 pieces, which are steel, and wrongly picks 2.8 and 1.5.
+  // The magnet misses 8 of every 100 pieces, which are steel, and wrongly picks 2.8 and 1.5. So the
+  // purity would go from 32 / 36.3 to 36 / 38.15, where 97% is ordered.
   expect tab.texts(css(".advice p")) == [
-    "87.7% of all pieces end up where they belong. Halving the errors of Magnet A would help most, and make that 93.8%.",
+    "87.7% of all pieces end up where they belong. The orders' shortfall is 8.9 points. Halving the errors of Magnet A would help most, and make that 2.7.",
   ]
 }
 
@@ -148,6 +149,19 @@ test "nothing is marked if the only tune-up would raise the shortfall" {
   tab = open_job(:tins, wired([Stage { kind: :screen, picked: :press(:steel) }]))
   expect tab.texts(css(".advice p")) == ["57.9% of all pieces end up where they belong."]
   expect tab.count(css(".advised")) == 0
+}
+
+test "if no tune-up would lower the shortfall, the advice goes by the pieces" {
+  set_time_limit(3m)
+
+  // The steel's figures are enough, and no glass is pressed however the magnets are tuned.
+  tab = open_job(:roundabout, wired([
+    Stage { kind: :magnet, picked: :press(:steel), passed: :machine(1) },
+    Stage { kind: :magnet, picked: :machine(0) },
+  ]))
+  expect tab.texts(css(".advice p")) == [
+    "65.4% of all pieces end up where they belong. Halving the errors of Magnet A would help most, and make that 67.8%.",
+  ]
 }
 
 test "the flag is over the machine that's named, which can be tuned once there's a tune-up to spare" {

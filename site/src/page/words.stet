@@ -38,6 +38,12 @@ pub fn percent(share: F64) -> Text {
 
 pub fn whole_percent(share: F64) -> Text { "{forecast.tenths_of_percent(share) / 10}%" }
 
+// A shortfall in percentage points, such as "2.3". It's rounded up, so that it never flatters.
+pub fn points(shortfall: F64) -> Text {
+  tenths = ((shortfall - forecast.rounding) * 1000.0).ceil().to_int() else panic("not a number")
+  "{tenths / 10}.{tenths % 10}"
+}
+
 // Pieces a second, such as "24/s" or "0.3/s".
 pub fn rate(per_second: F64) -> Text {
   if per_second >= 999.5 { return ">999/s" }
@@ -51,3 +57,6 @@ pub fn load(stream: Stream) -> Text {
 expect list([:paper, :steel, :glass]) == "paper, steel and glass" and list([:grit]) == "grit"
 expect percent(0.9699) == "96.9%" and percent(0.8) == "80.0%" and whole_percent(0.999) == "99%"
 expect [0.0, 0.26, 9.96, 24.4, 1e15].map(rate) == ["0/s", "0.3/s", "10/s", "24/s", ">999/s"]
+
+expect [0.0, 1e-10, 0.02213, 0.28 + 1e-15, 0.28 + 1e-9, 8.9].map(points)
+  == ["0.0", "0.1", "2.3", "28.0", "28.1", "890.0"]

@@ -2,7 +2,7 @@ import ./samples { Stage, wired }
 
 const steel_and_paper = Tally { counts: [1, 0, 1, 0, 0, 0] }
 
-fn advise(built: Layout) -> Advice? { best(gains(built, steel_and_paper, [:steel])) }
+fn advise(built: Layout) -> Advice? { best(gains(built, steel_and_paper, [:steel], []), 0.0) }
 
 test "tuning a lone magnet saves a tenth of the steel, and 4% of the paper" {
   advice = advise(wired([Stage { kind: :magnet, picked: :press(:steel) }])) else panic("no advice")
@@ -27,4 +27,24 @@ test "there's no advice if nothing would help, or if the machine is fully tuned"
   expect advise(wired([Stage { kind: :magnet }])) is none
   expect advise(wired([Stage { kind: :magnet, passed: :press(:steel) }])) is none
   expect advise(Layout()) is none
+}
+
+fn option(slot: Slot, shortfall: F64, gain: F64) -> Advice { Advice { slot, shortfall, gain } }
+
+// The plant is 30 points short as it stands.
+fn marked(options: [Advice]) -> Slot? { best(options, 0.3)?.slot }
+
+test "the least shortfall wins, then the most pieces, and then the earliest letter" {
+  expect marked([option(0, 0.2, 0.05), option(1, 0.1999, -0.05)]) == 1
+  expect marked([option(0, 0.2, 0.01), option(1, 0.2, 0.02), option(2, 0.21, 0.09)]) == 1
+  expect marked([option(2, 0.2, 0.01), option(1, 0.2, 0.01), option(3, 0.2, 0.01)]) == 1
+}
+
+test "a difference that's only rounding is a tie" {
+  error = each(-1e-15, 1e-15)
+  expect marked([option(0, 0.2, 0.01), option(1, 0.2 + error, 0.02)]) == 1
+  expect marked([option(0, 0.2, 0.01), option(1, 0.2 + error, 0.01 - error)]) == 0
+  expect marked([option(0, 0.3 + error, 0.01)]) == 0
+  expect marked([option(0, 0.3 + error, -error), option(1, 0.3001, 0.5)]) is none
+  expect not option(0, 0.3 + error, 0.01).lowers(0.3)
 }

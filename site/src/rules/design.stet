@@ -28,7 +28,10 @@ pub type Design {
   claim identical(@routes, routes.lay(@layout)) and @lengths == routes.lengths(@routes)
   // The figures are for this layout, with this job's delivery and products.
   claim identical(@forecast, Forecast(@layout, @job.mix()))
-  claim identical(@gains, advice.gains(@layout, @job.mix(), @job.products()))
+  claim identical(@gains, advice.gains(@layout, @job.mix(), @job.products(), @job.orders()))
+  claim every slot: Slot {
+    @gains.any(option => option.slot == slot) == advice.can_be_tuned(@layout, slot)
+  }
 
 pub fn Design.new(job: Job, built: Layout) -> Design {
   claim result.job == job and result.layout == built
@@ -40,7 +43,7 @@ pub fn Design.new(job: Job, built: Layout) -> Design {
     lengths: routes.lengths(laid),
     routes: laid,
     forecast: Forecast(built, job.mix()),
-    gains: advice.gains(built, job.mix(), job.products()),
+    gains: advice.gains(built, job.mix(), job.products(), job.orders()),
     caught: traps.caught(built).filter(material => job.mix().of(material) > 0),
   }
 }
@@ -63,7 +66,7 @@ spec fn would_meet_orders(plan: Design, slot: Slot) -> Bool {
 }
 
 pub fn Design.advice(self) -> Advice? {
-  claim identical(result, advice.best(@gains))
+  claim identical(result, advice.best(@gains, @shortfall()))
   claim if result is some(marked) { advice.can_be_tuned(@layout, marked.slot) }
 
   // If one tune-up would meet the orders, following the mark does.
@@ -78,7 +81,58 @@ pub fn Design.advice(self) -> Advice? {
       and (if @shortfall() == 0.0 { would_meet_orders(self, marked.slot) })
   }
 
-  advice.best(@gains)
+  prove every option in @gains {
+    after_tuning(self, option.slot) is some(after)
+      and identical(option.shortfall, jobs.shortfall(@job.orders(), after))
+  }
+
+  prove every option in @gains {
+    if would_meet_orders(self, option.slot) {
+      option.shortfall == 0.0
+    } else {
+      not (option.shortfall < 1e-10)
+    }
+  }
+
+  prove every slot: Slot {
+    if would_meet_orders(self, slot) {
+      any option in @gains { option.slot == slot }
+    }
+  }
+
+  now = @shortfall()
+  prove now == 0.0 or not (now < 1e-10)
+  prove every option in @gains {
+    if now > 0.0 and option.shortfall == 0.0 { option.helps(now) }
+  }
+
+  prove every option in @gains {
+    if option.helps(now) { option.shortfall <= now + 1e-12 }
+  }
+
+  best = advice.best(@gains, now)
+  prove if best is some(marked) {
+    would_meet_orders(self, marked.slot) or not (marked.shortfall < 1e-10)
+  }
+
+  prove if best is some(marked) { marked.shortfall <= now + 1e-12 }
+  proof nought_adds_nothing(now)
+  prove every option in @gains {
+    if option.shortfall == 0.0 { option.shortfall + 1e-12 == 1e-12 }
+  } by {
+    nought_adds_nothing(option.shortfall)
+  }
+
+  prove if best is some(marked) and now == 0.0 { marked.shortfall <= 1e-12 }
+  prove every option in @gains {
+    if best is some(marked) and now > 0.0 and option.shortfall == 0.0 { marked.shortfall <= 1e-12 }
+  }
+
+  best
+}
+
+proof fn nought_adds_nothing(share: F64) {
+  claim if share == 0.0 { share + 1e-12 == 1e-12 }
 }
 
 // Everything that a belt can lead to.

@@ -68,6 +68,7 @@ fn expect_best_is_marked(job: Job, built: Layout) {
   expect (100.0 * plan.shortfall() - points_short(job, built)).abs() < 1e-10
   expect plan.advice()?.slot == best?.slot
   if plan.advice() is some(marked) and best is some(trial) {
+    expect (100.0 * marked.shortfall - trial.points).abs() < 1e-10
     expect (marked.gain - trial.gain).abs() < 1e-12
   }
 }

@@ -122,3 +122,6 @@ fn chance_of(sorter: machines.Sorter, material: Material, outlet: Outlet) -> F64
 pub fn tenths_of_percent(share: F64) -> Int {
   (share * 1000.0 + 1e-6).floor().to_int_clamped(0, 1000)
 }
+
+// Two shares that differ by no more than this are the same, but for the arithmetic's rounding.
+pub const rounding = 1e-12
