@@ -77,6 +77,7 @@ pub fn best(options: [Advice], shortfall: F64) -> Advice? {
     none => every option in options { not option.helps(shortfall) }
   }
 
+  // No other that helps comes before it, on any of the three counts.
   claim every other in options {
     if result is some(chosen) and other.helps(shortfall) {
       chosen.shortfall <= other.shortfall + 1e-12
@@ -93,6 +94,12 @@ pub fn best(options: [Advice], shortfall: F64) -> Advice? {
 
   prove every kept in tied {
     options.any(option => identical(option, kept)) and kept.helps(shortfall)
+  }
+
+  prove every kept in tied {
+    every other in options {
+      if other.helps(shortfall) { kept.leaves_at_most(other.shortfall) }
+    }
   }
 
   // Neither step can drop every option, since nothing beats the very best.

@@ -26,7 +26,7 @@ pub type Design {
   }
   // The belts that the plant runs on are as long as those that are drawn.
   claim identical(@routes, routes.lay(@layout)) and @lengths == routes.lengths(@routes)
-  // The figures are for this layout, with this job's delivery and products.
+  // The figures are for this layout, with this job's delivery, products and orders.
   claim identical(@forecast, Forecast(@layout, @job.mix()))
   claim identical(@gains, advice.gains(@layout, @job.mix(), @job.products(), @job.orders()))
   claim every slot: Slot {
@@ -81,6 +81,7 @@ pub fn Design.advice(self) -> Advice? {
       and (if @shortfall() == 0.0 { would_meet_orders(self, marked.slot) })
   }
 
+  // A tune-up that meets the orders leaves no shortfall, and any other leaves too much to tie.
   prove every option in @gains {
     after_tuning(self, option.slot) is some(after)
       and identical(option.shortfall, jobs.shortfall(@job.orders(), after))
@@ -106,26 +107,14 @@ pub fn Design.advice(self) -> Advice? {
     if now > 0.0 and option.shortfall == 0.0 { option.helps(now) }
   }
 
-  prove every option in @gains {
-    if option.helps(now) { option.shortfall <= now + 1e-12 }
-  }
-
   best = advice.best(@gains, now)
   prove if best is some(marked) {
     would_meet_orders(self, marked.slot) or not (marked.shortfall < 1e-10)
   }
 
-  prove if best is some(marked) { marked.shortfall <= now + 1e-12 }
   proof nought_adds_nothing(now)
   prove every option in @gains {
     if option.shortfall == 0.0 { option.shortfall + 1e-12 == 1e-12 }
-  } by {
-    nought_adds_nothing(option.shortfall)
-  }
-
-  prove if best is some(marked) and now == 0.0 { marked.shortfall <= 1e-12 }
-  prove every option in @gains {
-    if best is some(marked) and now > 0.0 and option.shortfall == 0.0 { marked.shortfall <= 1e-12 }
   }
 
   best
