@@ -22,7 +22,7 @@ test "each kind of machine has its color, and gauges that show what it picks" {
   set_time_limit(3m)
   tab = open_plant()
   look(tab)
-  machines = [(9.0, 3.0), (9.0, 9.0), (10.0, 15.0), (11.0, 21.0), (18.0, 21.0)]
+  machines = [(9.0, 3.0), (9.0, 9.0), (9.0, 15.0), (11.0, 21.0), (18.0, 21.0)]
   expect machines.map(((x, y)) => hue_at(tab, x - 1.36, y))
     == [:red, :white, :yellow, :blue, :green]
 
@@ -58,8 +58,8 @@ test "mixed rubbish rides up to the hopper, and the heap is mostly grit" {
   expect Set.of(hues_along(tab, (2.0, 5.0), (2.0, 12.0), count: 30)).size >= 5
   expect hue_at(tab, 3.14, 1.86) == :green  // The hopper's lamp.
 
-  on_heap = hues_along(tab, (1.8, 20.0), (3.8, 21.0), count: 30)
-  expect on_heap.count(hue => hue == :violet) > on_heap.count(hue => hue == :blue) + 4
+  on_heap = [20.0, 21.0, 22.0].flat_map(y => hues_along(tab, (1.8, y), (4.2, y), count: 30))
+  expect on_heap.count(hue => hue == :violet) > on_heap.count(hue => hue == :blue) + 12
 }
 
 test "every machine is named, and every belt is tagged with its purity and load" {
@@ -119,10 +119,10 @@ test "a chute is a hole with a striped rim, and scraps pass out of sight under a
   expect hues_along(tab, (10.6, 24.44), (11.4, 24.44)).has(:yellow)
   expect hue_at(tab, 11.0, 24.25) == :black
 
-  // The new belt is empty, and crosses over the paper between the blowers.
-  expect hues_along(tab, (13.8, 9.0), (15.2, 9.0)).has(:white)
-  expect hues_along(tab, (12.75, 9.0), (13.25, 9.0)).all(hue => hue is :black | :gray)
-  expect hue_at(tab, 13.38, 9.0) == :gray
+  // The new belt is empty, and crosses over the paper on its way to the first eddy.
+  expect hues_along(tab, (20.2, 7.0), (21.4, 7.0)).has(:white)
+  expect hues_along(tab, (21.75, 7.0), (22.25, 7.0)).all(hue => hue is :black | :gray)
+  expect hue_at(tab, 22.38, 7.0) == :gray
 }
 
 test "a browser with no GPU is told why there's no picture" {

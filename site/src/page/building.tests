@@ -58,3 +58,9 @@ test "a new machine that nothing feeds doesn't deliver the pieces of one that it
   wait(3s)
   expect in_bales(tab) == before
 }
+
+test "the open floor has room for the three machines that it offers" {
+  tab = open_tab("/")
+  for _ in 0..3 { tab.click("Add eye") }
+  expect tab.texts(css("h3")) == ["Eye N"] and tab.is_visible("0 machines left to add")
+}

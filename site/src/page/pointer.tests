@@ -55,7 +55,7 @@ test "a click on a bridge selects the belt that's on top" {
   tab = open_plant()
   tab.click("Add blower")
   tab.type("Send the rest to", "Eddy F")
-  touch(tab, 13.0, 9.0)
+  touch(tab, 22.0, 7.0)
   expect tab.texts(css("h3")) == ["Blower L, passed 0/s"]
 }
 

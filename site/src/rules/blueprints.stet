@@ -30,7 +30,7 @@ fn showpiece() -> List<Machine> {
     place(:blower, 9, 9, :machine(3), :machine(5), tuning: 1),
     place(:blower, 17, 9, :machine(4), :machine(2)),
     place(:eddy, 25, 8, :machine(6), :press(:paper)),
-    place(:eddy, 10, 15, :machine(6), :machine(7), tuning: 1),
+    place(:eddy, 9, 15, :machine(6), :machine(7), tuning: 1),
     place(:eddy, 19, 15, :press(:aluminium), :machine(5)),
     place(:eye, 11, 21, :machine(8), :heap, tuning: 2),
     place(:screen, 18, 21, :machine(9), :machine(10), tuning: 1),

@@ -3,7 +3,7 @@ import ./jobs { Job }
 import ./machines { Sorter }
 
 test "every job has a site for each machine that it allows, even if none is ever moved" {
-  job = each(Job.all.filter(other => other != :open_floor))
+  job = each(Job.all)
   var built = blueprints.first_layout(job)
   while built.machines().size < job.machines {
     site =
