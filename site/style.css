@@ -24,7 +24,7 @@ main { display: grid; grid-template: "top panel" auto "stage panel" minmax(0, 1f
 .labels .tag b { color: #fff; }
 .labels .tag .swatch { margin-right: 2px; }
 .labels .tag.overloaded { color: #fff; font-weight: 700; background: #c92a1d; }
-.labels .bale { padding: 2px 6px; border-radius: 3px; font-size: 13px; font-weight: 700; color: #1b2029; background: #f3f0e8; transition: left 0.7s ease-in-out; animation: stamp 0.9s; }
+.labels .bale { padding: 2px 6px; border-radius: 3px; font-size: 13px; font-weight: 700; color: #1b2029; background: #f3f0e8; animation: stamp 0.9s; }
 .labels .bale.good { background: #8ff0b5; }
 .labels .bale.bad { color: #fff; background: #c92a1d; }
 @keyframes stamp { 0%, 70% { opacity: 0; scale: 1.6; } }

@@ -6,6 +6,7 @@ import ../rules/layout { Belt, Slot }
 import ../rules/machines { Outlet }
 import ../rules/materials { Material }
 import ../scene/dock
+import ../scene/hall
 import ../scene/ink { center }
 import ../scene/tags
 import ./building
@@ -16,9 +17,6 @@ import ./words
 
 // The labels are laid out at this many pixels to a cell, and then scaled as a whole.
 const unit: F32 = 32.0
-
-// The bale after these has slid out of sight.
-const bales_in_view = 3
 
 pub var shows_tags = true
 
@@ -91,14 +89,17 @@ view BeltTag(at: Vec2, belt: Belt) {
 }
 
 view PressLabels(press: Press) {
+  // The labels go by the plant's clock, as the bales do, so they keep together at any speed.
+  live slid = dock.slide(game.lately.seconds_since_bale(press.material))
   material = press.material
   order = game.job.orders().first_where(wanted => wanted.material == material)
 
   <Label at={center(floor.press(material)) + vec2(0.95, -2.35)} class="place on-dock">
     {material.title}
   </Label>
-  for newer in 0..min(press.dock.size, bales_in_view) key press.bales_made - newer {
-    at = dock.bale_center(material, F32(newer + 1)) + vec2(0, 2.1)
+  for newer in 0..press.dock.size key press.bales_made - newer {
+    at = dock.bale_center(material, F32(newer) + @slid) + vec2(0, 2.1)
+    if not hall.contains(at) { continue }
     bale = press.dock[press.dock.size - 1 - newer]
     verdict = order.map(wanted => wanted.accepts(bale))
     <Label

@@ -1,5 +1,5 @@
 import test_tabs { BrowserTab, css, wait }
-import ../probes { cells_of, open_job, places_of, touch }
+import ../probes { cells_of, hues_along, look, open_job, places_of, touch }
 import ../rules/blueprints
 import ../rules/design { Design }
 import ../rules/samples { Stage, wired }
@@ -35,6 +35,8 @@ test "each bale keeps its own label and stamp, as newer ones push it along the d
     counts.insert(0, steel)
     if counts.size < 3 { continue }
 
+    // The oldest bale keeps its label until it has slid out of sight.
+    wait(200ms)
     (good, bad) = (counts[..3].filter(n => n >= 184), counts[..3].filter(n => n < 184))
     expect tab.texts(css(".bale.of-steel")) == counts[..3].map(label_for)
     expect tab.texts(css(".bale.good")) == good.map(label_for)
@@ -46,6 +48,33 @@ test "each bale keeps its own label and stamp, as newer ones push it along the d
 
   // The newest is nearest the press.
   expect cells_of(tab, css(".bale.of-steel")) == [(35, 4), (37, 4), (39, 4)]
+}
+
+// Whether any steel is drawn on the dock this far along.
+fn has_steel_at(tab: BrowserTab, x: F64) -> Bool {
+  hues_along(tab, (x, 0.6), (x, 3.4), count: 8).has(:red)
+}
+
+test "a bale's label stays under it as it slides, at either speed and through a pause" {
+  set_time_limit(3m)
+  (speed, part_way) = each(("1×", 300ms), ("4×", 50ms))
+  tab = open_job(:roundabout, wired([Stage { kind: :magnet, picked: :press(:steel) }]))
+  touch(tab, 32.0, 2.0)
+  tab.click(speed)
+  while newest_bale(tab).0 < 3 { wait(200ms) }
+  tab.set_frame_rate(20)
+  while newest_bale(tab).0 == 3 { wait(50ms) }
+  wait(part_way)
+  tab.click("Pause")
+  wait(1s)
+  tab.set_frame_rate(5)
+  look(tab)
+
+  // The newest is still coming out of the press. The oldest has a label until it's under the wall.
+  places = places_of(tab, css(".bale.of-steel")).map(((x, _)) => x)
+  expect 33.1 < places[0] < 34.4 and places.size == if places[2] + 2.12 < 40.3 { 4 } else { 3 }
+  expect [-1.06, -0.74, 0.74, 1.06].map(aside => has_steel_at(tab, places[1] + aside))
+    == [false, true, true, false]
 }
 
 test "every belt's tag has that belt's own figures" {

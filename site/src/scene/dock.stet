@@ -24,6 +24,9 @@ pub fn bale_center(material: Material, place: F32) -> Vec2 {
   center(floor.press(material)) + chamber + vec2(place * bale_pitch + min(place, 1.0) * 0.1, 0.0)
 }
 
+// How much of the way to its next place each bale has slid, this many seconds after a new one.
+pub fn slide(age: F32) -> F32 { smoothstep(0.0, slide_seconds, age) }
+
 // A press or a bale. `age` is the seconds since the press last finished a bale.
 pub data Block { at: Vec2, color: Rgb, age: F32 }
 
@@ -35,7 +38,7 @@ pub fn Dock.add(edit self, press: Press, age: F32) {
   @presses.push(Block { at: center(floor.press(material)), color, age })
   @add_pieces(press.loose, material, bale_center(material, 0.0), press.bales_made)
 
-  slid = smoothstep(0.0, slide_seconds, age)
+  slid = slide(age)
   for k, bale in press.dock {
     newer = press.dock.size - 1 - k
     at = bale_center(material, F32(newer) + slid)
