@@ -17,14 +17,15 @@ main { display: grid; grid-template: "top panel" auto "stage panel" minmax(0, 1f
 .labels { position: absolute; top: 0; left: 0; transform-origin: 0 0; pointer-events: none; user-select: none; line-height: 1.1; font-variant-numeric: tabular-nums; }
 .labels > span { position: absolute; translate: -50% -50%; white-space: nowrap; }
 .labels .place { font-size: 12px; font-weight: 700; letter-spacing: 0.08em; text-transform: uppercase; color: #57534a; }
-.labels .place.on-dock { translate: -14px -50%; color: #e6eaf0; }
+.labels .place.on-dock { translate: -46px -50%; color: #e6eaf0; }
 .labels .name { font-size: 12.5px; font-weight: 700; color: #fff; }
 .labels .name.on-blower, .labels .name.on-eddy { color: #23272f; }
 .labels .tag { display: grid; justify-items: center; padding: 1px 3px; border-radius: 4px; font-size: 11.5px; color: #b9c2cf; background: #232933; }
 .labels .tag b { color: #fff; }
 .labels .tag .swatch { margin-right: 2px; }
 .labels .tag.overloaded { color: #fff; font-weight: 700; background: #c92a1d; }
-.labels .bale { padding: 2px 6px; border-radius: 3px; font-size: 13px; font-weight: 700; color: #1b2029; background: #f3f0e8; animation: stamp 0.9s; }
+.labels .bale { padding: 2px 3px; border-radius: 3px; font-size: 12px; font-weight: 700; line-height: 1; text-align: center; color: #1b2029; background: #f3f0e8; animation: stamp 0.9s; }
+.labels .bale b { display: block; font-size: 13px; }
 .labels .bale.good { background: #8ff0b5; }
 .labels .bale.bad { color: #fff; background: #c92a1d; }
 @keyframes stamp { 0%, 70% { opacity: 0; scale: 1.6; } }

@@ -5,6 +5,7 @@ import ../rules/floor
 import ../rules/layout { Belt, Slot }
 import ../rules/machines { Outlet }
 import ../rules/materials { Material }
+import ../rules/prices
 import ../scene/dock
 import ../scene/hall
 import ../scene/ink { center }
@@ -98,7 +99,7 @@ view PressLabels(press: Press) {
     {material.title}
   </Label>
   for newer in 0..press.dock.size key press.bales_made - newer {
-    at = dock.bale_center(material, F32(newer) + @slid) + vec2(0, 2.1)
+    at = dock.bale_center(material, F32(newer) + @slid) + vec2(0, 2.25)
     if not hall.contains(at) { continue }
     bale = press.dock[press.dock.size - 1 - newer]
     verdict = order.map(wanted => wanted.accepts(bale))
@@ -108,7 +109,8 @@ view PressLabels(press: Press) {
       class.good={verdict == true}
       class.bad={verdict == false}
     >
-      {bale.label()}
+      "{bale.label()} "
+      <b>{words.pounds((bale.price() else -prices.tipping_a_bale) / 100)}</b>
     </Label>
   }
 }

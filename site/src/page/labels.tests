@@ -2,6 +2,7 @@ import test_tabs { BrowserTab, css, wait }
 import ../probes { cells_of, hues_along, look, open_job, places_of, touch }
 import ../rules/blueprints
 import ../rules/design { Design }
+import ../rules/layout { Layout }
 import ../rules/samples { Stage, wired }
 
 with test_tabs
@@ -15,7 +16,14 @@ fn newest_bale(tab: BrowserTab) -> (Int, Int) {
   (said[1].to_int() else panic("the bale has no number"), counts[0])
 }
 
-fn label_for(steel: Int) -> Text { "{(F64(steel) / 2.0).to_fixed(1)}%" }
+fn label_for(steel: Int) -> Text { "{(F64(steel) / 2.0).to_fixed(1)}% {money_for(steel)}" }
+
+table money_for(steel: Int) -> Str {
+  196..=200 => "£40"
+  190..=195 => "£30"
+  180..=189 => "£20"
+  else      => "−£4"
+}
 
 test "each bale keeps its own label and stamp, as newer ones push it along the dock" {
   set_time_limit(3m)
@@ -48,6 +56,17 @@ test "each bale keeps its own label and stamp, as newer ones push it along the d
 
   // The newest is nearest the press.
   expect cells_of(tab, css(".bale.of-steel")) == [(35, 4), (37, 4), (39, 4)]
+}
+
+test "a bale that has to be tipped says what it cost, and the ledger keeps it in bales" {
+  set_time_limit(3m)
+  var built = Layout()
+  built.connect(:feed, :press(:steel))
+  tab = open_job(:tins, built)
+  tab.click("Pause")
+  expect Set.of(tab.texts(css(".bale b"))) == Set.of([Text("−£4")])
+  tab.click("Ledger")
+  expect tab.texts(css(".ledger tbody :is(td, th):nth-child(5)")) == ["0", "0", "0"]
 }
 
 // Whether any steel is drawn on the dock this far along.

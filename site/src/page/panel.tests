@@ -143,7 +143,8 @@ test "a bale's label, its count in the panel and the strays in its picture agree
   (glass, plastic) = (said[5].to_int() else -1, said[7].to_int() else -1)
   expect said[6] == "glass," and said[8].starts_with("plastic") and plastic > 0
   expect said[3] == "{(F64(glass) / 2.0).to_fixed(1)}%"
-  expect tab.texts(css(".bale.of-glass"))[0] == said[3]
+  pounds = if glass >= 196 { 20 } else if glass >= 190 { 15 } else { 10 }
+  expect tab.texts(css(".bale.of-glass"))[0] == "{said[3]} £{pounds}"
 
   // A bottle is long enough to reach over its neighbors' middles.
   var blue = 0

@@ -50,12 +50,20 @@ pub fn rate(per_second: F64) -> Text {
   "{per_second.to_fixed(if 0.0 < per_second < 9.95 { 1 } else { 0 })}/s"
 }
 
+// Such as "£1,204" or "−£57".
+pub fn pounds(amount: Int) -> Text { "{sign(amount)}£{amount.abs().with_commas()}" }
+
+fn sign(amount: Int) -> Str {
+  if amount < 0 { "−" } else { "" }
+}
+
 pub fn load(stream: Stream) -> Text {
   if stream.is_filling { "fills" } else { rate(stream.load()) }
 }
 
 expect list([:paper, :steel, :glass]) == "paper, steel and glass" and list([:grit]) == "grit"
 expect percent(0.9699) == "96.9%" and percent(0.8) == "80.0%" and whole_percent(0.999) == "99%"
+expect [0, 1204, -57].map(pounds) == ["£0", "£1,204", "−£57"]
 expect [0.0, 0.26, 9.96, 24.4, 1e15].map(rate) == ["0/s", "0.3/s", "10/s", "24/s", ">999/s"]
 
 expect [0.0, 1e-10, 0.02213, 0.28 + 1e-15, 0.28 + 1e-9, 8.9].map(points)

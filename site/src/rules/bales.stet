@@ -1,5 +1,6 @@
 // Presses, and the bales that they make.
 import ./materials { Material, Tally }
+import ./prices
 
 pub const bale_size = 200
 
@@ -25,12 +26,28 @@ fn Bale.new(material: Material, take pieces: List<Material>) -> Bale {
 // Such as "98.5%".
 pub fn Bale.label(self) -> Text { "{@purity / 10}.{@purity % 10}%" }
 
+// What it fetches, in pence, or none if it has to be tipped.
+pub fn Bale.price(self) -> Int? {
+  // The buyer goes by the exact count of its 200 pieces.
+  spec right = @pieces.count_of(@material)
+  spec quarters = if right >= 196 { 4 } else if right >= 190 { 3 } else { 2 }
+  claim match result {
+    some(pence) => right >= 180 and pence * 4 == prices.full_price(@material) * quarters
+    none => right < 180
+  }
+
+  prices.of_bale(@material, @purity)
+}
+
 // `loose` is the bale that's being made, and `dock` has the finished ones, with the newest last.
+// `sales` is what all its bales have fetched, in pence.
 pub type Press {
   pub readonly material: Material,
   pub readonly loose: List<Material> = [],
   pub readonly dock: List<Bale> = [],
   pub readonly bales_made: Int = 0,
+  pub readonly bales_tipped: Int = 0,
+  pub readonly sales: Int = 0,
   shipped: Tally = Tally {},
 }
   claim @loose.size < bale_size and @dock.size <= dock_size
@@ -69,6 +86,10 @@ pub fn Press.add(edit self, piece: Material) -> Bale? {
 
   claim @bales_made == old @bales_made + Int(result is not none) and @material == old @material
 
+  // A bale is sold or tipped as it's pressed, and no money changes hands at any other time.
+  claim @sales == old @sales + (result?.price() else 0)
+  claim @bales_tipped == old @bales_tipped + Int(result is some(bale) and bale.price() is none)
+
   @loose.push(piece)
   if @loose.size < bale_size { return none }
 
@@ -76,6 +97,7 @@ pub fn Press.add(edit self, piece: Material) -> Bale? {
   if @dock.size == dock_size { @ship_oldest() }
   @dock.push(bale)
   @bales_made += 1
+  if bale.price() is some(pence) { @sales += pence } else { @bales_tipped += 1 }
   bale
 }
 
@@ -83,7 +105,8 @@ fn Press.ship_oldest(edit self) {
   require not @dock.is_empty()
   claim every material: Material { held(self, material) == held(old self, material) }
   claim @dock == old @dock[1..] and @loose == old @loose and @material == old @material
-  claim @bales_made == old @bales_made
+  claim @bales_made == old @bales_made and @bales_tipped == old @bales_tipped
+  claim @sales == old @sales
 
   @shipped.add_all(@dock[0].pieces)
   _ = @dock.remove(0)

@@ -18,3 +18,23 @@ test "the dock keeps the last four bales, and those that are shipped still count
   expect (press.bales_made, press.loose.size) == (5, 7)
   expect (press.baled(:paper), press.baled(:glass)) == (15, 992)
 }
+
+fn press_with(product: Material, right: Int) -> Press {
+  var press = Press(product)
+  for k in 0..bale_size {
+    _ = press.add(if k < right { product } else { :grit })
+  }
+
+  press
+}
+
+test "a steel bale fetches £40 from 196 pieces right, £30 from 190, £20 from 180, and else is tipped" {
+  (right, pounds) = each((200, 40), (196, 40), (195, 30), (190, 30), (189, 20), (180, 20), (179, 0))
+  press = press_with(:steel, right)
+  expect (press.sales, press.bales_tipped) == (pounds * 100, Int(right == 179))
+}
+
+test "each product has its own price" {
+  products = [Material.aluminium, :plastic, :steel, :paper, :glass]
+  expect products.map(product => press_with(product, 200).sales / 100) == [120, 60, 40, 24, 20]
+}
