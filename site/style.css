@@ -40,6 +40,7 @@ aside .data-table :is(th, td) { height: auto; padding: 0.3rem 0.4rem; white-spac
 aside td small { display: block; color: var(--muted-foreground); }
 aside h3 { display: flex; justify-content: space-between; align-items: baseline; margin: 0; font-size: 1rem; }
 aside [role=tabpanel] { --gap: 0.6rem; }
+.books tbody tr:is(:nth-last-child(4), :last-child) { font-weight: 700; }
 .hints { display: grid; gap: 0.5rem; margin: 0; padding: 0; list-style: none; color: var(--muted-foreground); }
 .hints b { color: var(--foreground); }
 .errors .picked { font-weight: 700; }

@@ -17,6 +17,20 @@ pub fn open_job(job: Job, built: Layout) -> BrowserTab {
   start(tab)
 }
 
+// Opens a job with no picture, and with nothing run but its head start.
+pub fn open_paused(job: Job, built: Layout) -> BrowserTab {
+  var career = Career()
+  career.keep(job, built)
+  career.turn_to(if job == :roundabout { :tins } else { :roundabout })
+  tab = open_blank_tab()
+  tab.store(:local, "career", json.encode(career))
+  tab.set_frame_rate(4)
+  tab.visit("/")
+  tab.click("Pause")
+  tab.type("Job", job.name)
+  tab
+}
+
 fn start(tab: BrowserTab) -> BrowserTab {
   tab.add_gpu()
   tab.resize(1280, 800)

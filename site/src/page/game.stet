@@ -93,6 +93,7 @@ pub table Section | title: Str {
   inspect         | "Inspect"
   belts           | "Belts"
   ledger          | "Ledger"
+  books           | "Books"
 }
 
 pub var section = Section.inspect

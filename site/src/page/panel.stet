@@ -1,5 +1,6 @@
 // The panel beside the stage.
 import widgets/tabs
+import ./accounts { Accounts }
 import ./belt_list { BeltList }
 import ./game { Section }
 import ./inspector { Inspector }
@@ -26,6 +27,7 @@ pub view Panel() {
         :inspect => <Inspector/>
         :belts => <BeltList/>
         :ledger => <Ledger/>
+        :books => <Accounts/>
       }
     </tabs.Panel>
   </aside>

@@ -53,6 +53,11 @@ pub fn rate(per_second: F64) -> Text {
 // Such as "£1,204" or "−£57".
 pub fn pounds(amount: Int) -> Text { "{sign(amount)}£{amount.abs().with_commas()}" }
 
+// Pence, such as "£1,204.50" or "−£0.02".
+pub fn money(pence: Int) -> Text {
+  "{sign(pence)}{pounds(pence.abs() / 100)}.{(pence.abs() % 100).zero_pad(2)}"
+}
+
 fn sign(amount: Int) -> Str {
   if amount < 0 { "−" } else { "" }
 }
@@ -63,6 +68,7 @@ pub fn load(stream: Stream) -> Text {
 
 expect list([:paper, :steel, :glass]) == "paper, steel and glass" and list([:grit]) == "grit"
 expect percent(0.9699) == "96.9%" and percent(0.8) == "80.0%" and whole_percent(0.999) == "99%"
+expect [0, 120_450, -2].map(money) == ["£0.00", "£1,204.50", "−£0.02"]
 expect [0, 1204, -57].map(pounds) == ["£0", "£1,204", "−£57"]
 expect [0.0, 0.26, 9.96, 24.4, 1e15].map(rate) == ["0/s", "0.3/s", "10/s", "24/s", ">999/s"]
 

@@ -1,8 +1,9 @@
-// Layouts for the other tests.
+// Layouts and prices for the other tests.
 import ./floor { Cell }
 import ./jobs { Job }
 import ./layout { Layout, Machine, Target }
 import ./machines { Kind, Sorter, Tuning }
+import ./materials { Material }
 
 // A machine, and where it sends what it picks and what it passes.
 pub data Stage { kind: Kind, picked: Target = :heap, passed: Target = :heap, tuning: Tuning = 0 }
@@ -104,4 +105,15 @@ pub fn eyes_and_screens(tuning: Tuning) -> List<Stage> {
 // The same, with a magnet that glass could never leave, and that nothing leads to.
 pub fn good_with_an_idle_trap() -> Layout {
   wired(eyes_and_screens(2) + [stage(:magnet, :heap, :machine(5))])
+}
+
+// What a bale with this many pieces right fetches. It shares nothing with the program's prices.
+pub fn pence_for(product: Material, right: Int) -> Int {
+  pounds = [24, 60, 40, 120, 20, 0][Int(product)]
+  match right {
+    196..=200 => pounds * 100
+    190..=195 => pounds * 75
+    180..=189 => pounds * 50
+    else => 0
+  }
 }

@@ -1,18 +1,22 @@
 // A shift at work: the plant runs on the job's deliveries, and its bales go toward the orders.
 import random { Rng }
 import ./bales { Bale }
+import ./books { Books }
 import ./design { Design }
 import ./jobs { Job, Order }
 import ./layout { Layout }
 import ./materials { Material, Tally }
 import ./plant { Output, Plant }
+import ./prices
 
 // `accepted` counts the bales that have gone toward each order, and `ticks_waited` is how long the
-// hopper has now been stopped.
+// hopper has now been stopped. `running_costs` is in pence.
 pub type Shift {
   pub readonly plant: Plant,
   pub readonly accepted: Tally = Tally {},
   pub readonly ticks_waited: Size = 0,
+  ticks_run: Size = 0,
+  running_costs: Int = 0,
   rng: Rng,
 }
   // No order is credited with more bales than it asks for, or than its press has made.
@@ -26,7 +30,18 @@ pub fn Shift.new(seed: Int, built: Layout) -> Shift {
 
 pub fn Shift.is_hopper_waiting(self) -> Bool { @ticks_waited > 0 }
 
-pub fn Shift.rebuild(edit self, changed: Layout) -> Output { @plant.rebuild(changed) }
+pub fn Shift.books(self) -> Books { Books(@plant, @running_costs) }
+
+pub fn Shift.rebuild(edit self, changed: Layout) -> Output {
+  // Building is free and refunds nothing. All that it can cost is the tipping of what it sweeps up.
+  claim @plant.presses == old @plant.presses
+  claim @running_costs == old @running_costs and @ticks_run == old @ticks_run
+  claim every material: Material {
+    @plant.heap.of(material) == old @plant.heap.of(material) + result.rejects.count_of(material)
+  }
+
+  @plant.rebuild(changed)
+}
 
 pub fn Shift.tick(edit self, plan: Design) -> Output {
   require plan.layout == @plant.layout
@@ -46,6 +61,14 @@ pub fn Shift.tick(edit self, plan: Design) -> Output {
     every order in plan.job.orders() { @accepted.of(order.material) == 0 }
       and not @has_finished(plan.job)
   }
+
+  // Every whole second is charged for, whatever the hopper and the machines are doing.
+  spec a_second = 20 * plan.layout.machines().size + 10 * plan.layout.tune_ups()
+  claim @ticks_run == old @ticks_run + 1
+  claim @running_costs == old @running_costs + (if @ticks_run % 80 == 0 { a_second } else { 0 })
+
+  @ticks_run += 1
+  if @ticks_run % plant.ticks_per_second == 0 { @running_costs += prices.of_a_second(plan.layout) }
 
   mix = plan.job.mix()
   material = mix.pick(@rng.below(mix.total()))

@@ -149,6 +149,15 @@ test "a bale with six strays passes an order for 97%, and one with seven doesn't
   expect accepted.of(:steel) == 7 - strays
 }
 
+test "a bale that's 95.0% steel is refused by the first job's order, and still fetches £30" {
+  var press = bales.Press(:steel)
+  for k in 0..bales.bale_size {
+    _ = press.add(if k < 10 { :paper } else { :steel })
+  }
+
+  expect not jobs.Job.tins.orders()[0].accepts(press.dock[0]) and press.sales == 30_00
+}
+
 test "the roundabout is flagged before it starts, and later fills with glass" {
   plan = Design(:roundabout, blueprints.first_layout(:roundabout))
   expect plan.caught == [:glass]
