@@ -1,4 +1,4 @@
-// The Books tab: the prices, and what the plant has earned and spent.
+// The Books tab: the prices, what the plant has earned and spent, and what it's expected to.
 import fields
 import extra/data_table { column }
 import ../rules/materials { Material }
@@ -7,24 +7,39 @@ import ./game
 import ./swatch { Swatch }
 import ./words
 
-// Only a product's line has a price.
-data Line { title: Text, product: Material? = none, price: Text = "", so_far: Text }
+// Only a product's line has a price. Nothing is expected while a trap is filling.
+data Line {
+  title: Text,
+  product: Material? = none,
+  price: Text = "",
+  so_far: Text,
+  expected: Text?,
+}
+
 Line is fields.Fields
 
+fn line_for(title: Str, so_far: Int, expected: F64?) -> Line {
+  to_the_penny = expected.map(pence => pence.round().to_int() else panic("not a number"))
+  Line { title, so_far: words.money(so_far), expected: to_the_penny.map(words.money) }
+}
+
 fn all_lines() -> List<Line> {
-  books = game.snapshot.books()
+  (books, estimate) = (game.snapshot.books(), game.plan.estimate)
   products = game.job.products().map(product => Line {
-    title: product.title,
+    ..line_for(product.title, books.sales_of(product), estimate?.sales_of(product)),
     product,
     price: words.pounds(prices.full_price(product) / 100),
-    so_far: words.money(books.sales_of(product)),
   })
 
   products + [
-    Line { title: "Sales", so_far: words.money(books.all_sales()) },
-    Line { title: "Tipping", so_far: words.money(books.tipping) },
-    Line { title: "Running costs", so_far: words.money(books.running_costs) },
-    Line { title: "Profit", so_far: words.money(books.profit()) },
+    line_for("Sales", books.all_sales(), estimate?.all_sales()),
+    line_for("Tipping", books.tipping, estimate?.tipping),
+    line_for("Running costs", books.running_costs, estimate.map(it => F64(it.running_costs))),
+    Line {
+      title: "Profit",
+      so_far: words.money(books.profit()),
+      expected: estimate.map(it => words.pounds(it.profit())),
+    },
   ]
 }
 
@@ -34,6 +49,7 @@ pub view Accounts() {
     column("title", "Books", sortable: false),
     column("price", "A bale", sortable: false, numeric: true),
     column("so_far", "So far", sortable: false, numeric: true),
+    column("expected", "Expected", sortable: false, numeric: true),
   ]
   live table = data_table.table(@lines, line => line.title, @columns)
 
@@ -43,6 +59,7 @@ pub view Accounts() {
       {@table.cell_text(line, field)}
     }
   </data_table.Table>
+  <p class="muted">"What's expected is an estimate, for one minute of running."</p>
   <p class="muted prices">
     "A bale fetches its full price from 98% pure, three quarters from 95%, and half from 90%. Below that it costs {words.pounds(prices.tipping_a_bale / 100)} to tip. Each piece on the heap costs {prices.tipping_a_piece}p. Each second costs {prices.running_a_machine}p a machine and {prices.running_a_tune_up}p a tune-up."
   </p>

@@ -62,3 +62,29 @@ test "the books give each product's price and sales, and add up" {
   (sales, tipping) = (figures[..5].sum(), 2 * on_belts_and_heap(tab).1)
   expect figures[5..] == [sales, tipping, 232_00, sales - tipping - 232_00]
 }
+
+fn expected(tab: BrowserTab) -> List<Text> {
+  tab.click("Books")
+  tab.texts(css(".books tbody :is(td, th):nth-child(4)"))
+}
+
+// The sales of each product were worked out apart from the program.
+test "the books break the expected profit down, unless a trap is filling" {
+  tab = open_tab("/")
+  expect expected(tab) == [
+    "£142.90", "£113.27", "£358.72", "£233.36", "£57.03", "£905.28", "£16.91", "£174.00", "£714",
+  ]
+
+  tab.click("Take the first job")
+  expect expected(tab) == ["£43.11", "£43.11", "£87.39", "£12.00", "−£57"]
+  tab.type("Job", "3. The roundabout")
+  expect expected(tab) == List.filled(6, Text(""))
+}
+
+test "bales are still sold while a trap is filling" {
+  tab = open_paused(:roundabout, samples.good_but_for_a_trap())
+  expect so_far(tab) == List.filled(6, 0)
+  tab.click("4×")
+  wait(10s)
+  expect so_far(tab)[..2].all(sales => sales > 0)
+}

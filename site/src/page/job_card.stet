@@ -4,6 +4,7 @@ import icons { Icon }
 import extra/data_table { column }
 import ../rules/jobs { Order }
 import ../rules/materials { Material }
+import ./earnings { ExpectedProfit }
 import ./game
 import ./swatch { Swatch }
 import ./words
@@ -20,6 +21,7 @@ pub view JobCard() {
       <Orders key={game.job}/>
       <Progress/>
     }
+    <ExpectedProfit/>
   </div>
 }
 

@@ -1,5 +1,6 @@
 // A layout for a job, with everything that can be worked out from it before a piece has moved.
 import ./advice { Advice }
+import ./estimate { Estimate }
 import ./forecast { Forecast }
 import ./jobs { Job }
 import ./layout { Belt, Layout, Slot, Target }
@@ -15,6 +16,7 @@ pub type Design {
   pub readonly routes: List<Route>,
   pub readonly lengths: Lengths,
   pub readonly forecast: Forecast,
+  pub readonly estimate: Estimate?,
   pub readonly gains: List<Advice>,
   pub readonly caught: List<Material>,
 }
@@ -28,6 +30,7 @@ pub type Design {
   claim identical(@routes, routes.lay(@layout)) and @lengths == routes.lengths(@routes)
   // The figures are for this layout, with this job's delivery, products and orders.
   claim identical(@forecast, Forecast(@layout, @job.mix()))
+  claim identical(@estimate, estimate.of(@layout, @forecast))
   claim identical(@gains, advice.gains(@layout, @job.mix(), @job.products(), @job.orders()))
   claim every slot: Slot {
     @gains.any(option => option.slot == slot) == advice.can_be_tuned(@layout, slot)
@@ -37,21 +40,20 @@ pub fn Design.new(job: Job, built: Layout) -> Design {
   claim result.job == job and result.layout == built
 
   laid = routes.lay(built)
+  expected = Forecast(built, job.mix())
   Design {
     job,
     layout: built,
     lengths: routes.lengths(laid),
     routes: laid,
-    forecast: Forecast(built, job.mix()),
+    estimate: estimate.of(built, expected),
+    forecast: expected,
     gains: advice.gains(built, job.mix(), job.products(), job.orders()),
     caught: traps.caught(built).filter(material => job.mix().of(material) > 0),
   }
 }
 
-// Whether any of the delivery is due to reach a loop that it can never leave, full or not.
-pub fn Design.is_trap_filling(self) -> Bool {
-  @layout.belts().any(belt => @forecast.on(belt).is_filling)
-}
+pub fn Design.is_trap_filling(self) -> Bool { @forecast.is_trap_filling(@layout) }
 
 pub fn Design.shortfall(self) -> F64 { jobs.shortfall(@job.orders(), @forecast) }
 

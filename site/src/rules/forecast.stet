@@ -55,6 +55,11 @@ pub fn Forecast.at_press(self, material: Material) -> read Stream { @presses[Int
 
 pub fn Forecast.at_heap(self) -> read Stream { @heap }
 
+// Whether any of the delivery is due to reach a loop that it can never leave, full or not.
+pub fn Forecast.is_trap_filling(self, built: Layout) -> Bool {
+  built.belts().any(belt => @on(belt).is_filling)
+}
+
 // The share of a material that ends up in its own press.
 pub fn Forecast.recovery(self, material: Material) -> F64 {
   fed = @on(:feed).rate(material)

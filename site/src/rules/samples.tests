@@ -80,6 +80,76 @@ pub fn solution(job: Job) -> Layout {
   })
 }
 
+// A layout that earns the job's gold medal.
+pub fn gold(job: Job) -> Layout {
+  wired(match job {
+    :open_floor => [
+      stage(:eye, :machine(7), :machine(2), tuning: 2),
+      stage(:magnet, :press(:steel), :machine(3), tuning: 2),
+      stage(:blower, :machine(5), :machine(1), tuning: 2),
+      stage(:eddy, :press(:aluminium), :machine(8), tuning: 2),
+      stage(:screen, :press(:glass), :machine(6), tuning: 2),
+      stage(:eddy, :machine(3), :press(:paper)),
+      stage(:screen, :machine(4), :press(:plastic)),
+      stage(:eye, :machine(4), :machine(0)),
+      stage(:screen, :heap, :machine(0)),
+    ]
+    :tins => [
+      stage(:magnet, :machine(1), :heap),
+      stage(:magnet, :press(:steel), :machine(0)),
+    ]
+    :thrift => [
+      stage(:magnet, :machine(1), :machine(2)),
+      stage(:magnet, :press(:steel), :machine(0)),
+      stage(:magnet, :machine(0), :heap),
+    ]
+    :roundabout => [
+      stage(:blower, :heap, :machine(3)),
+      stage(:magnet, :press(:steel), :machine(0)),
+      stage(:eye, :press(:glass), :machine(4)),
+      stage(:screen, :machine(2), :machine(1)),
+      stage(:eye, :machine(0), :heap),
+    ]
+    :flat_cans => [
+      stage(:eddy, :machine(3), :machine(1)),
+      stage(:eddy, :machine(3), :machine(4)),
+      stage(:eye, :machine(0), :press(:paper)),
+      stage(:eddy, :press(:aluminium), :machine(0)),
+      stage(:blower, :machine(2), :heap, tuning: 1),
+    ]
+    :clear => [
+      stage(:eye, :machine(3), :heap, tuning: 2),
+      stage(:screen, :press(:glass), :machine(3)),
+      stage(:blower, :press(:plastic), :machine(3)),
+      stage(:screen, :machine(5), :machine(4)),
+      stage(:blower, :press(:plastic), :machine(2)),
+      stage(:screen, :machine(1), :machine(2)),
+    ]
+    :monday => [
+      stage(:eye, :machine(9), :machine(2)),
+      stage(:magnet, :press(:steel), :machine(3), tuning: 2),
+      stage(:blower, :machine(7), :machine(1), tuning: 1),
+      stage(:eddy, :press(:aluminium), :machine(8), tuning: 1),
+      stage(:eye, :machine(9), :heap),
+      stage(:screen, :machine(6), :machine(10)),
+      stage(:screen, :press(:glass), :machine(10)),
+      stage(:eddy, :machine(2), :press(:paper)),
+      stage(:eddy, :machine(1), :machine(4)),
+      stage(:eye, :machine(10), :machine(0)),
+      stage(:blower, :press(:plastic), :machine(5)),
+    ]
+  })
+}
+
+// Meets the order of "Waste not", but its busiest belt is due 151.8 pieces a second.
+pub fn good_but_overloaded() -> Layout {
+  wired([
+    stage(:magnet, :machine(1), :machine(2)),
+    stage(:magnet, :press(:steel), :machine(0)),
+    stage(:blower, :heap, :machine(0)),
+  ])
+}
+
 // Meets both of the roundabout's orders, but grit can never leave the eddy.
 pub fn good_but_for_a_trap() -> Layout {
   wired([
