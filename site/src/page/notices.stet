@@ -45,20 +45,26 @@ pub view Advice() {
       <b>{words.percent(right)}</b>
       " of all pieces end up where they belong."
       if game.plan.advice() is some(best) {
+        // The advice gives the first figure that the tune-up would change.
+        profit = if best.extra_profit != 0 { game.plan.profit() } else { none }
         if best.lowers(shortfall) {
           " The orders' shortfall is {words.points(shortfall)} points."
+        } else if profit is some(now) {
+          " The expected profit is {words.pounds(now)} a minute."
         }
         " Halving the errors of "
         <button class="link" on.click={game.select(:machine(best.slot))}>
           {words.machine(game.built, best.slot)}
         </button>
         " would help most, and "
-        if not best.lowers(shortfall) {
-          "make that {words.percent(right + best.gain)}."
-        } else if best.shortfall > 0.0 {
+        if best.lowers(shortfall) and best.shortfall > 0.0 {
           "make that {words.points(best.shortfall)}."
-        } else {
+        } else if best.lowers(shortfall) {
           "every order's figures would be met."
+        } else if profit is some(now) {
+          "make that {words.pounds(now + best.extra_profit)}."
+        } else {
+          "make that {words.percent(right + best.gain)}."
         }
       }
     </p>

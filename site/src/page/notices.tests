@@ -88,13 +88,13 @@ test "the machine that would help most is marked, and tuning it gains what was p
   set_time_limit(3m)
   tab = open_plant()
   expect tab.texts(css(".advice p")) == [
-    "90.6% of all pieces end up where they belong. Halving the errors of Blower C would help most, and make that 91.8%.",
+    "90.6% of all pieces end up where they belong. The expected profit is £714 a minute. Halving the errors of Eddy F would help most, and make that £733.",
   ]
   look(tab)
-  expect hues_along(tab, (7.0, 10.2), (7.4, 10.2), count: 9).any(hue => hue is :red | :yellow)
+  expect hues_along(tab, (7.0, 16.2), (7.4, 16.2), count: 9).any(hue => hue is :red | :yellow)
 
   tab.click("Tune it")
-  expect tab.texts(css(".advice b")) == ["91.8%"]
+  expect tab.texts(css(".expected b")) == ["£733"]
 }
 
 test "in a job, the advice goes by that job's delivery and orders" {
@@ -151,7 +151,7 @@ test "nothing is marked if the only tune-up would raise the shortfall" {
   expect tab.count(css(".advised")) == 0
 }
 
-test "if no tune-up would lower the shortfall, the advice goes by the pieces" {
+test "if no tune-up would lower the shortfall, the advice goes by the profit" {
   set_time_limit(3m)
 
   // The steel's figures are enough, and no glass is pressed however the magnets are tuned.
@@ -160,7 +160,21 @@ test "if no tune-up would lower the shortfall, the advice goes by the pieces" {
     Stage { kind: :magnet, picked: :machine(0) },
   ]))
   expect tab.texts(css(".advice p")) == [
-    "65.4% of all pieces end up where they belong. Halving the errors of Magnet A would help most, and make that 67.8%.",
+    "65.4% of all pieces end up where they belong. The expected profit is £72 a minute. Halving the errors of Magnet A would help most, and make that £157.",
+  ]
+}
+
+test "with no shortfall and no expected profit, the advice goes by the pieces" {
+  set_time_limit(3m)
+
+  // Glass is trapped at the second magnet. Of each 100 pieces, 13.6 of steel are pressed and 9.3 of
+  // grit are heaped, which would become 15.3 and 9.65.
+  tab = open_job(:open_floor, wired([
+    Stage { kind: :magnet, picked: :press(:steel), passed: :machine(1) },
+    Stage { kind: :magnet, passed: :machine(1) },
+  ]))
+  expect tab.texts(css(".advice p")) == [
+    "22.9% of all pieces end up where they belong. Halving the errors of Magnet A would help most, and make that 24.9%.",
   ]
 }
 
@@ -168,7 +182,7 @@ test "the flag is over the machine that's named, which can be tuned once there's
   set_time_limit(3m)
   tab = open_job(:flat_cans, samples.solution(:flat_cans))
   expect tab.texts(css(".advice p")) == [
-    "96.9% of all pieces end up where they belong. Halving the errors of Eddy B would help most, and make that 97.7%.",
+    "96.9% of all pieces end up where they belong. The expected profit is £960 a minute. Halving the errors of Eddy B would help most, and make that £1,024.",
   ]
   expect tab.texts(css(".advised")) == ["Weakest link"] and not tab.is_visible("Tune it")
   expect cells_of(tab, css(".advised")) == [(14, 1)]

@@ -184,7 +184,7 @@ test "whatever is chosen comes to the front each time, from either of the other 
   for section in ["Belts", "Ledger"] {
     tab.click(section)
     tab.click(css(".advice .link"))
-    expect tab.texts(css("h3")) == ["Blower C"]
+    expect tab.texts(css("h3")) == ["Eddy F"]
   }
 
   // Choosing nothing leaves the panel as it is.

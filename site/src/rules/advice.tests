@@ -29,12 +29,25 @@ test "there's no advice if nothing would help, or if the machine is fully tuned"
   expect advise(Layout()) is none
 }
 
-fn option(slot: Slot, shortfall: F64, gain: F64) -> Advice { Advice { slot, shortfall, gain } }
+fn option(slot: Slot, shortfall: F64, gain: F64, pounds: Int = 0) -> Advice {
+  Advice { slot, shortfall, extra_profit: pounds, gain }
+}
 
 // The plant is 30 points short as it stands.
 fn marked(options: [Advice]) -> Slot? { best(options, 0.3)?.slot }
 
-test "the least shortfall wins, then the most pieces, and then the earliest letter" {
+test "profit comes after the shortfall and before the pieces" {
+  expect marked([option(0, 0.2, 0.05, pounds: 90), option(1, 0.1999, -0.05, pounds: -6)]) == 1
+  expect marked([option(0, 0.2, 0.05, pounds: -6), option(1, 0.2, -0.05, pounds: -5)]) == 1
+  expect marked([option(0, 0.3, 0.01, pounds: 7), option(1, 0.3, 0.02, pounds: 7)]) == 1
+}
+
+test "a tune-up helps just if it improves the first figure that it changes" {
+  expect marked([option(0, 0.3, -0.5, pounds: 1)]) == 0
+  expect marked([option(0, 0.3, 0.5, pounds: -1), option(1, 0.3001, 0.5, pounds: 900)]) is none
+}
+
+test "at the same profit, the least shortfall wins, then the most pieces, and then the earliest letter" {
   expect marked([option(0, 0.2, 0.05), option(1, 0.1999, -0.05)]) == 1
   expect marked([option(0, 0.2, 0.01), option(1, 0.2, 0.02), option(2, 0.21, 0.09)]) == 1
   expect marked([option(2, 0.2, 0.01), option(1, 0.2, 0.01), option(3, 0.2, 0.01)]) == 1

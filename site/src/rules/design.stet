@@ -55,11 +55,17 @@ pub fn Design.new(job: Job, built: Layout) -> Design {
 
 pub fn Design.is_trap_filling(self) -> Bool { @forecast.is_trap_filling(@layout) }
 
+pub fn Design.profit(self) -> Int? { @estimate?.profit() }
+
 pub fn Design.shortfall(self) -> F64 { jobs.shortfall(@job.orders(), @forecast) }
 
 // The plant's forecast after a tune-up of this machine, unless it can't take one.
 spec fn after_tuning(plan: Design, slot: Slot) -> Forecast? {
   Forecast(try advice.tuned(plan.layout, slot), plan.job.mix())
+}
+
+spec fn profit_after_tuning(plan: Design, slot: Slot) -> Int? {
+  estimate.profit(try advice.tuned(plan.layout, slot), try after_tuning(plan, slot))
 }
 
 spec fn would_meet_orders(plan: Design, slot: Slot) -> Bool {
@@ -81,6 +87,11 @@ pub fn Design.advice(self) -> Advice? {
     after_tuning(self, marked.slot) is some(after)
       and jobs.shortfall(@job.orders(), after) <= @shortfall() + 1e-12
       and (if @shortfall() == 0.0 { would_meet_orders(self, marked.slot) })
+  }
+
+  // It only gives up expected profit for a smaller shortfall.
+  claim if result is some(marked) and profit_after_tuning(self, marked.slot) is some(after) {
+    if @profit() is some(before) and after < before { marked.shortfall < @shortfall() }
   }
 
   // A tune-up that meets the orders leaves no shortfall, and any other leaves too much to tie.

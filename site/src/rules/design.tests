@@ -1,4 +1,5 @@
 import ./blueprints
+import ./estimate { slow_profit }
 import ./machines
 import ./samples { Stage, solution, wired }
 
@@ -35,14 +36,15 @@ fn points_short(job: Job, built: Layout) -> F64 {
   })
 }
 
-// What one more tune-up would leave short, and the share of all the pieces that it would put right.
-data Trial { slot: Slot, points: F64, gain: F64 }
+// What one more tune-up would leave short, the profit that it would expect, and the share of all
+// the pieces that it would put right.
+data Trial { slot: Slot, points: F64, profit: Int?, gain: F64 }
 
 fn try_tuning(job: Job, built: Layout, slot: Slot) -> Trial {
   var tuned = copy built
   tuned.tune(slot, built.machine(slot).sorter.tuning + 1)
   gain = (pieces_right(job, tuned) - pieces_right(job, built)) / 80.0
-  Trial { slot, points: points_short(job, tuned), gain }
+  Trial { slot, points: points_short(job, tuned), profit: slow_profit(job, tuned), gain }
 }
 
 // A slow model, which goes through the machines by letter, and keeps the best so far.
@@ -51,13 +53,21 @@ fn best_trial(job: Job, built: Layout) -> Trial? {
   for (slot, machine) in built.machines() {
     if machine.sorter.tuning == 2 { continue }
     trial = try_tuning(job, built, slot)
-    (points, gain) = match best {
-      some(so_far) => (so_far.points, so_far.gain + 1e-12)
-      none => (points_short(job, built), 1e-9)
+    (points, profit, gain) = match best {
+      some(so_far) => (so_far.points, so_far.profit, so_far.gain + 1e-12)
+      none => (points_short(job, built), slow_profit(job, built), 1e-9)
     }
 
-    is_tie = (trial.points - points).abs() <= 1e-10
-    if (if is_tie { trial.gain > gain } else { trial.points < points }) { best = trial }
+    expect (trial.profit is none) == (profit is none)
+    is_better = if (trial.points - points).abs() > 1e-10 {
+      trial.points < points
+    } else if trial.profit is some(pounds) and profit is some(to_beat) and pounds != to_beat {
+      pounds > to_beat
+    } else {
+      trial.gain > gain
+    }
+
+    if is_better { best = trial }
   }
 
   best
@@ -69,6 +79,7 @@ fn expect_best_is_marked(job: Job, built: Layout) {
   expect plan.advice()?.slot == best?.slot
   if plan.advice() is some(marked) and best is some(trial) {
     expect (100.0 * marked.shortfall - trial.points).abs() < 1e-10
+    expect plan.profit().map(now => now + marked.extra_profit) == trial.profit
     expect (marked.gain - trial.gain).abs() < 1e-12
   }
 }
@@ -77,6 +88,23 @@ test "in every job, the mark is on the machine that helps most, at the start and
   job = each(Job.all)
   expect_best_is_marked(job, blueprints.first_layout(job))
   if job != :open_floor { expect_best_is_marked(job, solution(job)) }
+  expect_best_is_marked(job, samples.gold(job))
+}
+
+test "following the mark on the open floor tunes F, I, C and A, and then stops" {
+  var built = blueprints.first_layout(:open_floor), steps = List<(Slot, Int?)>()
+  while Design(:open_floor, built).advice() is some(marked) {
+    built.tune(marked.slot, built.machine(marked.slot).sorter.tuning + 1)
+    steps.push((marked.slot, Design(:open_floor, built).profit()))
+  }
+
+  expect steps == [(5, 733), (8, 746), (2, 757), (0, 763)]
+}
+
+test "nothing is marked where every tune-up would cost more than it brings in" {
+  plan = Design(:clear, samples.gold(:clear))
+  expect plan.advice() is none and plan.gains.all(option => option.extra_profit < 0)
+  expect plan.gains.any(option => option.gain > 0.0)
 }
 
 test "in any layout, the mark is on the machine that helps most" (job: Job, stages: List<Stage>) {

@@ -38,6 +38,8 @@ pub fn of(built: Layout, expected: Forecast) -> Estimate? {
   Estimate { sales, tipping, running_costs: 60 * prices.of_a_second(built), pace }
 }
 
+pub fn profit(built: Layout, expected: Forecast) -> Int? { of(built, expected)?.profit() }
+
 // What a bale fetches on average, and its chance of being sold at all, if each of its pieces is
 // drawn independently at this purity.
 fn average_bale(product: Material, purity: F64) -> (F64, F64) {

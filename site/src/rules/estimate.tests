@@ -94,7 +94,7 @@ pub fn slow_profit(job: Job, built: Layout) -> Int? {
 }
 
 fn expect_as_modeled(job: Job, built: Layout) {
-  expect of(built, Forecast(built, job.mix()))?.profit() == slow_profit(job, built)
+  expect profit(built, Forecast(built, job.mix())) == slow_profit(job, built)
 }
 
 test "any layout expects what the slow model does" (job: Job, stages: List<Stage>) {

@@ -94,10 +94,7 @@ pub fn gold(job: Job) -> Layout {
       stage(:eye, :machine(4), :machine(0)),
       stage(:screen, :heap, :machine(0)),
     ]
-    :tins => [
-      stage(:magnet, :machine(1), :heap),
-      stage(:magnet, :press(:steel), :machine(0)),
-    ]
+    :tins => [stage(:magnet, :machine(1), :heap), stage(:magnet, :press(:steel), :machine(0))]
     :thrift => [
       stage(:magnet, :machine(1), :machine(2)),
       stage(:magnet, :press(:steel), :machine(0)),
