@@ -47,7 +47,7 @@ pub fn Career.layout_for(self, job: Job) -> Layout {
   draft?.layout else blueprints.first_layout(job)
 }
 
-fn is_allowed(built: Layout, job: Job) -> Bool {
+pub fn is_allowed(built: Layout, job: Job) -> Bool {
   machines = built.machines()
   machines.size <= job.machines
     and built.tune_ups() <= job.tune_ups

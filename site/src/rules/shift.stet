@@ -125,7 +125,10 @@ pub fn Shift.has_finished(self, job: Job) -> Bool {
   claim result
     == (job != :open_floor and every product in job.products() { @accepted.of(product) >= 3 })
 
-  orders = job.orders()
-  not orders.is_empty()
-    and orders.all(order => @accepted.of(order.material) == jobs.bales_per_order)
+  not job.orders().is_empty() and @has_filled_orders(job)
+}
+
+// The open floor has no orders, so there this is always true.
+pub fn Shift.has_filled_orders(self, job: Job) -> Bool {
+  job.orders().all(order => @accepted.of(order.material) == jobs.bales_per_order)
 }
