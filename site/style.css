@@ -78,9 +78,10 @@ main > footer { grid-area: tools; display: flex; flex-wrap: wrap; align-items: c
 .advice .link { font-size: inherit; font-weight: 700; color: #ffab4f; }
 
 /* The top bar, and the job. */
-main > header { grid-area: top; display: flex; flex-wrap: wrap; align-items: center; gap: 0.4rem 0.6rem; padding: 0.45rem 0.9rem; }
-main > header h1 { margin: 0 0.6rem 0 0; font-size: 1.15rem; }
-main > header select { width: auto; }
+main > header { grid-area: top; display: flex; flex-wrap: wrap; align-items: center; gap: 0.4rem; padding: 0.45rem 0.9rem; }
+main > header h1 { margin: 0 0.2rem 0 0; font-size: 1.15rem; }
+/* A medal makes the list wider, which mustn't wrap the bar and move the stage. */
+main > header select { flex: 1 1 10rem; width: 10rem; max-width: 15rem; text-overflow: ellipsis; }
 main > header .end { margin-left: auto; }
 .job { --gap: 0.5rem; }
 .job h2 { margin: 0; font-size: 1.2rem; }
@@ -89,6 +90,9 @@ aside .orders.data-table :is(th, td) { padding-inline: 0.2rem; }
 .orders .enough { color: #6fe3a0; }
 .orders .short { color: #ff8f80; }
 .done { padding: 0.5rem 0.7rem; border-radius: var(--radius); color: #8ff0b5; background: #35d98a24; }
+.medal { padding: 0 0.45em; border-radius: 99px; color: #14181f; }
+.medal.silver { background: #cfd6e0; }
+.medal.gold { background: #ffc21a; }
 .help { --gap: 0.6rem; width: min(40rem, 92vw); max-width: none; }
 .help :is(h2, p) { margin: 0; }
 .help dl.shortcuts { display: block; columns: 15rem; margin: 0; font-size: 0.85rem; }

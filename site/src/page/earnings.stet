@@ -1,5 +1,8 @@
 // The money on the job's card.
+import icons { Icon }
+import ../rules/medals
 import ./game
+import ./records
 import ./words
 
 pub view ExpectedProfit() {
@@ -13,4 +16,27 @@ pub view ExpectedProfit() {
       "There's no expected profit while a trap is filling, since it will stop the hopper."
     }
   </p>
+}
+
+pub view BestProfit() {
+  best = records.best(game.job)
+  won = if best is some(standing) { medals.earned(game.job, standing.profit) } else { none }
+
+  <p class="best">
+    if best is some(standing) {
+      "Best: " <b>{words.pounds(standing.profit)}</b>
+      if won is some(medal) { ", " <b class="medal {medal.name}">{medal.name}</b> }
+      "."
+    } else {
+      "No best yet."
+    }
+    if medals.next(won) is some(medal) {
+      " Next target: {words.pounds(medal.target(game.job))} for {medal.name}."
+    }
+  </p>
+  if best is some(standing) {
+    <button class="small" on.click={game.rebuild(standing.layout)}>
+      <Icon name={icons.trophy}/>"Bring back my best"
+    </button>
+  }
 }

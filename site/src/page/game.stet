@@ -11,6 +11,7 @@ import ../rules/plant
 import ../rules/shift { Shift }
 import ../scene/recent { Recent }
 import ../scene/things { Thing }
+import ./records
 
 live saved = storage.slot("career", Career(), on.outside_change: follow_other_tab())
 pub live jobs_done = @saved.value.done
@@ -156,6 +157,7 @@ task run {
 
     // A hidden tab gets no frames, so the gap is limited.
     run_for(min((now - last_frame) / 1000.0, 0.25) * @speed.factor)
+    if @speed != :paused and @work.has_filled_orders(@job) { records.offer(@plan) }
     last_frame = now
   }
 }

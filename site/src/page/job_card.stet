@@ -4,7 +4,7 @@ import icons { Icon }
 import extra/data_table { column }
 import ../rules/jobs { Order }
 import ../rules/materials { Material }
-import ./earnings { ExpectedProfit }
+import ./earnings { BestProfit, ExpectedProfit }
 import ./game
 import ./swatch { Swatch }
 import ./words
@@ -22,6 +22,7 @@ pub view JobCard() {
       <Progress/>
     }
     <ExpectedProfit/>
+    <BestProfit/>
   </div>
 }
 

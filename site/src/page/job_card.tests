@@ -24,7 +24,7 @@ test "the first job is done by having a second magnet check the first" {
   tab.click("4×")
   wait(20s)
   expect tab.is_visible("Job done.") and tab.count(css(".bale.good")) > 0
-  expect tab.texts(css("header option"))[1..3] == ["1. Second opinion ✓", "2. Waste not"]
+  expect tab.texts(css("header option"))[1..3] == ["1. Second opinion ✓ · silver", "2. Waste not"]
   tab.click("Next job")
   expect tab.texts(css("h2")) == ["Waste not"] and tab.is_disabled("Undo")
 }
@@ -47,7 +47,8 @@ test "a job with two orders isn't done while only one of them is filled" {
   tab.type("Send what it picks to", "Aluminium press")
   expect tab.has_text(css(".job"), "The figures are good.")
   wait(15s)
-  expect tab.count(css(".done")) == 1 and tab.texts(css("header option"))[4] == "4. Flat cans ✓"
+  expect tab.count(css(".done")) == 1
+    and tab.texts(css("header option"))[4] == "4. Flat cans ✓ · silver"
 }
 
 const held_back = "Bales don't count until the loop has a way out."
@@ -125,7 +126,7 @@ test "a job that's done keeps its tick when a trap is fed afterwards" {
   tab.click("1×")
   wait(1s)
   expect bale_counts(tab) == ["0/3", "0/3"] and not tab.is_visible("Job done.")
-  expect tab.texts(css("header option"))[5] == "5. Clear as glass ✓"
+  expect tab.texts(css("header option"))[5] == "5. Clear as glass ✓ · silver"
 }
 
 test "the roundabout's loop glows red before a piece has been fed" {

@@ -2,16 +2,18 @@
 import icons { Icon }
 import ../rules/blueprints
 import ../rules/jobs { Job }
+import ../rules/medals
 import ./game { Speed }
 import ./keys
 import ./labels
+import ./records
 
 pub view TopBar() {
   <header>
     <h1>"Good Sorting From Bad Sorters"</h1>
     <select aria-label="Job" value={game.job} on.change={game.start(value)}>
       for job in Job.all {
-        <option value={job.name}>{title(job)}</option>
+        <option value={job.name}>"{title(job)}{medal_won(job)}"</option>
       }
     </select>
     <button class="ghost" on.click={game.rebuild(blueprints.first_layout(game.job))}>
@@ -43,4 +45,10 @@ pub view TopBar() {
 fn title(job: Job) -> Text {
   if job == :open_floor { return job.title }
   "{Int(job)}. {job.title}{if game.jobs_done.has(job) { " ✓" } else { "" }}"
+}
+
+fn medal_won(job: Job) -> Text {
+  best = records.best(job) else return ""
+  medal = medals.earned(job, best.profit) else return ""
+  " · {medal.name}"
 }
