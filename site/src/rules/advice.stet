@@ -127,6 +127,14 @@ pub fn best(options: [Advice], shortfall: F64) -> Advice? {
     }
   }
 
+  prove every kept in tied {
+    every other in options {
+      if other.helps(shortfall) and other.shortfall <= kept.shortfall {
+        nearest.any(near => identical(near, other)) and kept.extra_profit >= other.extra_profit
+      }
+    }
+  }
+
   // No step can drop every option, since nothing beats the very best.
   prove if helpful.min_by(option => option.shortfall) is some(least) {
     every other in helpful { least.leaves_at_most(other.shortfall) }

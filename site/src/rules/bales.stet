@@ -66,6 +66,14 @@ spec fn held_in(bales: [Bale], material: Material) -> Int {
   bales.sum(bale => materials.count(bale.pieces, material))
 }
 
+// Whether a press's money has changed by just what its own bales among these fetched or cost.
+pub spec fn is_paid_for(pressed: [Bale], before: Press, after: Press) -> Bool {
+  fetched =
+    pressed.sum(bale => if bale.material == before.material { bale.price() else 0 } else { 0 })
+  tipped = pressed.count(bale => bale.material == before.material and bale.price() is none)
+  after.sales == before.sales + fetched and after.bales_tipped == before.bales_tipped + tipped
+}
+
 pub fn Press.baled(self, material: Material) -> Int {
   claim result == held(self, material)
 

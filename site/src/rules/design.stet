@@ -17,6 +17,7 @@ pub type Design {
   pub readonly lengths: Lengths,
   pub readonly forecast: Forecast,
   pub readonly estimate: Estimate?,
+  pub readonly profit: Int?,
   pub readonly gains: List<Advice>,
   pub readonly caught: List<Material>,
 }
@@ -31,6 +32,7 @@ pub type Design {
   // The figures are for this layout, with this job's delivery, products and orders.
   claim identical(@forecast, Forecast(@layout, @job.mix()))
   claim identical(@estimate, estimate.of(@layout, @forecast))
+  claim @profit == estimate.profit(@layout, @forecast)
   claim identical(@gains, advice.gains(@layout, @job.mix(), @job.products(), @job.orders()))
   claim every slot: Slot {
     @gains.any(option => option.slot == slot) == advice.can_be_tuned(@layout, slot)
@@ -47,6 +49,7 @@ pub fn Design.new(job: Job, built: Layout) -> Design {
     lengths: routes.lengths(laid),
     routes: laid,
     estimate: estimate.of(built, expected),
+    profit: estimate.profit(built, expected),
     forecast: expected,
     gains: advice.gains(built, job.mix(), job.products(), job.orders()),
     caught: traps.caught(built).filter(material => job.mix().of(material) > 0),
@@ -54,8 +57,6 @@ pub fn Design.new(job: Job, built: Layout) -> Design {
 }
 
 pub fn Design.is_trap_filling(self) -> Bool { @forecast.is_trap_filling(@layout) }
-
-pub fn Design.profit(self) -> Int? { @estimate?.profit() }
 
 pub fn Design.shortfall(self) -> F64 { jobs.shortfall(@job.orders(), @forecast) }
 
@@ -91,7 +92,7 @@ pub fn Design.advice(self) -> Advice? {
 
   // It only gives up expected profit for a smaller shortfall.
   claim if result is some(marked) and profit_after_tuning(self, marked.slot) is some(after) {
-    if @profit() is some(before) and after < before { marked.shortfall < @shortfall() }
+    if @profit is some(before) and after < before { marked.shortfall < @shortfall() }
   }
 
   // A tune-up that meets the orders leaves no shortfall, and any other leaves too much to tie.
@@ -123,6 +124,12 @@ pub fn Design.advice(self) -> Advice? {
   best = advice.best(@gains, now)
   prove if best is some(marked) {
     would_meet_orders(self, marked.slot) or not (marked.shortfall < 1e-10)
+  }
+
+  prove every option in @gains {
+    if @profit is some(before) and profit_after_tuning(self, option.slot) is some(after) {
+      option.extra_profit == after - before
+    }
   }
 
   proof nought_adds_nothing(now)

@@ -79,7 +79,7 @@ fn expect_best_is_marked(job: Job, built: Layout) {
   expect plan.advice()?.slot == best?.slot
   if plan.advice() is some(marked) and best is some(trial) {
     expect (100.0 * marked.shortfall - trial.points).abs() < 1e-10
-    expect plan.profit().map(now => now + marked.extra_profit) == trial.profit
+    expect plan.profit.map(now => now + marked.extra_profit) == trial.profit
     expect (marked.gain - trial.gain).abs() < 1e-12
   }
 }
@@ -95,7 +95,7 @@ test "following the mark on the open floor tunes F, I, C and A, and then stops" 
   var built = blueprints.first_layout(:open_floor), steps = List<(Slot, Int?)>()
   while Design(:open_floor, built).advice() is some(marked) {
     built.tune(marked.slot, built.machine(marked.slot).sorter.tuning + 1)
-    steps.push((marked.slot, Design(:open_floor, built).profit()))
+    steps.push((marked.slot, Design(:open_floor, built).profit))
   }
 
   expect steps == [(5, 733), (8, 746), (2, 757), (0, 763)]

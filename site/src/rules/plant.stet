@@ -198,8 +198,17 @@ pub fn Plant.tick(edit self, lengths: Lengths, edit rng: Rng) -> Output {
     result.rejects.count_of(material) == @heap.of(material) - old @heap.of(material)
   }
 
+  // Each of those bales is sold or tipped once, and nothing else is.
+  claim every product: Material {
+    bales.is_paid_for(result.bales, old @presses[Int(product)], @presses[Int(product)])
+  }
+
   var output = Output {}, riding = List<Piece>()
   for at, piece in @pieces {
+    invariant every product: Material {
+      bales.is_paid_for(output.bales, old @presses[Int(product)], @presses[Int(product)])
+    }
+
     invariant riding.size <= at and @presses.size == materials.material_count
     invariant every material: Material {
       @fed.of(material)

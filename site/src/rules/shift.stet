@@ -62,6 +62,16 @@ pub fn Shift.tick(edit self, plan: Design) -> Output {
       and not @has_finished(plan.job)
   }
 
+  // Each bale that's pressed is paid for once, and the heap gains just the pieces that were
+  // rejected.
+  claim every product: Material {
+    bales.is_paid_for(result.bales, old @plant.press(product), @plant.press(product))
+  }
+
+  claim every material: Material {
+    @plant.heap.of(material) == old @plant.heap.of(material) + result.rejects.count_of(material)
+  }
+
   // Every whole second is charged for, whatever the hopper and the machines are doing.
   spec a_second = 20 * plan.layout.machines().size + 10 * plan.layout.tune_ups()
   claim @ticks_run == old @ticks_run + 1
