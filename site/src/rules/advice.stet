@@ -135,6 +135,14 @@ pub fn best(options: [Advice], shortfall: F64) -> Advice? {
     }
   }
 
+  prove every kept in tied {
+    every other in nearest {
+      if other.extra_profit >= kept.extra_profit {
+        richest.any(rich => identical(rich, other)) and not (kept.gain < other.gain - rounding)
+      }
+    }
+  }
+
   // No step can drop every option, since nothing beats the very best.
   prove if helpful.min_by(option => option.shortfall) is some(least) {
     every other in helpful { least.leaves_at_most(other.shortfall) }
