@@ -1,3 +1,4 @@
+import ./deliveries { Delivery }
 import ./design { Design }
 import ./jobs { Job }
 import ./layout { Layout }
@@ -48,21 +49,21 @@ fn Journal.enter(edit self, output: Output) {
   }
 }
 
-type Changes = List<(List<Stage>, u8)> where it.size <= 3
+type Changes = List<(List<Stage>, Delivery, u8)> where it.size <= 3
 
-test "the books agree with a journal of every bale, reject and second, however the layout changes" (
+test "the books agree with a journal of every bale, reject and second, however the plant is changed" (
   job: Job,
   changes: Changes,
 ) {
   set_time_limit(2m)
-  var spells = [(solution(job), 1700)].list()
-  for (stages, length) in changes {
-    spells.push((wired(stages[..min(stages.size, 4)]), Int(length) * 3))
+  var spells = [(solution(job), Delivery.town_bins, 1700)].list()
+  for (stages, delivery, length) in changes {
+    spells.push((wired(stages[..min(stages.size, 4)]), delivery, Int(length) * 3))
   }
 
   var work = Shift(1, Layout()), journal = Journal {}, ticks = 0
-  for (built, length) in spells {
-    plan = Design(job, built)
+  for (built, delivery, length) in spells {
+    plan = Design(job, built, delivery: delivery)
     journal.enter(work.rebuild(built))
     for _ in 0..length {
       journal.enter(work.tick(plan))

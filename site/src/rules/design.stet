@@ -1,10 +1,11 @@
 // A layout for a job, with everything that can be worked out from it before a piece has moved.
 import ./advice { Advice }
+import ./deliveries { Delivery }
 import ./estimate { Estimate }
 import ./forecast { Forecast }
 import ./jobs { Job }
 import ./layout { Belt, Layout, Slot, Target }
-import ./materials { Material }
+import ./materials { Material, Tally }
 import ./plant { Lengths }
 import ./routes { Route }
 import ./traps
@@ -12,6 +13,7 @@ import ./traps
 // `caught` has the job's materials that some loop would never let go.
 pub type Design {
   pub readonly job: Job,
+  pub readonly delivery: Delivery,
   pub readonly layout: Layout,
   pub readonly routes: List<Route>,
   pub readonly lengths: Lengths,
@@ -24,37 +26,44 @@ pub type Design {
   // Every trap for something in the delivery is flagged, and nothing else is.
   claim every material: Material {
     @caught.has(material)
-      == (@job.mix().of(material) > 0
+      == (@job.mix(@delivery).of(material) > 0
         and any slot: Slot { traps.is_trapped(@layout, material, slot) })
   }
   // The belts that the plant runs on are as long as those that are drawn.
   claim identical(@routes, routes.lay(@layout)) and @lengths == routes.lengths(@routes)
-  // The figures are for this layout, with this job's delivery, products and orders.
-  claim identical(@forecast, Forecast(@layout, @job.mix()))
+  // The figures are for this layout, with this delivery and this job's products and orders.
+  claim identical(@forecast, Forecast(@layout, @job.mix(@delivery)))
   claim identical(@estimate, estimate.of(@layout, @forecast))
   claim @profit == estimate.profit(@layout, @forecast)
-  claim identical(@gains, advice.gains(@layout, @job.mix(), @job.products(), @job.orders()))
+  claim identical(
+    @gains,
+    advice.gains(@layout, @job.mix(@delivery), @job.products(), @job.orders()),
+  )
   claim every slot: Slot {
     @gains.any(option => option.slot == slot) == advice.can_be_tuned(@layout, slot)
   }
 
-pub fn Design.new(job: Job, built: Layout) -> Design {
-  claim result.job == job and result.layout == built
+pub fn Design.new(job: Job, built: Layout, delivery: Delivery = :town_bins) -> Design {
+  claim result.job == job and result.layout == built and result.delivery == delivery
 
+  mix = job.mix(delivery)
   laid = routes.lay(built)
-  expected = Forecast(built, job.mix())
+  expected = Forecast(built, mix)
   Design {
     job,
+    delivery,
     layout: built,
     lengths: routes.lengths(laid),
     routes: laid,
     estimate: estimate.of(built, expected),
     profit: estimate.profit(built, expected),
     forecast: expected,
-    gains: advice.gains(built, job.mix(), job.products(), job.orders()),
-    caught: traps.caught(built).filter(material => job.mix().of(material) > 0),
+    gains: advice.gains(built, mix, job.products(), job.orders()),
+    caught: traps.caught(built).filter(material => mix.of(material) > 0),
   }
 }
+
+pub fn Design.mix(self) -> Tally { @job.mix(@delivery) }
 
 pub fn Design.is_trap_filling(self) -> Bool { @forecast.is_trap_filling(@layout) }
 
@@ -62,7 +71,7 @@ pub fn Design.shortfall(self) -> F64 { jobs.shortfall(@job.orders(), @forecast) 
 
 // The plant's forecast after a tune-up of this machine, unless it can't take one.
 spec fn after_tuning(plan: Design, slot: Slot) -> Forecast? {
-  Forecast(try advice.tuned(plan.layout, slot), plan.job.mix())
+  Forecast(try advice.tuned(plan.layout, slot), plan.mix())
 }
 
 spec fn profit_after_tuning(plan: Design, slot: Slot) -> Int? {

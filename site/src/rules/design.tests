@@ -5,8 +5,8 @@ import ./samples { Stage, solution, wired }
 
 // The pieces a second that end up where they belong in this job. It's worked out from the belts
 // that leave the plant, and shares nothing with the advice.
-fn pieces_right(job: Job, built: Layout) -> F64 {
-  expected = Forecast(built, job.mix())
+fn pieces_right(job: Job, built: Layout, delivery: Delivery) -> F64 {
+  expected = Forecast(built, job.mix(delivery))
   var right = 0.0
   for belt in built.belts() {
     for material in Material.all {
@@ -40,22 +40,22 @@ fn points_short(job: Job, built: Layout) -> F64 {
 // the pieces that it would put right.
 data Trial { slot: Slot, points: F64, profit: Int?, gain: F64 }
 
-fn try_tuning(job: Job, built: Layout, slot: Slot) -> Trial {
+fn try_tuning(job: Job, built: Layout, delivery: Delivery, slot: Slot) -> Trial {
   var tuned = copy built
   tuned.tune(slot, built.machine(slot).sorter.tuning + 1)
-  gain = (pieces_right(job, tuned) - pieces_right(job, built)) / 80.0
-  Trial { slot, points: points_short(job, tuned), profit: slow_profit(job, tuned), gain }
+  gain = (pieces_right(job, tuned, delivery) - pieces_right(job, built, delivery)) / 80.0
+  Trial { slot, points: points_short(job, tuned), profit: slow_profit(job, tuned, delivery), gain }
 }
 
 // A slow model, which goes through the machines by letter, and keeps the best so far.
-fn best_trial(job: Job, built: Layout) -> Trial? {
+fn best_trial(job: Job, built: Layout, delivery: Delivery) -> Trial? {
   var best: Trial? = none
   for (slot, machine) in built.machines() {
     if machine.sorter.tuning == 2 { continue }
-    trial = try_tuning(job, built, slot)
+    trial = try_tuning(job, built, delivery, slot)
     (points, profit, gain) = match best {
       some(so_far) => (so_far.points, so_far.profit, so_far.gain + 1e-12)
-      none => (points_short(job, built), slow_profit(job, built), 1e-9)
+      none => (points_short(job, built), slow_profit(job, built, delivery), 1e-9)
     }
 
     expect (trial.profit is none) == (profit is none)
@@ -73,8 +73,8 @@ fn best_trial(job: Job, built: Layout) -> Trial? {
   best
 }
 
-fn expect_best_is_marked(job: Job, built: Layout) {
-  (plan, best) = (Design(job, built), best_trial(job, built))
+fn expect_best_is_marked(job: Job, built: Layout, delivery: Delivery = :town_bins) {
+  (plan, best) = (Design(job, built, delivery: delivery), best_trial(job, built, delivery))
   expect (100.0 * plan.shortfall() - points_short(job, built)).abs() < 1e-10
   expect plan.advice()?.slot == best?.slot
   if plan.advice() is some(marked) and best is some(trial) {
@@ -124,6 +124,20 @@ test "in a good layout with other tune-ups and a belt moved, the mark is on the 
   targets = Design(job, built).targets()
   built.connect(belt, targets[Int(choice) % targets.size])
   expect_best_is_marked(job, built)
+}
+
+test "on the open floor, the mark is on the machine that helps most with the chosen delivery" (
+  delivery: Delivery,
+  tunings: [machines.Tuning; 11],
+  belt: Belt,
+  choice: u8,
+) {
+  set_time_limit(2m)
+  var built = blueprints.first_layout(:open_floor)
+  for slot, tuning in tunings { built.tune(slot, tuning) }
+  targets = Design(:open_floor, built).targets()
+  built.connect(belt, targets[Int(choice) % targets.size])
+  expect_best_is_marked(:open_floor, built, delivery: delivery)
 }
 
 test "the same layout is marked differently in jobs that deliver and order different things" {

@@ -1,4 +1,5 @@
 import ./blueprints
+import ./deliveries { Delivery }
 import ./design { Design }
 import ./jobs { Job }
 import ./layout { Belt, Target }
@@ -71,8 +72,8 @@ fn worth_of_bale(product: Material, purity: F64) -> F64 {
 }
 
 // The expected profit by that model, from the belts that leave the plant.
-pub fn slow_profit(job: Job, built: Layout) -> Int? {
-  expected = Forecast(built, job.mix())
+pub fn slow_profit(job: Job, built: Layout, delivery: Delivery) -> Int? {
+  expected = Forecast(built, job.mix(delivery))
   var pence = 0.0, busiest = 120.0
   for belt in built.belts() {
     if expected.on(belt).is_filling { return none }
@@ -93,8 +94,8 @@ pub fn slow_profit(job: Job, built: Layout) -> Int? {
   (pence * 0.6 * 120.0 / busiest - F64(running) + 1e-9).floor().to_int()
 }
 
-fn expect_as_modeled(job: Job, built: Layout) {
-  expect profit(built, Forecast(built, job.mix())) == slow_profit(job, built)
+fn expect_as_modeled(job: Job, built: Layout, delivery: Delivery = :town_bins) {
+  expect profit(built, Forecast(built, job.mix(delivery))) == slow_profit(job, built, delivery)
 }
 
 test "any layout expects what the slow model does" (job: Job, stages: List<Stage>) {
@@ -113,6 +114,19 @@ test "so does a good layout with other tune-ups and a belt moved" (
   expect_as_modeled(job, built)
   built.connect(belt, target)
   expect_as_modeled(job, built)
+}
+
+test "so does the open floor with any delivery, other tune-ups and a belt moved" (
+  delivery: Delivery,
+  tunings: [Tuning; 11],
+  belt: Belt,
+  target: Target,
+) {
+  var built = blueprints.first_layout(:open_floor)
+  for slot, tuning in tunings { built.tune(slot, tuning) }
+  expect_as_modeled(:open_floor, built, delivery: delivery)
+  built.connect(belt, target)
+  expect_as_modeled(:open_floor, built, delivery: delivery)
 }
 
 test "a running plant's books come near to its estimate" {

@@ -1,6 +1,7 @@
 // The jobs: what's delivered, what's ordered, and what the player has to work with.
 import json { Json }
 import ./bales { Bale }
+import ./deliveries { Delivery }
 import ./floor
 import ./forecast { Forecast }
 import ./materials { Material, Tally }
@@ -36,17 +37,24 @@ pub table brief(job: Job) -> Str {
 }
 
 // The percentage of each material in what's delivered.
-table percent_delivered(job: Job) -> [Int; 6] {
+fn percent_delivered(job: Job, chosen: Delivery) -> [Int; 6] {
   // The columns are paper, plastic, steel, aluminium, glass and grit.
-  :open_floor or :monday => [24, 18, 17, 14, 17, 10]
-  :tins or :thrift       => [35, 25, 40, 0, 0, 0]
-  :roundabout            => [20, 0, 35, 0, 30, 15]
-  :flat_cans             => [50, 10, 0, 30, 0, 10]
-  :clear                 => [15, 35, 0, 0, 30, 20]
+  match job {
+    :open_floor => deliveries.percentages(chosen)
+    :tins | :thrift => [35, 25, 40, 0, 0, 0]
+    :roundabout => [20, 0, 35, 0, 30, 15]
+    :flat_cans => [50, 10, 0, 30, 0, 10]
+    :clear => [15, 35, 0, 0, 30, 20]
+    :monday => deliveries.percentages(:town_bins)
+  }
 }
 
-pub fn Job.mix(self) -> Tally { Tally { counts: percent_delivered(self) } }
+// Only the open floor heeds the choice.
+pub fn Job.mix(self, chosen: Delivery = :town_bins) -> Tally {
+  Tally { counts: percent_delivered(self, chosen) }
+}
 
+// All that the job's plant can ever hold, since Town bins has some of everything.
 pub fn Job.materials(self) -> List<Material> {
   Material.all.filter(material => @mix().of(material) > 0)
 }

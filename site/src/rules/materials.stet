@@ -45,6 +45,8 @@ pub fn Tally.add_all(edit self, pieces: [Material]) {
 
 // Takes a piece from a mix in these proportions, given a fair roll from 0 to below its total.
 pub fn Tally.pick(self, roll: Int) -> Material {
+  claim if roll >= 0 { @of(result) > 0 }
+
   var left = roll
   for material in Material.all {
     if left < @of(material) { return material }

@@ -52,6 +52,13 @@ pub fn Shift.tick(edit self, plan: Design) -> Output {
   claim if @is_hopper_waiting() { @plant.pieces.size <= old @plant.pieces.size }
   claim if @is_hopper_waiting() { @ticks_waited == old @ticks_waited + 1 }
 
+  // It never feeds a material that the delivery lacks.
+  claim every material: Material {
+    if plan.job.mix(plan.delivery).of(material) == 0 {
+      @plant.fed.of(material) == old @plant.fed.of(material)
+    }
+  }
+
   claim every order in plan.job.orders() {
     @accepted.of(order.material) == due(order, old @accepted, plan, result.bales)
   }
@@ -80,7 +87,7 @@ pub fn Shift.tick(edit self, plan: Design) -> Output {
   @ticks_run += 1
   if @ticks_run % plant.ticks_per_second == 0 { @running_costs += prices.of_a_second(plan.layout) }
 
-  mix = plan.job.mix()
+  mix = plan.mix()
   material = mix.pick(@rng.below(mix.total()))
   @ticks_waited = if @plant.feed(material, plan.lengths) { 0 } else { @ticks_waited + 1 }
   output = @plant.tick(plan.lengths, edit @rng)

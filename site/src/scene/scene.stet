@@ -65,6 +65,6 @@ fn draw_yard(edit pass: RenderPass, plan: Design, work: Shift, lately: Recent, p
   (fed, rejected) = (work.plant.fed.total(), work.plant.heap.total())
   intake.draw_bed(edit pass, fed, pixel)
   heap.draw_pen(edit pass, rejected, pixel)
-  scraps.draw(edit pass, intake.load(plan.job.mix(), fed) + heap.pile(lately), pixel)
+  scraps.draw(edit pass, intake.load(plan.mix(), fed) + heap.pile(lately), pixel)
   heap.draw_spout_and_shade(edit pass, rejected, pixel)
 }
