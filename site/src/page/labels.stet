@@ -64,7 +64,7 @@ view Label(at: Vec2, children: view(), ...span) {
 view MachineFlag(slot: Slot) {
   machine = game.built.slots[slot] else return
   caught = Material.all.filter(material => {
-    Outlet.all.any(outlet => game.plan.forecast.on(:from(slot, outlet)).circling.has(material))
+    Outlet.all.any(outlet => game.plan.circling_on(:from(slot, outlet)).has(material))
   })
 
   if not caught.is_empty() {

@@ -10,10 +10,12 @@ import ./plant { Lengths }
 import ./routes { Route }
 import ./traps
 
-// `caught` has the job's materials that some loop would never let go.
+// `leftovers` are the materials that the delivery lacks, but that are still on the belts. `caught`
+// has those of both sorts that some loop would never let go.
 pub type Design {
   pub readonly job: Job,
   pub readonly delivery: Delivery,
+  pub readonly leftovers: List<Material>,
   pub readonly layout: Layout,
   pub readonly routes: List<Route>,
   pub readonly lengths: Lengths,
@@ -22,11 +24,13 @@ pub type Design {
   pub readonly profit: Int?,
   pub readonly gains: List<Advice>,
   pub readonly caught: List<Material>,
+  circling: List<List<Material>>,
 }
-  // Every trap for something in the delivery is flagged, and nothing else is.
+  // Every trap for something in the delivery, or left from an earlier one, is flagged, and
+  // nothing else is.
   claim every material: Material {
     @caught.has(material)
-      == (@job.mix(@delivery).of(material) > 0
+      == ((@job.mix(@delivery).of(material) > 0 or @leftovers.has(material))
         and any slot: Slot { traps.is_trapped(@layout, material, slot) })
   }
   // The belts that the plant runs on are as long as those that are drawn.
@@ -43,15 +47,18 @@ pub type Design {
     @gains.any(option => option.slot == slot) == advice.can_be_tuned(@layout, slot)
   }
 
-pub fn Design.new(job: Job, built: Layout, delivery: Delivery = :town_bins) -> Design {
+pub fn Design.new(job: Job, built: Layout, delivery: Delivery = :town_bins, leftovers: [Material] = []) -> Design {
   claim result.job == job and result.layout == built and result.delivery == delivery
+  claim result.leftovers == leftovers
 
   mix = job.mix(delivery)
   laid = routes.lay(built)
   expected = Forecast(built, mix)
+  caught = traps.caught(built).filter(material => mix.of(material) > 0 or leftovers.has(material))
   Design {
     job,
     delivery,
+    leftovers,
     layout: built,
     lengths: routes.lengths(laid),
     routes: laid,
@@ -59,11 +66,15 @@ pub fn Design.new(job: Job, built: Layout, delivery: Delivery = :town_bins) -> D
     profit: estimate.profit(built, expected),
     forecast: expected,
     gains: advice.gains(built, mix, job.products(), job.orders()),
-    caught: traps.caught(built).filter(material => mix.of(material) > 0),
+    circling: traps.circling(built, caught),
+    caught,
   }
 }
 
 pub fn Design.mix(self) -> Tally { @job.mix(@delivery) }
+
+// The materials that are trapped on this belt, or would be if they got to it.
+pub fn Design.circling_on(self, belt: Belt) -> read List<Material> { @circling[belt.index()] }
 
 pub fn Design.is_trap_filling(self) -> Bool { @forecast.is_trap_filling(@layout) }
 

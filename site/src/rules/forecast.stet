@@ -6,13 +6,9 @@ import ./materials { Material, Tally, material_count }
 import ./plant
 import ./traps
 
-// `rates` are in pieces a second. `circling` has the materials that are trapped on this belt, which
-// have no steady rate. It `is_filling` if any more of them are arriving.
-pub data Stream {
-  rates: [F64; material_count] = [0.0; material_count],
-  circling: List<Material> = [],
-  is_filling: Bool = false,
-}
+// `rates` are in pieces a second. A material that's trapped on this belt has no steady rate, and
+// the belt `is_filling` if any more of it is arriving.
+pub data Stream { rates: [F64; material_count] = [0.0; material_count], is_filling: Bool = false }
 
 pub fn Stream.rate(self, material: Material) -> F64 { @rates[Int(material)] }
 
@@ -79,10 +75,8 @@ fn Forecast.follow(edit self, built: Layout, material: Material, fed: F64) {
       if not trap.has(slot) {
         @carry(belt, machine.target(outlet), material, through[slot] * chance)
       } else if chance > 0.0 {
-        edit stream = @belts[belt.index()]
-        stream.circling.push(material)
         if traps.reachable(built, material, slot).any(next => through[next] > 0.0) {
-          stream.is_filling = true
+          @belts[belt.index()].is_filling = true
         }
       }
     }

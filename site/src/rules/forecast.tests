@@ -40,8 +40,10 @@ test "a trap only fills if its material can get there" {
 
   filling = Forecast(fed_glass, everything).on(:from(1, :passed))
   idle = Forecast(fed_none, everything).on(:from(1, :passed))
-  expect filling.circling == [:glass] and filling.is_filling
-  expect idle.circling == [:glass] and not idle.is_filling
+  expect filling.is_filling and not idle.is_filling
+  for built in [fed_glass, fed_none] {
+    expect Design(:open_floor, built).circling_on(:from(1, :passed)) == [:glass]
+  }
 }
 
 test "a loop that paper leaves once in a quadrillion rounds still balances" {

@@ -74,6 +74,18 @@ pub fn Plant.on_belts(self, material: Material) -> Int {
   @pieces.count(piece => piece.material == material)
 }
 
+// The materials that this mix lacks, but that are still on the belts.
+pub fn Plant.leftovers(self, mix: Tally) -> List<Material> {
+  claim every material: Material {
+    result.has(material)
+      == (mix.of(material) == 0 and any piece in @pieces { piece.material == material })
+  }
+
+  Material.all.filter(material => {
+    mix.of(material) == 0 and @pieces.any(piece => piece.material == material)
+  })
+}
+
 pub fn Plant.in_bales(self, material: Material) -> Int {
   claim result == count_baled(@presses, material)
 

@@ -1,6 +1,6 @@
 // Finds the loops that some material can never leave. It only needs the layout, so a trap is known
 // as soon as it's built, before any piece has reached it.
-import ./layout { Layout, Slot, max_machines }
+import ./layout { Belt, Layout, Slot, max_machines }
 import ./machines { Outlet }
 import ./materials { Material }
 
@@ -100,6 +100,22 @@ pub fn loop_of(built: Layout, material: Material) -> List<Slot> {
   var found = List<Slot>()
   for slot in 0..max_machines {
     if is_stuck[slot] and onward[slot].all(next => onward[next].has(slot)) { found.push(slot) }
+  }
+
+  found
+}
+
+// For each belt, by its index, those of these materials that would go round and round on it.
+pub fn circling(built: Layout, among: [Material]) -> List<List<Material>> {
+  var found = List.filled(layout.belt_count, List<Material>())
+  for material in among {
+    for slot in loop_of(built, material) {
+      for outlet in Outlet.all {
+        if built.machine(slot).sorter.can_send(material, outlet) {
+          found[Belt.from(slot, outlet).index()].push(material)
+        }
+      }
+    }
   }
 
   found

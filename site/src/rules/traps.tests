@@ -83,11 +83,12 @@ test "a material circles on just the belts of its loop, which fill if the hopper
 ) {
   built = if is_looped { looped(stages) } else { wired(stages) }
   expected = Forecast(built, Tally { counts: [1, 1, 1, 1, 1, 1] })
+  found = circling(built, caught(built))
   ways = Material.all.map(material => ways_for(built, material))
   for (slot, machine) in built.machines() {
     for outlet in Outlet.all {
       // It circles here if, wherever it goes next, it can come back. From outside, it can't.
-      circling = Material.all.filter(material => {
+      going_round = Material.all.filter(material => {
         way = ways[Int(material)]
         machine.sorter.chance(material, outlet) != 0
           and List
@@ -95,9 +96,10 @@ test "a material circles on just the belts of its loop, which fill if the hopper
             .all(holds => holds)
       })
 
-      stream = expected.on(:from(slot, outlet))
-      expect stream.circling == circling
-      expect stream.is_filling == circling.any(material => ways[Int(material)][0][slot])
+      belt = Belt.from(slot, outlet)
+      expect found[belt.index()] == going_round
+      expect expected.on(belt).is_filling
+        == going_round.any(material => ways[Int(material)][0][slot])
     }
   }
 }

@@ -1,16 +1,18 @@
 // What the player has to be warned of.
 import ./design { Design }
-import ./layout { Belt }
+import ./layout { Belt, Slot }
 import ./plant
 import ./shift { Shift }
+import ./traps
 
-pub type Outlook = idle | filling | full
+// A trap's outlook is `leftovers` if only what's left of an earlier delivery could add to it.
+pub type Outlook = idle | leftovers | filling | full
 
 // A trap and an overload are foreseen from the layout. A jam is a belt that's full all the same,
 // and crowding is too many pieces on the belts as a whole.
 pub type Warning = trap(Outlook) | overload(Belt) | jam(Belt) | crowding
 
-fn explains_wait(warning: Warning) -> Bool { warning is not :trap(:idle | :filling) }
+fn explains_wait(warning: Warning) -> Bool { warning is not :trap(:idle | :leftovers | :filling) }
 
 // A busy belt is full now and then by chance, which isn't worth a warning.
 const long_wait = 2 * plant.ticks_per_second
@@ -21,6 +23,15 @@ pub fn all(plan: Design, work: Shift) -> List<Warning> {
   claim result.any(warning => warning is :trap(_)) == not plan.caught.is_empty()
   claim if overloaded_belt(plan) is some(belt) { result.has(:overload(belt)) }
 
+  // No piece on the belts has a trap that goes unflagged, whichever delivery it came with.
+  claim if plan.leftovers == work.plant.leftovers(plan.mix()) {
+    every piece in pieces {
+      if any slot: Slot { traps.is_trapped(plan.layout, piece.material, slot) } {
+        plan.caught.has(piece.material) and result.any(warning => warning is :trap(_))
+      }
+    }
+  }
+
   // The hopper never stands still for two seconds with nothing to say why.
   claim if work.ticks_waited >= 2 * 80 and plant.is_backed_up(pieces, plan.lengths) {
     any warning in result { warning is :trap(:full) | :overload(_) | :jam(_) | :crowding }
@@ -29,7 +40,7 @@ pub fn all(plan: Design, work: Shift) -> List<Warning> {
   // A trap is called full just when one of its own belts is.
   claim result.has(:trap(:full))
     == (not plan.caught.is_empty() and any belt in plan.layout.belts() {
-      not plan.forecast.on(belt).circling.is_empty() and plant.is_full(pieces, belt, plan.lengths)
+      not plan.circling_on(belt).is_empty() and plant.is_full(pieces, belt, plan.lengths)
     })
 
   // No belt is blamed unless it's full.
@@ -53,8 +64,9 @@ pub fn all(plan: Design, work: Shift) -> List<Warning> {
 }
 
 fn outlook(plan: Design, full: [Belt]) -> Outlook {
-  if full.any(belt => not plan.forecast.on(belt).circling.is_empty()) { return :full }
-  if plan.is_trap_filling() { :filling } else { :idle }
+  if full.any(belt => not plan.circling_on(belt).is_empty()) { return :full }
+  if plan.is_trap_filling() { return :filling }
+  if plan.caught.any(material => plan.leftovers.has(material)) { :leftovers } else { :idle }
 }
 
 // The busiest of the overloaded belts.

@@ -1,5 +1,8 @@
+import ./blueprints
+import ./deliveries { Delivery }
 import ./layout { Target, max_machines }
 import ./samples { Stage, solution, wired }
+import ./jobs
 
 test "a ring of long belts stops the hopper before any is full, and the warning says why" {
   set_time_limit(2m)
@@ -23,4 +26,34 @@ test "a plant that keeps up with its hopper has no warning" {
     for _ in 0..plant.ticks_per_second { _ = work.tick(plan) }
     expect all(plan, work) == []
   }
+}
+
+fn plan_for(work: Shift, delivery: Delivery) -> Design {
+  leftovers = work.plant.leftovers(jobs.Job.open_floor.mix(chosen: delivery))
+  Design(:open_floor, work.plant.layout, delivery: delivery, leftovers: leftovers)
+}
+
+fn run(edit work: Shift, delivery: Delivery, seconds: Int) {
+  plan = plan_for(work, delivery)
+  for _ in 0..seconds * plant.ticks_per_second { _ = work.tick(plan) }
+}
+
+test "a trap is flagged before glass from an earlier delivery fills it, and after" {
+  var work = Shift(1, blueprints.first_layout(:roundabout))
+  run(edit work, :pubs, 4)
+  plan = plan_for(work, :offices)
+  expect plan.caught == [:glass] and plan.circling_on(:from(0, :passed)) == [:glass]
+  expect all(plan, work).has(:trap(:leftovers)) and not work.is_hopper_waiting()
+
+  run(edit work, :pubs, 60)
+  run(edit work, :offices, 60)
+  expect work.is_hopper_waiting() and all(plan_for(work, :offices), work).has(:trap(:full))
+}
+
+test "a trap isn't flagged for a material that's neither delivered nor on the belts" {
+  var work = Shift(1, blueprints.first_layout(:roundabout))
+  run(edit work, :can_bank, 4)
+  plan = plan_for(work, :offices)
+  expect plan.caught == [] and plan.circling_on(:from(0, :passed)) == []
+  expect plan_for(work, :pubs).caught == [:glass]
 }
