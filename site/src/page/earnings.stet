@@ -34,6 +34,9 @@ pub view BestProfit() {
       " Next target: {words.pounds(medal.target(game.job))} for {medal.name}."
     }
   </p>
+  if not game.plan.counts_toward_best() {
+    <p class="muted">"Only Town bins counts toward the best."</p>
+  }
   if best is some(standing) {
     <button class="small" on.click={game.rebuild(standing.layout)}>
       <Icon name={icons.trophy}/>"Bring back my best"

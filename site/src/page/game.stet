@@ -3,6 +3,7 @@ import storage
 import extra/undo { History }
 import widgets/toasts
 import ../rules/career { Career }
+import ../rules/deliveries { Delivery }
 import ../rules/design { Design }
 import ../rules/floor { Cell }
 import ../rules/jobs { Job }
@@ -18,7 +19,14 @@ pub live jobs_done = @saved.value.done
 
 pub var job = @saved.value.job
 pub var built = @saved.value.layout_for(@job)
-pub live plan = Design(@job, @built)
+
+// The delivery is no part of the layout, so it isn't saved, shared with other tabs or undone.
+pub var delivery = Delivery.town_bins
+
+pub fn choose_delivery(next: Delivery) { @delivery = next }
+
+live leftovers = @snapshot.plant.leftovers(@job.mix(chosen: @delivery))
+pub live plan = Design(@job, @built, delivery: @delivery, leftovers: @leftovers)
 
 pub var history = History<Layout>.new(max_steps: 200)
 
@@ -131,10 +139,13 @@ table head_start_seconds(starting: Job, has_trap: Bool) -> F64 {
 
 pub fn start(next: Job) {
   @saved.change(career => career.turn_to(next))
-  (@job, @built) = (next, @saved.value.layout_for(next))
+  (@job, @built, @delivery) = (next, @saved.value.layout_for(next), :town_bins)
   (@chosen, @before_sliding) = (none, none)
   @history.clear()
   (@work, @lately) = (Shift(Random.below(1_000_000), @built), Recent())
+
+  // The last plant's pieces mustn't be taken for this one's leftovers.
+  @snapshot = @work
   run_for(head_start_seconds(next, not @plan.caught.is_empty()))
   @snapshot = @work
 }

@@ -4,6 +4,7 @@ import icons { Icon }
 import extra/data_table { column }
 import ../rules/jobs { Order }
 import ../rules/materials { Material }
+import ./delivery_choice { DeliveryChoice }
 import ./earnings { BestProfit, ExpectedProfit }
 import ./game
 import ./swatch { Swatch }
@@ -17,6 +18,7 @@ pub view JobCard() {
       <button class="primary" on.click={game.start(:tins)}>
         "Take the first job" <Icon name={icons.arrow_right}/>
       </button>
+      <DeliveryChoice/>
     } else {
       <Orders key={game.job}/>
       <Progress/>

@@ -73,6 +73,13 @@ pub fn Design.new(job: Job, built: Layout, delivery: Delivery = :town_bins, left
 
 pub fn Design.mix(self) -> Tally { @job.mix(@delivery) }
 
+// The medals were set for the delivery that each job opens on.
+pub fn Design.counts_toward_best(self) -> Bool {
+  claim result == (@mix() == @job.mix())
+
+  @job != :open_floor or @delivery == :town_bins
+}
+
 // The materials that are trapped on this belt, or would be if they got to it.
 pub fn Design.circling_on(self, belt: Belt) -> read List<Material> { @circling[belt.index()] }
 
