@@ -1,5 +1,6 @@
 import test_tabs { BrowserTab, css, open_tab, wait }
-import ../probes { hues_along, look, open_plant, touch }
+import ../probes { hues_along, look, open_job, open_paused, open_plant, touch }
+import ../rules/blueprints
 
 with test_tabs
 
@@ -189,4 +190,35 @@ test "a job offers no choice, and the open floor is on Town bins after one" {
   expect tab.texts(css(".job .expected b")) == ["−£57"]
   tab.type("Job", "The open floor")
   expect state(tab) == ("town_bins", "£714")
+}
+
+test "a trap stays flagged while glass is left in it, and isn't once the glass has gone" {
+  set_time_limit(3m)
+  tab = open_job(:open_floor, blueprints.first_layout(:roundabout))
+  tab.type("Delivery", "Can bank")
+  expect tab.texts(css(".trap")) == [
+    "There's a loop that glass can never leave. What's left of an earlier delivery can still be caught in it.",
+  ]
+
+  tab.type("Delivery", "Pubs")
+  tab.click("4×")
+  wait(5s)
+  tab.type("Delivery", "Offices")
+  expect tab.has_text(css(".trap"), "It's full, and the hopper has stopped.")
+  expect tab.texts(css(".trapping")) == ["No way out for glass"]
+
+  touch(tab, 15.0, 15.0)
+  tab.type("Send the rest to", "Reject heap")
+  wait(5s)
+  tab.click("Undo")
+  expect tab.count(css(".trap, .trapping")) == 0
+  tab.type("Delivery", "Town bins")
+  expect tab.has_text(css(".trap"), "It will fill up and stop the hopper")
+}
+
+test "the open floor's glass doesn't cost a job that has none its head start" {
+  tab = open_paused(:tins, blueprints.first_layout(:roundabout))
+  tab.type("Job", "The open floor")
+  tab.click("Take the first job")
+  expect fed(tab).sum() > 0 and tab.count(css(".trap")) == 0
 }
