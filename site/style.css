@@ -87,7 +87,7 @@ main > header .end { margin-left: auto; }
 .job h2 { margin: 0; font-size: 1.2rem; }
 .delivery label { display: flex; align-items: center; gap: 0.6rem; }
 .delivery select { flex: 1; }
-.delivery ul { display: grid; grid-template-columns: repeat(3, 1fr); margin: 0.4rem 0 0; padding: 0; list-style: none; font-size: 0.8rem; white-space: nowrap; }
+.delivery ul { display: grid; grid-template-columns: repeat(3, auto); column-gap: 0.5rem; margin: 0.4rem 0 0; padding: 0; list-style: none; font-size: 0.8rem; white-space: nowrap; }
 .delivery li { margin: 0; }
 .orders td small { display: inline; }
 aside .orders.data-table :is(th, td) { padding-inline: 0.2rem; }
