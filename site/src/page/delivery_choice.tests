@@ -112,6 +112,19 @@ test "the wide belt pictures the chosen delivery" {
   }
 }
 
+test "choosing moves no piece in the picture, and saves nothing" {
+  set_time_limit(3m)
+  tab = open_plant()
+  tab.click("Pause")
+  look(tab)
+  riding = hues_along(tab, (3.8, 3.0), (7.2, 3.0))
+  saves = ["career", "bests"].map(slot => tab.stored(:local, slot))
+  tab.type("Delivery", "Can bank")
+  look(tab)
+  expect hues_along(tab, (3.8, 3.0), (7.2, 3.0)) == riding and Set.of(riding).size >= 4
+  expect ["career", "bests"].map(slot => tab.stored(:local, slot)) == saves
+}
+
 test "a minute of Offices feeds no glass and mostly paper, and Town bins feeds glass again" {
   set_time_limit(3m)
   tab = first_visit()
