@@ -31,10 +31,10 @@ pub view Warnings() {
 }
 
 table describe(outlook: Outlook) -> Str {
-  :idle    => "Nothing more is being caught in it, for now."
+  :idle      => "Nothing more is being caught in it, for now."
   :leftovers => "What's left of an earlier delivery can still be caught in it."
-  :filling => "It will fill up and stop the hopper, unless you give it a way out."
-  :full    => "It's full, and the hopper has stopped. Give it a way out."
+  :filling   => "It will fill up and stop the hopper, unless you give it a way out."
+  :full      => "It's full, and the hopper has stopped. Give it a way out."
 }
 
 pub view Advice() {

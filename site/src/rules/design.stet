@@ -47,7 +47,12 @@ pub type Design {
     @gains.any(option => option.slot == slot) == advice.can_be_tuned(@layout, slot)
   }
 
-pub fn Design.new(job: Job, built: Layout, delivery: Delivery = :town_bins, leftovers: [Material] = []) -> Design {
+pub fn Design.new(
+  job: Job,
+  built: Layout,
+  delivery: Delivery = :town_bins,
+  leftovers: [Material] = [],
+) -> Design {
   claim result.job == job and result.layout == built and result.delivery == delivery
   claim result.leftovers == leftovers
 
