@@ -31,9 +31,15 @@ pub fn open_paused(job: Job, built: Layout) -> BrowserTab {
   tab
 }
 
-fn start(tab: BrowserTab) -> BrowserTab {
+pub fn open_phone(width: Int, height: Int) -> BrowserTab {
+  tab = open_blank_tab()
+  tab.add_touch_screen()
+  start(tab, width: width, height: height)
+}
+
+fn start(tab: BrowserTab, width: Int = 1280, height: Int = 800) -> BrowserTab {
   tab.add_gpu()
-  tab.resize(1280, 800)
+  tab.resize(width, height)
   tab.set_frame_rate(5)
   tab.set_gpu_drawing(false)
   tab.visit("/")
