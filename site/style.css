@@ -101,12 +101,20 @@ aside .orders.data-table :is(th, td) { padding-inline: 0.2rem; }
 .help :is(h2, p) { margin: 0; }
 .help dl.shortcuts { display: block; columns: 15rem; margin: 0; font-size: 0.85rem; }
 
-/* On a narrow screen the panel goes under the stage, and the page scrolls. */
-@media (max-width: 860px) {
-  main { grid-template: "top" auto "stage" max(66vw, 16rem) "tools" auto "panel" 1fr / minmax(0, 1fr); height: auto; min-height: 100dvh; }
+/* On a small screen the page scrolls. A swipe on the stage works the plant and never scrolls, so the
+   stage must always leave some of the screen bare. The panel goes under it, if the screen is narrow. */
+@media (max-width: 860px), (max-width: 1000px) and (max-height: 500px) {
+  main { grid-template: "top" auto "stage" min(max(66vw, 16rem), 75svh) "tools" auto "panel" 1fr / minmax(0, 1fr); height: auto; min-height: 100dvh; }
   main > header h1 { flex-basis: 100%; }
   main > header .end { margin-left: 0; }
   aside { border-left: 0; }
   .kinds { flex: 1 0 100%; flex-wrap: nowrap; gap: 0.3rem; }
   .kind { flex: 1; flex-direction: column; gap: 0; height: 3rem; padding: 0; font-size: 0.8rem; }
+}
+
+/* On a phone held sideways, the stage stays put, and all the controls scroll beside it. */
+@media (min-width: 560px) and (max-width: 1000px) and (max-height: 500px) {
+  main { grid-template: "stage top" auto "stage tools" auto "stage panel" 1fr / minmax(0, 1fr) 21.5rem; }
+  main > header { column-gap: 0.2rem; padding-inline: 0.6rem; }
+  .stage { position: sticky; top: 0; height: 100dvh; }
 }
