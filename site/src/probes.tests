@@ -47,6 +47,27 @@ fn start(tab: BrowserTab, width: Int = 1280, height: Int = 800) -> BrowserTab {
   tab
 }
 
+// This uses the keys, so it needs no picture.
+pub fn select(tab: BrowserTab, machine: Str) {
+  tab.focus(css("canvas"))
+  for _ in 0..=21 {
+    if tab.texts(css("h3")) == [machine] { return }
+    tab.press("n")
+  }
+
+  panic("the keys didn't reach {machine}")
+}
+
+pub fn send_the_rest(tab: BrowserTab, from: Str, to: Str) {
+  select(tab, from)
+  tab.type("Send the rest to", to)
+}
+
+pub fn send_the_picks(tab: BrowserTab, from: Str, to: Str) {
+  select(tab, from)
+  tab.type("Send what it picks to", to)
+}
+
 pub fn look(tab: BrowserTab) {
   tab.set_gpu_drawing(true)
   wait(400ms)

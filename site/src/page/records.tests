@@ -1,6 +1,6 @@
 import json
 import test_tabs { BrowserTab, css, open_blank_tab, open_tab, wait }
-import ../probes { open_paused }
+import ../probes { open_paused, send_the_rest }
 import ../rules/blueprints
 import ../rules/career { Career }
 import ../rules/floor { Cell }
@@ -20,21 +20,6 @@ fn saved_layout(tab: BrowserTab, job: Job) -> Layout {
   career =
     json.try_decode<Career>(tab.stored(:local, "career") else "") else panic("nothing's saved")
   career.layout_for(job)
-}
-
-fn select(tab: BrowserTab, machine: Str) {
-  tab.focus(css("canvas"))
-  for _ in 0..12 {
-    if tab.texts(css("h3")) == [machine] { return }
-    tab.press("n")
-  }
-
-  panic("the keys didn't reach {machine}")
-}
-
-fn send_the_rest(tab: BrowserTab, from: Str, to: Str) {
-  select(tab, from)
-  tab.type("Send the rest to", to)
 }
 
 // Until the job is done, the card has to go on saying what it did.
