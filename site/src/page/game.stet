@@ -28,6 +28,10 @@ pub fn choose_delivery(next: Delivery) { @delivery = next }
 live leftovers = @snapshot.plant.leftovers(@job.mix(chosen: @delivery))
 pub live plan = Design(@job, @built, delivery: @delivery, leftovers: @leftovers)
 
+// The card, the books, the advice and the bests all go by this profit. It has to answer to the
+// pieces as they are now, and not as they were at the last snapshot.
+tested claim (@plan.profit is none) == (@plan.is_trap_filling() or @work.plant.has_caught_piece())
+
 pub var history = History<Layout>.new(max_steps: 200)
 
 // The plant takes each change as it's made, even while it's paused.

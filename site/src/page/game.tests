@@ -1,5 +1,7 @@
 import random
-import test_tabs { css, open_tab }
+import test_tabs { css, open_tab, wait }
+import ../probes { open_paused, send_the_picks, send_the_rest }
+import ../rules/samples { Stage, wired }
 
 with test_tabs
 
@@ -85,4 +87,55 @@ test "whatever is built with the keys keeps to the allowance, and is there after
   before = tab.texts(css(".allowance span, .advice"))
   tab.reload()
   expect tab.texts(css(".allowance span, .advice")) == before
+}
+
+// The claim on the profit in game.stet is checked throughout. Glass can't leave a loop of magnets,
+// nor grit one of eddies, and the eye lets some of each go either way.
+test "however traps are made, fed and opened, there's no profit or best while a piece is caught" {
+  set_time_limit(3m)
+  tab = open_paused(:open_floor, wired([
+    Stage { kind: :eye, picked: :machine(1), passed: :machine(2) },
+    Stage { kind: :magnet, picked: :press(:steel), passed: :machine(1) },
+    Stage { kind: :eddy, picked: :press(:aluminium) },
+  ]))
+  tab.click("4×")
+  var rng = random.new(each(1, 2, 3)), steps_caught = 0
+  for _ in 0..50 {
+    (machine, target) = (["Magnet B", "Eddy C"][rng.below(2)], rng.below(3))
+    match rng.below(7) {
+      0 => send_the_picks(tab, "Eye A", [machine, "Glass press", "Reject heap"][target])
+      1 => send_the_rest(tab, "Eye A", [machine, "Glass press", "Reject heap"][target])
+      2 | 3 => send_the_rest(tab, machine, ["Magnet B", "Eddy C", "Reject heap"][target])
+      4 => tab.type("Delivery", ["Town bins", "Offices", "Can bank"][target])
+      5 => if not tab.is_disabled("Undo") { tab.click("Undo") }
+      else => tab.click(["Pause", "1×", "4×"][target])
+    }
+
+    (best, was_caught) = (tab.texts(css(".best")), tab.has_text(css(".expected"), "caught pieces"))
+    wait(700ms)
+    if was_caught {
+      expect tab.texts(css(".best")) == best and tab.count(css(".expected b")) == 0
+      steps_caught += 1
+    }
+  }
+
+  expect 0 < steps_caught < 50
+}
+
+test "the profit goes in the very frame that a piece is caught, though no trap is filling" {
+  set_time_limit(3m)
+  tab = open_paused(:open_floor, wired([
+    Stage { kind: :magnet, passed: :machine(1) },
+    Stage { kind: :screen, picked: :machine(2) },
+    Stage { kind: :magnet, passed: :machine(2) },
+  ]))
+  tab.set_frame_rate(30)
+  tab.click("1×")
+  wait(1500ms)
+
+  // The last glass has yet to reach the screen, which could still pass it to the heap.
+  tab.type("Delivery", "Can bank")
+  expect tab.count(css(".expected b")) == 1
+  wait(3s)
+  expect tab.has_text(css(".expected"), "The caught pieces need a way out.")
 }

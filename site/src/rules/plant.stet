@@ -4,6 +4,7 @@ import ./bales { Bale, Press }
 import ./layout { Belt, Layout, Slot, Target }
 import ./machines { Outlet, Sorter }
 import ./materials { Material, Tally }
+import ./traps
 
 // The hopper feeds one piece at each tick.
 pub const ticks_per_second = 80
@@ -83,6 +84,25 @@ pub fn Plant.leftovers(self, mix: Tally) -> List<Material> {
 
   Material.all.filter(material => {
     mix.of(material) == 0 and @pieces.any(piece => piece.material == material)
+  })
+}
+
+// A piece is caught once its belt leads to a machine from which it has no way out.
+pub spec fn is_caught(piece: Piece, layout: Layout) -> Bool {
+  layout.target(piece.belt) is some(:machine(slot))
+    and traps.is_trapped(layout, piece.material, slot)
+}
+
+pub fn Plant.has_caught_piece(self) -> Bool {
+  claim result == any piece in @pieces { is_caught(piece, @layout) }
+
+  traps.caught(@layout).any(material => {
+    is_trapped = traps.trapped(@layout, material)
+    @pieces.any(piece => {
+      piece.material == material
+        and @layout.target(piece.belt) is some(:machine(slot))
+        and is_trapped[slot]
+    })
   })
 }
 
