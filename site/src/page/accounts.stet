@@ -7,7 +7,7 @@ import ./game
 import ./swatch { Swatch }
 import ./words
 
-// Only a product's line has a price. Nothing is expected while a trap is filling.
+// Only a product's line has a price. Nothing is expected while a trap is filling or holds a piece.
 data Line {
   title: Text,
   product: Material? = none,

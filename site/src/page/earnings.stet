@@ -12,9 +12,12 @@ pub view ExpectedProfit() {
       if estimate.pace < 1.0 {
         " The busiest belt leaves a feed of about {words.rate(estimate.feed())}."
       }
-    } else {
+    } else if game.plan.is_trap_filling() {
       "There's no expected profit while a trap is filling, since it will stop the hopper."
+    } else {
+      "There's no expected profit while any piece is caught in a trap."
     }
+    if game.plan.has_caught_piece { " The caught pieces need a way out." }
   </p>
 }
 

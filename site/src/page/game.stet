@@ -26,7 +26,15 @@ pub var delivery = Delivery.town_bins
 pub fn choose_delivery(next: Delivery) { @delivery = next }
 
 live leftovers = @snapshot.plant.leftovers(@job.mix(chosen: @delivery))
-pub live plan = Design(@job, @built, delivery: @delivery, leftovers: @leftovers)
+live has_caught_piece = @snapshot.plant.has_caught_piece()
+
+pub live plan = Design(
+  @job,
+  @built,
+  delivery: @delivery,
+  leftovers: @leftovers,
+  has_caught_piece: @has_caught_piece,
+)
 
 // The card, the books, the advice and the bests all go by this profit. It has to answer to the
 // pieces as they are now, and not as they were at the last snapshot.
@@ -131,6 +139,9 @@ fn run_for(seconds: F64) {
   until = @lately.ticks + seconds * F64(plant.ticks_per_second)
   while @lately.ticks.floor() + 1.0 <= until { tick() }
   @lately.ticks = until
+
+  // A newly caught piece can't wait for the next snapshot, or a best could be set meanwhile.
+  if @work.plant.has_caught_piece() != @has_caught_piece { @snapshot = @work }
 }
 
 // A plant has usually been at work for a while when it's first seen. One with a trap hasn't, so

@@ -99,6 +99,7 @@ test "however traps are made, fed and opened, there's no profit or best while a 
     Stage { kind: :eddy, picked: :press(:aluminium) },
   ]))
   tab.click("4×")
+  wait(1s)
   var rng = random.new(each(1, 2, 3)), steps_caught = 0
   for _ in 0..50 {
     (machine, target) = (["Magnet B", "Eddy C"][rng.below(2)], rng.below(3))
@@ -119,7 +120,9 @@ test "however traps are made, fed and opened, there's no profit or best while a 
     }
   }
 
-  expect 0 < steps_caught < 50
+  for machine in ["Magnet B", "Eddy C"] { send_the_rest(tab, machine, "Reject heap") }
+  send_the_rest(tab, "Eye A", "Reject heap")
+  expect steps_caught > 0 and tab.count(css(".expected b")) == 1
 }
 
 test "the profit goes in the very frame that a piece is caught, though no trap is filling" {

@@ -128,6 +128,21 @@ test "a plant that falls short sets no best, and a trap leaves the best as it is
   expect card(tab) == best_so_far
 }
 
+test "a job is done while a piece is caught, but its best waits until the piece has a way out" {
+  set_time_limit(3m)
+  tab = open_paused(:clear, samples.good_with_an_idle_trap())
+  send_the_rest(tab, "Eye B", "Magnet F")
+  tab.click("4×")
+  wait(2s)
+  send_the_rest(tab, "Eye B", "Reject heap")
+  finish_job(tab)
+  wait(1s)
+  expect card(tab) == "No best yet. Next target: £450 for silver."
+  send_the_rest(tab, "Magnet F", "Reject heap")
+  wait(500ms)
+  expect card(tab) == "Best: £479, silver. Next target: £500 for gold."
+}
+
 test "a second tab that finishes the job with a worse plant doesn't lower the best" {
   set_time_limit(3m)
   first = open_paused(:tins, gold(:tins))

@@ -36,7 +36,7 @@ pub fn tuned(built: Layout, slot: Slot) -> Layout? {
 }
 
 // Tries a tune-up on each machine that can take one, and forecasts the whole plant again.
-pub fn gains(built: Layout, mix: Tally, products: [Material], orders: [Order]) -> List<Advice> {
+pub fn gains(built: Layout, mix: Tally, products: [Material], orders: [Order], has_caught_piece: Bool = false) -> List<Advice> {
   claim every slot: Slot {
     result.any(option => option.slot == slot) == can_be_tuned(built, slot)
   }
@@ -45,26 +45,27 @@ pub fn gains(built: Layout, mix: Tally, products: [Material], orders: [Order]) -
     tuned(built, option.slot) is some(trial)
       and identical(option.shortfall, jobs.shortfall(orders, Forecast(trial, mix)))
       and option.extra_profit == rise(
-        estimate.profit(built, Forecast(built, mix)),
-        estimate.profit(trial, Forecast(trial, mix)),
+        estimate.profit(built, Forecast(built, mix), has_caught_piece),
+        estimate.profit(trial, Forecast(trial, mix), has_caught_piece),
       )
   }
 
   before = Forecast(built, mix)
-  (profit, right) = (estimate.profit(built, before), sorted_right(before, products))
+  profit = estimate.profit(built, before, has_caught_piece)
+  right = sorted_right(before, products)
   built.machines().filter_map(((slot, _)) => {
     trial = try tuned(built, slot)
     after = Forecast(trial, mix)
     Advice {
       slot,
       shortfall: jobs.shortfall(orders, after),
-      extra_profit: rise(profit, estimate.profit(trial, after)),
+      extra_profit: rise(profit, estimate.profit(trial, after, has_caught_piece)),
       gain: sorted_right(after, products) - right,
     }
   })
 }
 
-// While a trap is filling there's no profit for a tune-up to change.
+// While a trap is filling or holds a piece, there's no profit for a tune-up to change.
 fn rise(before: Int?, after: Int?) -> Int {
   if before is some(was) and after is some(will_be) { will_be - was } else { 0 }
 }

@@ -1,4 +1,4 @@
-// A layout for a job, with everything that can be worked out from it before a piece has moved.
+// A layout for a job, with everything that can be worked out from it without moving a piece.
 import ./advice { Advice }
 import ./deliveries { Delivery }
 import ./estimate { Estimate }
@@ -11,11 +11,13 @@ import ./routes { Route }
 import ./traps
 
 // `leftovers` are the materials that the delivery lacks, but that are still on the belts. `caught`
-// has those of both sorts that some loop would never let go.
+// has those of both sorts that some loop would never let go. `has_caught_piece` is whether any
+// piece that's on the belts now has no way out.
 pub type Design {
   pub readonly job: Job,
   pub readonly delivery: Delivery,
   pub readonly leftovers: List<Material>,
+  pub readonly has_caught_piece: Bool,
   pub readonly layout: Layout,
   pub readonly routes: List<Route>,
   pub readonly lengths: Lengths,
@@ -37,12 +39,16 @@ pub type Design {
   claim identical(@routes, routes.lay(@layout)) and @lengths == routes.lengths(@routes)
   // The figures are for this layout, with this delivery and this job's products and orders.
   claim identical(@forecast, Forecast(@layout, @job.mix(@delivery)))
-  claim identical(@estimate, estimate.of(@layout, @forecast))
-  claim @profit == estimate.profit(@layout, @forecast)
+  claim identical(@estimate, estimate.of(@layout, @forecast, @has_caught_piece))
+  claim @profit == estimate.profit(@layout, @forecast, @has_caught_piece)
   claim identical(
     @gains,
-    advice.gains(@layout, @job.mix(@delivery), @job.products(), @job.orders()),
+    advice.gains(@layout, @job.mix(@delivery), @job.products(), @job.orders(), @has_caught_piece),
   )
+  // While a piece is caught there's no expected profit, and none for the mark to go by.
+  claim if @has_caught_piece {
+    @estimate is none and @profit is none and every option in @gains { option.extra_profit == 0 }
+  }
   claim every slot: Slot {
     @gains.any(option => option.slot == slot) == advice.can_be_tuned(@layout, slot)
   }
@@ -52,9 +58,10 @@ pub fn Design.new(
   built: Layout,
   delivery: Delivery = :town_bins,
   leftovers: [Material] = [],
+  has_caught_piece: Bool = false,
 ) -> Design {
   claim result.job == job and result.layout == built and result.delivery == delivery
-  claim result.leftovers == leftovers
+  claim result.leftovers == leftovers and result.has_caught_piece == has_caught_piece
 
   mix = job.mix(delivery)
   laid = routes.lay(built)
@@ -64,13 +71,14 @@ pub fn Design.new(
     job,
     delivery,
     leftovers,
+    has_caught_piece,
     layout: built,
     lengths: routes.lengths(laid),
     routes: laid,
-    estimate: estimate.of(built, expected),
-    profit: estimate.profit(built, expected),
+    estimate: estimate.of(built, expected, has_caught_piece),
+    profit: estimate.profit(built, expected, has_caught_piece),
     forecast: expected,
-    gains: advice.gains(built, mix, job.products(), job.orders()),
+    gains: advice.gains(built, mix, job.products(), job.orders(), has_caught_piece),
     circling: traps.circling(built, caught),
     caught,
   }

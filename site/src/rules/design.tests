@@ -40,22 +40,23 @@ fn points_short(job: Job, built: Layout) -> F64 {
 // the pieces that it would put right.
 data Trial { slot: Slot, points: F64, profit: Int?, gain: F64 }
 
-fn try_tuning(job: Job, built: Layout, delivery: Delivery, slot: Slot) -> Trial {
+fn try_tuning(job: Job, built: Layout, delivery: Delivery, is_caught: Bool, slot: Slot) -> Trial {
   var tuned = copy built
   tuned.tune(slot, built.machine(slot).sorter.tuning + 1)
   gain = (pieces_right(job, tuned, delivery) - pieces_right(job, built, delivery)) / 80.0
-  Trial { slot, points: points_short(job, tuned), profit: slow_profit(job, tuned, delivery), gain }
+  profit = slow_profit(job, tuned, delivery, is_caught)
+  Trial { slot, points: points_short(job, tuned), profit, gain }
 }
 
 // A slow model, which goes through the machines by letter, and keeps the best so far.
-fn best_trial(job: Job, built: Layout, delivery: Delivery) -> Trial? {
+fn best_trial(job: Job, built: Layout, delivery: Delivery, is_caught: Bool) -> Trial? {
   var best: Trial? = none
   for (slot, machine) in built.machines() {
     if machine.sorter.tuning == 2 { continue }
-    trial = try_tuning(job, built, delivery, slot)
+    trial = try_tuning(job, built, delivery, is_caught, slot)
     (points, profit, gain) = match best {
       some(so_far) => (so_far.points, so_far.profit, so_far.gain + 1e-12)
-      none => (points_short(job, built), slow_profit(job, built, delivery), 1e-9)
+      none => (points_short(job, built), slow_profit(job, built, delivery, is_caught), 1e-9)
     }
 
     expect (trial.profit is none) == (profit is none)
@@ -73,8 +74,14 @@ fn best_trial(job: Job, built: Layout, delivery: Delivery) -> Trial? {
   best
 }
 
-fn expect_best_is_marked(job: Job, built: Layout, delivery: Delivery = :town_bins) {
-  (plan, best) = (Design(job, built, delivery: delivery), best_trial(job, built, delivery))
+fn expect_best_is_marked(
+  job: Job,
+  built: Layout,
+  delivery: Delivery = :town_bins,
+  is_caught: Bool = false,
+) {
+  plan = Design(job, built, delivery: delivery, has_caught_piece: is_caught)
+  best = best_trial(job, built, delivery, is_caught)
   expect (100.0 * plan.shortfall() - points_short(job, built)).abs() < 1e-10
   expect plan.advice()?.slot == best?.slot
   if plan.advice() is some(marked) and best is some(trial) {
@@ -89,6 +96,13 @@ test "in every job, the mark is on the machine that helps most, at the start and
   expect_best_is_marked(job, blueprints.first_layout(job))
   if job != :open_floor { expect_best_is_marked(job, solution(job)) }
   expect_best_is_marked(job, samples.gold(job))
+}
+
+test "while a piece is caught, the mark goes by the orders and then the pieces" {
+  job = each(Job.all)
+  for built in [blueprints.first_layout(job), samples.gold(job)] {
+    expect_best_is_marked(job, built, is_caught: true)
+  }
 }
 
 test "following the mark on the open floor tunes F, I, C and A, and then stops" {

@@ -15,11 +15,13 @@ pub type Estimate {
   pub readonly pace: F64,
 }
 
-// A trap that's filling will stop the hopper, so such a plant has no steady figures.
-pub fn of(built: Layout, expected: Forecast) -> Estimate? {
-  claim (result is none) == built.belts().any(belt => expected.on(belt).is_filling)
+// A trap that's filling will stop the hopper, and pieces that are already caught in one can slow or
+// stop it in a way that the forecast can't see. So neither plant has steady figures.
+pub fn of(built: Layout, expected: Forecast, has_caught_piece: Bool = false) -> Estimate? {
+  claim (result is none)
+    == (has_caught_piece or built.belts().any(belt => expected.on(belt).is_filling))
 
-  if expected.is_trap_filling(built) { return none }
+  if has_caught_piece or expected.is_trap_filling(built) { return none }
 
   capacity = F64(plant.belt_capacity)
   busiest = built.belts().map(belt => expected.on(belt).load()).max() else panic("there's no belt")
@@ -38,7 +40,9 @@ pub fn of(built: Layout, expected: Forecast) -> Estimate? {
   Estimate { sales, tipping, running_costs: 60 * prices.of_a_second(built), pace }
 }
 
-pub fn profit(built: Layout, expected: Forecast) -> Int? { of(built, expected)?.profit() }
+pub fn profit(built: Layout, expected: Forecast, has_caught_piece: Bool = false) -> Int? {
+  of(built, expected, has_caught_piece)?.profit()
+}
 
 // What a bale fetches on average, and its chance of being sold at all, if each of its pieces is
 // drawn independently at this purity.

@@ -72,7 +72,8 @@ fn worth_of_bale(product: Material, purity: F64) -> F64 {
 }
 
 // The expected profit by that model, from the belts that leave the plant.
-pub fn slow_profit(job: Job, built: Layout, delivery: Delivery) -> Int? {
+pub fn slow_profit(job: Job, built: Layout, delivery: Delivery, is_caught: Bool = false) -> Int? {
+  if is_caught { return none }
   expected = Forecast(built, job.mix(delivery))
   var pence = 0.0, busiest = 120.0
   for belt in built.belts() {
