@@ -1,5 +1,7 @@
 import test_tabs { BrowserTab, css, wait }
-import ../probes { cells_of, drag, hue_at, hues_along, look, open_job, open_plant, touch }
+import ../probes {
+  cells_of, drag, hue_at, hues_along, look, open_job, open_paused, open_plant, touch,
+}
 import ../rules/blueprints
 import ../rules/jobs { Job }
 import ../rules/samples { Stage, wired }
@@ -237,6 +239,36 @@ test "a trap isn't called full when it's another belt that the hopper is waiting
   wait(1s)
   expect tab.texts(css(".ledger tbody :is(td, th):nth-child(2)")) == fed
   expect tab.has_text(css(".trap"), "It will fill up and stop the hopper")
+}
+
+// No glass gets to the second magnet, whose loop is only overloaded.
+fn open_empty_trap() -> BrowserTab {
+  open_paused(:open_floor, wired([
+    Stage { kind: :magnet, picked: :machine(1) },
+    Stage { kind: :magnet, tuning: 2, picked: :press(:steel), passed: :machine(1) },
+  ]))
+}
+
+const idle_trap =
+  "There's a loop that glass can never leave. Nothing more is being caught in it, for now."
+
+test "a trap that has caught nothing isn't called full, however full its belt is" {
+  set_time_limit(3m)
+  tab = open_empty_trap()
+  tab.click("4×")
+  for _ in 0..300 {
+    wait(250ms)
+    expect tab.texts(css(".trap")) == [idle_trap] and tab.texts(css(".expected b")) == ["−£92"]
+    expect tab.has_text(css(".overload"), "Magnet B, passed is due 208/s,")
+  }
+}
+
+test "leftovers aren't said to be heading for a trap that they can't reach" {
+  tab = open_empty_trap()
+  tab.click("1×")
+  wait(2s)
+  tab.type("Delivery", "Can bank")
+  expect tab.texts(css(".trap")) == [idle_trap]
 }
 
 test "a full loop that's neither a trap nor due any more is named for stopping the hopper" {
