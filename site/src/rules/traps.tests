@@ -47,9 +47,9 @@ test "every trap has a loop to show" (stages: List<Stage>, material: Material) {
 
 // A slow model. `ways[from][to]` is whether the material can get from one machine to another, or to
 // `outside`, by one belt or more.
-const outside = max_machines
+pub const outside = max_machines
 
-fn ways_for(built: Layout, material: Material) -> List<List<Bool>> {
+pub fn ways_for(built: Layout, material: Material) -> List<List<Bool>> {
   var ways = List.filled(outside + 1, List.filled(outside + 1, false))
   for (slot, machine) in built.machines() {
     for (target, outlet) in [(machine.picked, Outlet.picked), (machine.passed, Outlet.passed)] {
@@ -70,7 +70,7 @@ fn ways_for(built: Layout, material: Material) -> List<List<Bool>> {
 }
 
 // Turns most of the belts that leave the plant back into it, since traps are rare otherwise.
-fn looped(stages: [Stage]) -> Layout {
+pub fn looped(stages: [Stage]) -> Layout {
   wired(List.filled_by(min(stages.size, 6), k => Stage {
     ..stages[k],
     passed: if stages[k].passed is :machine(_) { stages[k].passed } else { :machine(k / 2 * 2) },

@@ -43,6 +43,13 @@ pub fn all(plan: Design, work: Shift) -> List<Warning> {
       not plan.circling_on(belt).is_empty() and plant.is_full(pieces, belt, plan.lengths)
     })
 
+  // No trap is called full unless a piece that has no way out is on a full belt.
+  claim if result.has(:trap(:full)) {
+    any piece in pieces {
+      plant.is_caught(piece, plan.layout) and plant.is_full(pieces, piece.belt, plan.lengths)
+    }
+  }
+
   // No belt is blamed unless it's full.
   claim every warning in result {
     if warning is :jam(belt) { plant.is_full(pieces, belt, plan.lengths) }

@@ -3,6 +3,7 @@ import ./deliveries { Delivery }
 import ./layout { Target, max_machines }
 import ./samples { Stage, solution, wired }
 import ./jobs
+import ./traps { looped, outside, ways_for }
 
 test "a ring of long belts stops the hopper before any is full, and the warning says why" {
   set_time_limit(2m)
@@ -56,4 +57,28 @@ test "a trap isn't flagged for a material that's neither delivered nor on the be
   plan = plan_for(work, :offices)
   expect plan.caught == [] and plan.circling_on(:from(0, :passed)) == []
   expect plan_for(work, :pubs).caught == [:glass]
+}
+
+test "leftovers are warned of just when some piece of them is in a trap or has a way to one" (
+  stages: List<Stage>,
+) {
+  set_time_limit(2m)
+  var work = Shift(1, looped(stages))
+  run(edit work, :town_bins, 2)
+  run(edit work, :can_bank, 2)
+  plan = plan_for(work, :can_bank)
+  is_at_risk = plan.leftovers.any(material => {
+    ways = ways_for(plan.layout, material)
+    dead_ends =
+      plan.layout.machines().map(((slot, _)) => slot).filter(slot => not ways[slot][outside])
+    work.plant.pieces.any(piece => {
+      piece.material == material
+        and plan.layout.target(piece.belt) is some(:machine(next))
+        and dead_ends.any(slot => ways[next][slot])
+    })
+  })
+
+  warned = all(plan, work)
+  is_worse = warned.has(:trap(:filling)) or warned.has(:trap(:full))
+  expect warned.has(:trap(:leftovers)) == (is_at_risk and not is_worse)
 }
