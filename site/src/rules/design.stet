@@ -35,6 +35,11 @@ pub type Design {
       == ((@job.mix(@delivery).of(material) > 0 or @leftovers.has(material))
         and any slot: Slot { traps.is_trapped(@layout, material, slot) })
   }
+  // A material is only said to circle on a belt from which it has no way out.
+  claim @circling.size == layout.belt_count
+  claim every belt: Belt {
+    every material in @circling[belt.index()] { traps.leads_into_trap(@layout, material, belt) }
+  }
   // The belts that the plant runs on are as long as those that are drawn.
   claim identical(@routes, routes.lay(@layout)) and @lengths == routes.lengths(@routes)
   // The figures are for this layout, with this delivery and this job's products and orders.

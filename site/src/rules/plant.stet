@@ -89,20 +89,26 @@ pub fn Plant.leftovers(self, mix: Tally) -> List<Material> {
 
 // A piece is caught once its belt leads to a machine from which it has no way out.
 pub spec fn is_caught(piece: Piece, layout: Layout) -> Bool {
-  layout.target(piece.belt) is some(:machine(slot))
-    and traps.is_trapped(layout, piece.material, slot)
+  traps.leads_into_trap(layout, piece.material, piece.belt)
 }
 
 pub fn Plant.has_caught_piece(self) -> Bool {
   claim result == any piece in @pieces { is_caught(piece, @layout) }
 
-  traps.caught(@layout).any(material => {
-    is_trapped = traps.trapped(@layout, material)
-    @pieces.any(piece => {
-      piece.material == material
-        and @layout.target(piece.belt) is some(:machine(slot))
-        and is_trapped[slot]
-    })
+  traps.caught(@layout).any(material => @is_bringing(material, traps.trapped(@layout, material)))
+}
+
+// Whether some piece of this material is caught, or still could be.
+pub fn Plant.could_catch(self, material: Material) -> Bool {
+  @is_bringing(material, traps.upstream(@layout, material))
+}
+
+// Whether a piece of this material is on a belt to one of the machines that are marked, by slot.
+fn Plant.is_bringing(self, material: Material, is_marked: [Bool]) -> Bool {
+  @pieces.any(piece => {
+    piece.material == material
+      and @layout.target(piece.belt) is some(:machine(slot))
+      and is_marked[slot]
   })
 }
 

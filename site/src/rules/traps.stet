@@ -22,6 +22,10 @@ pub spec fn is_trapped(built: Layout, material: Material, slot: Slot) -> Bool {
   built.slots[slot] is not none and every steps: Int { not can_leave(built, material, slot, steps) }
 }
 
+pub spec fn leads_into_trap(built: Layout, material: Material, belt: Belt) -> Bool {
+  built.target(belt) is some(:machine(slot)) and is_trapped(built, material, slot)
+}
+
 // Whether this machine can send the material out of the plant, or to one that's known to be free.
 fn has_way_out(built: Layout, material: Material, slot: Slot, is_free: [Bool]) -> Bool {
   require is_free.size == max_machines
@@ -92,9 +96,17 @@ pub fn caught(built: Layout) -> List<Material> {
   Material.all.filter(material => trapped(built, material).has(true))
 }
 
+// For each slot, whether a piece that enters its machine has any chance of being trapped.
+pub fn upstream(built: Layout, material: Material) -> List<Bool> {
+  is_stuck = trapped(built, material)
+  List.filled_by(max_machines, slot => reachable(built, material, slot).any(next => is_stuck[next]))
+}
+
 // The machines that a trapped material goes round and round. That leaves out those that only lead
 // into the loop.
 pub fn loop_of(built: Layout, material: Material) -> List<Slot> {
+  claim every slot in result { is_trapped(built, material, slot) }
+
   is_stuck = trapped(built, material)
   onward = List.filled_by(max_machines, slot => reachable(built, material, slot))
   var found = List<Slot>()
@@ -107,6 +119,11 @@ pub fn loop_of(built: Layout, material: Material) -> List<Slot> {
 
 // For each belt, by its index, those of these materials that would go round and round on it.
 pub fn circling(built: Layout, among: [Material]) -> List<List<Material>> {
+  claim result.size == layout.belt_count
+  claim every belt: Belt {
+    every material in result[belt.index()] { leads_into_trap(built, material, belt) }
+  }
+
   var found = List.filled(layout.belt_count, List<Material>())
   for material in among {
     for slot in loop_of(built, material) {

@@ -1,7 +1,7 @@
 // What the player has to be warned of.
 import ./design { Design }
 import ./layout { Belt, Slot }
-import ./plant
+import ./plant { Plant }
 import ./shift { Shift }
 import ./traps
 
@@ -37,10 +37,11 @@ pub fn all(plan: Design, work: Shift) -> List<Warning> {
     any warning in result { warning is :trap(:full) | :overload(_) | :jam(_) | :crowding }
   }
 
-  // A trap is called full just when one of its own belts is.
+  // A trap is called full just when a full belt of its loop carries a piece that it traps.
   claim result.has(:trap(:full))
-    == (not plan.caught.is_empty() and any belt in plan.layout.belts() {
-      not plan.circling_on(belt).is_empty() and plant.is_full(pieces, belt, plan.lengths)
+    == (not plan.caught.is_empty() and any piece in pieces {
+      plan.circling_on(piece.belt).has(piece.material)
+        and plant.is_full(pieces, piece.belt, plan.lengths)
     })
 
   // No trap is called full unless a piece that has no way out is on a full belt.
@@ -57,7 +58,7 @@ pub fn all(plan: Design, work: Shift) -> List<Warning> {
 
   full = work.plant.full_belts(plan.lengths)
   var found = List<Warning>()
-  if not plan.caught.is_empty() { found.push(:trap(outlook(plan, full))) }
+  if not plan.caught.is_empty() { found.push(:trap(outlook(plan, work.plant, full))) }
   if overloaded_belt(plan) is some(belt) { found.push(:overload(belt)) }
   if work.ticks_waited < long_wait or found.any(explains_wait) { return found }
 
@@ -70,10 +71,13 @@ pub fn all(plan: Design, work: Shift) -> List<Warning> {
   found
 }
 
-fn outlook(plan: Design, full: [Belt]) -> Outlook {
-  if full.any(belt => not plan.circling_on(belt).is_empty()) { return :full }
+fn outlook(plan: Design, running: Plant, full: [Belt]) -> Outlook {
+  is_full = running.pieces.any(
+    piece => full.has(piece.belt) and plan.circling_on(piece.belt).has(piece.material)
+  )
+  if is_full { return :full }
   if plan.is_trap_filling() { return :filling }
-  if plan.caught.any(material => plan.leftovers.has(material)) { :leftovers } else { :idle }
+  if plan.leftovers.any(material => running.could_catch(material)) { :leftovers } else { :idle }
 }
 
 // The busiest of the overloaded belts.
