@@ -1,5 +1,9 @@
-import test_tabs { BrowserTab, css, open_tab }
-import ../probes { select, send_the_picks, send_the_rest }
+import test_tabs { BrowserTab, css, open_tab, wait }
+import ../probes { open_paused, select, send_the_picks, send_the_rest }
+import ../rules/deliveries { Delivery }
+import ../rules/machines { Kind }
+import ../rules/samples { Stage, wired }
+import ../rules/traps { outside, ways_for }
 
 with test_tabs
 
@@ -22,4 +26,43 @@ test "glass is only said to pile up on a belt once it can get there" {
   tab.press("b")
   expect piling_up(tab)
     == ["More and more paper, plastic, steel, aluminium, glass and grit will pile up here."]
+}
+
+// The first machine feeds a loop of two that nothing leaves. Town bins has been run for a moment,
+// so there are leftovers of whatever the delivery lacks.
+test "a belt's details list just the trapped materials that the delivery keeps bringing there" (
+  kinds: [Kind; 3],
+  delivery: Delivery,
+) {
+  set_time_limit(3m)
+  built = wired([
+    Stage { kind: kinds[0], picked: :machine(1) },
+    Stage { kind: kinds[1], picked: :machine(2), passed: :machine(1) },
+    Stage { kind: kinds[2], picked: :machine(2), passed: :machine(1) },
+  ])
+  tab = open_paused(:open_floor, built)
+  tab.click("1×")
+  wait(500ms)
+  tab.click("Pause")
+  tab.type("Delivery", delivery.title)
+  tab.press_in(css("canvas"), "b")
+  for belt in built.belts() {
+    :from(slot, outlet) = belt else continue
+    arriving = Material.all.filter(material => {
+      ways = ways_for(built, material)
+      deliveries.percentages(delivery)[Int(material)] > 0
+        and ways[0][slot]
+        and not ways[slot][outside]
+        and built.machine(slot).sorter.chance(material, outlet) > 0
+    })
+
+    tab.press("b")
+    expect tab.has_text(css("h3"), words.belt(built, belt))
+    expect piling_up(tab).join("")
+      == if arriving.is_empty() {
+        ""
+      } else {
+        "More and more {words.list(arriving)} will pile up here."
+      }
+  }
 }
