@@ -13,13 +13,13 @@ Line is fields.Fields
 
 fn line_for(belt: Belt) -> Line {
   stream = game.plan.forecast.on(belt)
-  material = if stream.is_filling { none } else { stream.main_material() }
+  material = if stream.is_filling() { none } else { stream.main_material() }
   Line {
     from: words.belt(game.built, belt),
     to: words.target(game.built, game.built.target(belt) else :heap),
     material,
     purity: material.map(most => stream.purity(most)) else 0.0,
-    load: if stream.is_filling { F64.infinity() } else { stream.load() },
+    load: if stream.is_filling() { F64.infinity() } else { stream.load() },
     load_text: words.load(stream),
   }
 }

@@ -88,10 +88,8 @@ view BeltDetails(belt: Belt) {
   stream = game.plan.forecast.on(belt)
 
   <h3>{words.belt(game.built, belt)} <small>{words.load(stream)}</small></h3>
-  if stream.is_filling {
-    <p class="danger">
-      "More and more {words.list(game.plan.circling_on(belt))} will pile up here."
-    </p>
+  if stream.is_filling() {
+    <p class="danger">"More and more {words.list(stream.piling_up)} will pile up here."</p>
   } else {
     <p class="muted">"It's expected to run {load_percent(stream.load())} full."</p>
     <Makeup stream={stream}/>

@@ -82,7 +82,7 @@ view BeltTag(at: Vec2, belt: Belt) {
 
   <Label at={at} class="tag" class.overloaded={stream.is_overloaded()}>
     if belt is :from(slot, outlet) and game.selected == :machine(slot) { <em>{outlet.name}</em> }
-    if stream.main_material() is some(material) and not stream.is_filling {
+    if stream.main_material() is some(material) and not stream.is_filling() {
       <b><Swatch material={material}/>{words.whole_percent(stream.purity(material))}</b>
     }
     <span>{words.load(stream)}</span>

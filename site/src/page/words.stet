@@ -63,7 +63,7 @@ fn sign(amount: Int) -> Str {
 }
 
 pub fn load(stream: Stream) -> Text {
-  if stream.is_filling { "fills" } else { rate(stream.load()) }
+  if stream.is_filling() { "fills" } else { rate(stream.load()) }
 }
 
 expect list([:paper, :steel, :glass]) == "paper, steel and glass" and list([:grit]) == "grit"

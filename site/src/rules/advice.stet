@@ -36,7 +36,13 @@ pub fn tuned(built: Layout, slot: Slot) -> Layout? {
 }
 
 // Tries a tune-up on each machine that can take one, and forecasts the whole plant again.
-pub fn gains(built: Layout, mix: Tally, products: [Material], orders: [Order], has_caught_piece: Bool = false) -> List<Advice> {
+pub fn gains(
+  built: Layout,
+  mix: Tally,
+  products: [Material],
+  orders: [Order],
+  has_caught_piece: Bool = false,
+) -> List<Advice> {
   claim every slot: Slot {
     result.any(option => option.slot == slot) == can_be_tuned(built, slot)
   }

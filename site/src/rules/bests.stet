@@ -42,7 +42,7 @@ pub fn Bests.of(self, job: Job) -> Best? {
     spec expected = Forecast(best.layout, job.mix())
     estimate.profit(best.layout, expected) == best.profit
       and every order in job.orders() { order.is_met_by(expected) }
-      and every belt in best.layout.belts() { not expected.on(belt).is_filling }
+      and every belt in best.layout.belts() { not expected.on(belt).is_filling() }
   }
 
   Best { layout: try @layouts.get(job), profit: try @profit(job) }

@@ -19,7 +19,7 @@ pub type Estimate {
 // stop it in a way that the forecast can't see. So neither plant has steady figures.
 pub fn of(built: Layout, expected: Forecast, has_caught_piece: Bool = false) -> Estimate? {
   claim (result is none)
-    == (has_caught_piece or built.belts().any(belt => expected.on(belt).is_filling))
+    == (has_caught_piece or built.belts().any(belt => expected.on(belt).is_filling()))
 
   if has_caught_piece or expected.is_trap_filling(built) { return none }
 

@@ -77,7 +77,7 @@ pub fn slow_profit(job: Job, built: Layout, delivery: Delivery, is_caught: Bool 
   expected = Forecast(built, job.mix(delivery))
   var pence = 0.0, busiest = 120.0
   for belt in built.belts() {
-    if expected.on(belt).is_filling { return none }
+    if expected.on(belt).is_filling() { return none }
     busiest = max(busiest, expected.on(belt).load())
     if built.target(belt) == :heap { pence -= 2.0 * expected.on(belt).load() }
   }

@@ -7,14 +7,19 @@ import ./plant
 import ./traps
 
 // `rates` are in pieces a second. A material that's trapped on this belt has no steady rate, and
-// the belt `is_filling` if any more of it is arriving.
-pub data Stream { rates: [F64; material_count] = [0.0; material_count], is_filling: Bool = false }
+// is in `piling_up` if the delivery keeps bringing more of it.
+pub data Stream {
+  rates: [F64; material_count] = [0.0; material_count],
+  piling_up: List<Material> = [],
+}
+
+pub fn Stream.is_filling(self) -> Bool { not @piling_up.is_empty() }
 
 pub fn Stream.rate(self, material: Material) -> F64 { @rates[Int(material)] }
 
 pub fn Stream.load(self) -> F64 { @rates.sum() }
 
-pub fn Stream.is_overloaded(self) -> Bool { @is_filling or @load() > F64(plant.belt_capacity) }
+pub fn Stream.is_overloaded(self) -> Bool { @is_filling() or @load() > F64(plant.belt_capacity) }
 
 // The share of the stream that's this material, from 0.0 to 1.0.
 pub fn Stream.purity(self, material: Material) -> F64 {
@@ -53,7 +58,7 @@ pub fn Forecast.at_heap(self) -> read Stream { @heap }
 
 // Whether any of the delivery is due to reach a loop that it can never leave, full or not.
 pub fn Forecast.is_trap_filling(self, built: Layout) -> Bool {
-  built.belts().any(belt => @on(belt).is_filling)
+  built.belts().any(belt => @on(belt).is_filling())
 }
 
 // The share of a material that ends up in its own press.
@@ -76,7 +81,7 @@ fn Forecast.follow(edit self, built: Layout, material: Material, fed: F64) {
         @carry(belt, machine.target(outlet), material, through[slot] * chance)
       } else if chance > 0.0 {
         if traps.reachable(built, material, slot).any(next => through[next] > 0.0) {
-          @belts[belt.index()].is_filling = true
+          @belts[belt.index()].piling_up.push(material)
         }
       }
     }

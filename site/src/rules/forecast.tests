@@ -40,7 +40,7 @@ test "a trap only fills if its material can get there" {
 
   filling = Forecast(fed_glass, everything).on(:from(1, :passed))
   idle = Forecast(fed_none, everything).on(:from(1, :passed))
-  expect filling.is_filling and not idle.is_filling
+  expect filling.is_filling() and not idle.is_filling()
   for built in [fed_glass, fed_none] {
     expect Design(:open_floor, built).circling_on(:from(1, :passed)) == [:glass]
   }

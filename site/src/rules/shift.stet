@@ -64,7 +64,7 @@ pub fn Shift.tick(edit self, plan: Design) -> Output {
   }
 
   // A plant that's filling a trap has no bale to its credit, and so can't finish a job.
-  claim if plan.layout.belts().any(belt => plan.forecast.on(belt).is_filling) {
+  claim if plan.layout.belts().any(belt => plan.forecast.on(belt).is_filling()) {
     every order in plan.job.orders() { @accepted.of(order.material) == 0 }
       and not @has_finished(plan.job)
   }
@@ -99,7 +99,7 @@ pub fn Shift.tick(edit self, plan: Design) -> Output {
 // figures and has no trap filling.
 spec fn due(order: Order, before: Tally, plan: Design, pressed: [Bale]) -> Int {
   if not (order.is_pure_enough(plan.forecast) and order.recovers_enough(plan.forecast)) { return 0 }
-  if any belt in plan.layout.belts() { plan.forecast.on(belt).is_filling } { return 0 }
+  if any belt in plan.layout.belts() { plan.forecast.on(belt).is_filling() } { return 0 }
   min(3, before.of(order.material) + pressed.count(bale => order.accepts(bale)))
 }
 

@@ -98,8 +98,8 @@ test "a material circles on just the belts of its loop, which fill if the hopper
 
       belt = Belt.from(slot, outlet)
       expect found[belt.index()] == going_round
-      expect expected.on(belt).is_filling
-        == going_round.any(material => ways[Int(material)][0][slot])
+      expect expected.on(belt).piling_up
+        == going_round.filter(material => ways[Int(material)][0][slot])
     }
   }
 }

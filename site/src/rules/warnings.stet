@@ -86,13 +86,13 @@ fn overloaded_belt(plan: Design) -> Belt? {
   claim match result {
     some(belt) => plan.forecast.on(belt).load() > 120.0
     none => every belt in plan.layout.belts() {
-      plan.forecast.on(belt).is_filling or not (plan.forecast.on(belt).load() > 120.0)
+      plan.forecast.on(belt).is_filling() or not (plan.forecast.on(belt).load() > 120.0)
     }
   }
 
   overloaded = plan.layout.belts().filter(belt => {
     stream = plan.forecast.on(belt)
-    stream.is_overloaded() and not stream.is_filling
+    stream.is_overloaded() and not stream.is_filling()
   })
 
   overloaded.max_by(belt => plan.forecast.on(belt).load())
