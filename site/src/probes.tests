@@ -18,8 +18,9 @@ pub fn open_job(job: Job, built: Layout) -> BrowserTab {
 }
 
 // Opens a job with no picture, and with nothing run but its head start.
-pub fn open_paused(job: Job, built: Layout) -> BrowserTab {
+pub fn open_paused(job: Job, built: Layout, done: [Job] = []) -> BrowserTab {
   var career = Career()
+  for finished in done { career.finish(finished) }
   career.keep(job, built)
   career.turn_to(if job == :roundabout { :tins } else { :roundabout })
   tab = open_blank_tab()

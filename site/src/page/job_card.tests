@@ -1,5 +1,6 @@
 import test_tabs { BrowserTab, css, open_tab, wait }
-import ../probes { drag, hues_along, look, open_job, open_plant, touch }
+import ../probes { drag, hues_along, look, open_job, open_paused, open_plant, touch }
+import ../rules/jobs { Job }
 import ../rules/samples
 
 with test_tabs
@@ -49,6 +50,29 @@ test "a job with two orders isn't done while only one of them is filled" {
   wait(15s)
   expect tab.count(css(".done")) == 1
     and tab.texts(css("header option"))[4] == "4. Flat cans ✓ · silver"
+}
+
+// What the card says and offers, once this job has been run to its end.
+fn verdict_on(job: Job, done: [Job]) -> List<Text> {
+  tab = open_paused(job, samples.solution(job), done: done)
+  tab.click("4×")
+  expect test_tabs.becomes_true(1m, () => tab.count(css(".done")) == 1)
+  wait(250ms)
+  verdict = tab.texts(css(".done > *"))
+  tab.click(css(".done button"))
+  verdict + tab.texts(css(".job h2"))
+}
+
+const every_job_done: List<Text> = [
+  "That's every job done.",
+  "Back to the open floor",
+  "The open floor",
+]
+
+test "the last job in the list isn't every job, but the last to be done is" {
+  set_time_limit(3m)
+  expect verdict_on(:monday, []) == ["Job done.", "Back to the open floor", "The open floor"]
+  expect verdict_on(:thrift, [:tins, :roundabout, :flat_cans, :clear, :monday]) == every_job_done
 }
 
 const held_back = "Bales don't count until the loop has a way out."
