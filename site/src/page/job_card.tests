@@ -75,6 +75,24 @@ test "the last job in the list isn't every job, but the last to be done is" {
   expect verdict_on(:thrift, [:tins, :roundabout, :flat_cans, :clear, :monday]) == every_job_done
 }
 
+test "whichever job is finished, the card says that every job is done just when none is missing" {
+  set_time_limit(3m)
+  six = Job.all.filter(job => job != :open_floor)
+  k = each(0..6)
+  (job, missing) = (six[k], six[(k + 2) % 6])
+  expect verdict_on(job, six.filter(other => other != job)) == every_job_done
+
+  // A save may have been written by hand, and a tick for the open floor doesn't make up the six.
+  (offer, next) = if k < 5 {
+    ("Next job", six[k + 1])
+  } else {
+    ("Back to the open floor", Job.open_floor)
+  }
+
+  expect verdict_on(job, Job.all.filter(other => other != missing))
+    == ["Job done.", offer, next.title]
+}
+
 const held_back = "Bales don't count until the loop has a way out."
 
 test "a job isn't done by a plant whose trap is filling, and the card says why" {
