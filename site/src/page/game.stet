@@ -16,6 +16,7 @@ import ./records
 
 live saved = storage.slot("career", Career(), on.outside_change: follow_other_tab())
 pub live jobs_done = @saved.value.done
+pub live is_every_job_done = @saved.value.has_done_every_job()
 
 pub var job = @saved.value.job
 pub var built = @saved.value.layout_for(@job)

@@ -32,12 +32,13 @@ view Progress() {
   is_finished = game.snapshot.has_finished(game.job)
 
   if is_finished {
+    next = if game.is_every_job_done { none } else { game.job.next() }
     <div class="done row" role="status">
       <b>
-        if game.job.next() is none { "That's every job done." } else { "Job done." }
+        if game.is_every_job_done { "That's every job done." } else { "Job done." }
       </b>
-      <button class="primary end" on.click={game.start(game.job.next() else :open_floor)}>
-        if game.job.next() is none { "Back to the open floor" } else { "Next job" }
+      <button class="primary end" on.click={game.start(next else :open_floor)}>
+        if next is none { "Back to the open floor" } else { "Next job" }
       </button>
     </div>
   }

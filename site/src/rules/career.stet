@@ -38,6 +38,10 @@ pub fn Career.finish(edit self, job: Job) {
   if not @done.has(job) { @done.push(job) }
 }
 
+pub fn Career.has_done_every_job(self) -> Bool {
+  Job.all.all(job => job == :open_floor or @done.has(job))
+}
+
 // What's saved may have been written by hand, or by a version whose jobs were different.
 pub fn Career.layout_for(self, job: Job) -> Layout {
   claim result == blueprints.first_layout(job)
