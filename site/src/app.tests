@@ -1,5 +1,5 @@
 import test_tabs { css, open_tab, wait }
-import ./probes { Hue, hue_at, hues_along, look, open_plant, point, touch }
+import ./probes { Hue, hue_at, hues_along, look, open_page, open_plant, point, touch }
 
 with test_tabs
 
@@ -151,8 +151,7 @@ test "the picture comes back after the GPU is lost" {
 
 test "nothing that a visitor clicks or types breaks the page" {
   set_time_limit(3m)
-  tab = open_tab("/")
-  tab.set_frame_rate(2)
+  tab = open_page(frame_rate: 2)
   tab.run_random_steps(120)
   expect tab.count(css("h2")) > 0
 }

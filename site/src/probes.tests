@@ -5,48 +5,86 @@ import ./rules/career { Career }
 import ./rules/jobs { Job }
 import ./rules/layout { Layout }
 
-// Drawing is slow without a real GPU, so it's off until a test wants to look.
-pub fn open_plant() -> BrowserTab { start(open_blank_tab()) }
+// ## Opening the page
 
-// Opens the page for a player who left this layout in this job.
-pub fn open_job(job: Job, built: Layout) -> BrowserTab {
-  var career = Career()
-  career.keep(job, built)
+// Opens the page as a test needs it, with `save` as the stored career. Every frame has to be run,
+// so there are few of them. There's only a GPU, and so a picture, in a window of a given size.
+pub fn open_page(
+  save: Text? = none,
+  frame_rate: Int = 4,
+  window: (Int, Int)? = none,
+  has_touch: Bool = false,
+) -> BrowserTab {
   tab = open_blank_tab()
-  tab.store(:local, "career", json.encode(career))
-  start(tab)
+  if save is some(text) { tab.store(:local, "career", text) }
+  if has_touch { tab.add_touch_screen() }
+  if window is some((width, height)) {
+    tab.add_gpu()
+    tab.resize(width, height)
+
+    // Drawing is slow without a real GPU, so it's off until a test wants to look.
+    tab.set_gpu_drawing(false)
+  }
+
+  tab.set_frame_rate(frame_rate)
+  tab.visit("/")
+  tab
 }
 
-// Opens a job with no picture, and with nothing run but its head start.
-pub fn open_paused(job: Job, built: Layout, done: [Job] = []) -> BrowserTab {
+// The save of a player who left this layout in this job.
+fn save_with(job: Job, built: Layout, done: [Job] = []) -> Text {
   var career = Career()
   for finished in done { career.finish(finished) }
   career.keep(job, built)
-  career.turn_to(if job == :roundabout { :tins } else { :roundabout })
-  tab = open_blank_tab()
-  tab.store(:local, "career", json.encode(career))
-  tab.set_frame_rate(4)
-  tab.visit("/")
-  tab.click("Pause")
-  tab.type("Job", job.name)
-  tab
+  json.encode(career)
 }
 
-pub fn open_phone(width: Int, height: Int) -> BrowserTab {
-  tab = open_blank_tab()
-  tab.add_touch_screen()
-  start(tab, width: width, height: height)
-}
-
-fn start(tab: BrowserTab, width: Int = 1280, height: Int = 800) -> BrowserTab {
-  tab.add_gpu()
-  tab.resize(width, height)
-  tab.set_frame_rate(5)
-  tab.set_gpu_drawing(false)
-  tab.visit("/")
+// With its picture, which takes a moment to come. A phone has a touch screen of that size.
+pub fn open_plant(save: Text? = none, phone: (Int, Int)? = none) -> BrowserTab {
+  window = phone else (1280, 800)
+  tab = open_page(save: save, frame_rate: 5, window: window, has_touch: phone is not none)
   wait(1s)
   tab
 }
+
+pub fn open_job(job: Job, built: Layout) -> BrowserTab { open_plant(save: save_with(job, built)) }
+
+// With no picture, and with nothing run but its head start. A frame does come before the pause,
+// which is enough to set a best on the open floor.
+pub fn open_paused(job: Job, built: Layout, done: [Job] = []) -> BrowserTab {
+  tab = open_page(save: save_with(job, built, done: done))
+  tab.click("Pause")
+  tab
+}
+
+pub const first_best = "Best: £714. Next target: £750 for silver."
+
+// With no picture. The open floor's first layout has run for a moment, and so has a best.
+pub fn first_visit() -> BrowserTab {
+  tab = open_page()
+  wait(1s)
+  expect tab.value("Delivery") == "town_bins"
+  expect expected_profit(tab) == "£714" and best_line(tab) == first_best
+  tab
+}
+
+// ## Reading the page
+
+// Such as "£714", or none if the card gives no figure.
+pub fn expected_profit(tab: BrowserTab) -> Text? { only(tab, ".job .expected b") }
+
+// The card's line on the best and the next medal.
+pub fn best_line(tab: BrowserTab) -> Text {
+  only(tab, ".job .best") else panic("there's no such line")
+}
+
+fn only(tab: BrowserTab, selector: Str) -> Text? {
+  found = tab.texts(css(selector))
+  expect found.size <= 1
+  found.first()
+}
+
+// ## Working the controls
 
 // This uses the keys, so it needs no picture.
 pub fn select(tab: BrowserTab, machine: Str) {
@@ -68,6 +106,8 @@ pub fn send_the_picks(tab: BrowserTab, from: Str, to: Str) {
   select(tab, from)
   tab.type("Send what it picks to", to)
 }
+
+// ## The picture
 
 pub fn look(tab: BrowserTab) {
   tab.set_gpu_drawing(true)

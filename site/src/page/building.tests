@@ -1,5 +1,5 @@
 import test_tabs { BrowserTab, css, open_tab, wait }
-import ../probes { open_plant, touch }
+import ../probes { open_page, open_plant, touch }
 
 with test_tabs
 
@@ -43,8 +43,7 @@ fn in_bales(tab: BrowserTab) -> List<Text> {
 
 test "a new machine that nothing feeds doesn't deliver the pieces of one that it replaced" {
   set_time_limit(3m)
-  tab = open_tab("/")
-  tab.set_frame_rate(4)
+  tab = open_page()
   tab.type("Job", "5. Clear as glass")
   tab.click("Pause")
   before = in_bales(tab)

@@ -1,27 +1,16 @@
-import test_tabs { BrowserTab, css, open_tab, wait }
-import ../probes { hues_along, look, open_job, open_paused, open_plant, touch }
+import test_tabs { BrowserTab, css, wait }
+import ../probes {
+  best_line, expected_profit, first_best, first_visit, hues_along, look, open_job, open_paused,
+  open_plant, touch,
+}
 import ../rules/blueprints
 
 with test_tabs
 
-const first_best = "Best: £714. Next target: £750 for silver."
 const only_town_bins = "Only Town bins counts toward the best."
 
-// The open floor's first layout has run on Town bins for a moment, and so has a best.
-fn first_visit() -> BrowserTab {
-  tab = open_tab("/")
-  tab.set_frame_rate(4)
-  wait(1s)
-  expect state(tab) == ("town_bins", "£714") and best(tab) == first_best
-  tab
-}
-
 // The chosen delivery, and the expected profit.
-fn state(tab: BrowserTab) -> (Text, Text) {
-  (tab.value("Delivery"), tab.texts(css(".job .expected b"))[0])
-}
-
-fn best(tab: BrowserTab) -> Text { tab.texts(css(".job .best"))[0] }
+fn state(tab: BrowserTab) -> (Text, Text?) { (tab.value("Delivery"), expected_profit(tab)) }
 
 // From steel down to the profit. Column 3 is the books so far, and 4 is what's expected.
 fn books(tab: BrowserTab, column: Int) -> List<Text> {
@@ -150,19 +139,19 @@ test "only running on Town bins sets a best" {
   tab = first_visit()
   tab.type("Delivery", "Pubs")
   wait(2s)
-  expect state(tab) == ("pubs", "£841") and best(tab) == first_best
+  expect state(tab) == ("pubs", "£841") and best_line(tab) == first_best
   expect tab.is_visible(only_town_bins) and tab.texts(css("header option"))[0] == "The open floor"
   tab.click("Tune it")
   wait(2s)
-  expect state(tab) == ("pubs", "£875") and best(tab) == first_best
+  expect state(tab) == ("pubs", "£875") and best_line(tab) == first_best
 
   tab.click("Pause")
   tab.type("Delivery", "Town bins")
   wait(2s)
-  expect state(tab) == ("town_bins", "£733") and best(tab) == first_best
+  expect state(tab) == ("town_bins", "£733") and best_line(tab) == first_best
   tab.click("1×")
   wait(500ms)
-  expect best(tab) == "Best: £733. Next target: £750 for silver."
+  expect best_line(tab) == "Best: £733. Next target: £750 for silver."
 }
 
 test "choosing isn't a step to undo, and going back to another layout leaves the choice" {
@@ -200,7 +189,7 @@ test "a job offers no choice, and the open floor is on Town bins after one" {
   tab.type("Delivery", "Can bank")
   tab.click("Take the first job")
   expect not tab.is_visible("Delivery") and not tab.is_visible(only_town_bins)
-  expect tab.texts(css(".job .expected b")) == ["−£57"]
+  expect expected_profit(tab) == "−£57"
   tab.type("Job", "The open floor")
   expect state(tab) == ("town_bins", "£714")
 }

@@ -1,5 +1,8 @@
 import test_tabs { BrowserTab, css, open_tab, wait }
-import ../probes { open_paused, select, send_the_picks, send_the_rest }
+import ../probes {
+  best_line, expected_profit, first_best, first_visit, open_paused, select, send_the_picks,
+  send_the_rest,
+}
 import ../rules/samples { Stage, wired }
 
 with test_tabs
@@ -21,33 +24,25 @@ test "the card gives the feed that an overloaded belt leaves, and the belt's fig
   expect tab.has_text(css(".overload"), "is due 152/s,")
 }
 
-const first_best = "Best: £714. Next target: £750 for silver."
-
-fn text_of(tab: BrowserTab, selector: Str) -> Text { tab.texts(css(selector)).join(" | ") }
-
 fn run_for(tab: BrowserTab, time: Duration) {
   tab.click("4×")
   wait(time / 4)
 }
 
-// On a first visit, what Eye J picks is sent to a new magnet, whose rest goes back into it.
-fn open_with_a_trap() -> BrowserTab {
-  tab = open_tab("/")
-  tab.set_frame_rate(4)
-  wait(1s)
-  expect text_of(tab, ".expected b") == "£714" and text_of(tab, ".best") == first_best
+// Sends what the open floor's Eye J picks to a new magnet, whose rest goes back into it.
+fn feed_a_trap(tab: BrowserTab) {
   tab.click("Add magnet")
   send_the_rest(tab, "Magnet L", "Magnet L")
   wait(1s)
   expect tab.has_text(css(".trap"), "glass can never leave")
-  expect text_of(tab, ".expected b") == "£702"
+  expect expected_profit(tab) == "£702"
   send_the_picks(tab, "Eye J", "Magnet L")
-  tab
 }
 
 fn expect_no_profit(tab: BrowserTab) {
-  expect text_of(tab, ".expected")
-    == "There's no expected profit while any piece is caught in a trap. The caught pieces need a way out."
+  expect tab.texts(css(".expected")) == [
+    "There's no expected profit while any piece is caught in a trap. The caught pieces need a way out.",
+  ]
   tab.click("Books")
   column = tab.texts(css(".books tbody :is(td, th):nth-child(4)"))
   expect column.size == 9 and not column.any(cell => cell.contains("£"))
@@ -55,41 +50,47 @@ fn expect_no_profit(tab: BrowserTab) {
 
 test "a trap that's part full withholds the profit, until its machine is removed" {
   set_time_limit(3m)
-  tab = open_with_a_trap()
+  tab = first_visit()
+  feed_a_trap(tab)
   wait(15s)
   send_the_picks(tab, "Eye J", "Glass press")
   expect_no_profit(tab)
   expect tab.has_text(css(".trap"), "Nothing more is being caught in it")
-  expect text_of(tab, ".advice p")
-    == "90.6% of all pieces end up where they belong. Halving the errors of Blower C would help most, and make that 91.8%."
+  expect tab.texts(css(".advice p")) == [
+    "90.6% of all pieces end up where they belong. Halving the errors of Blower C would help most, and make that 91.8%.",
+  ]
 
   tab.click("Pause")
   select(tab, "Magnet L")
   tab.click("Remove")
-  expect text_of(tab, ".expected b") == "£714"
+  expect expected_profit(tab) == "£714"
 }
 
 test "a trap that's full of an earlier delivery withholds the profit, until it has a way out" {
   set_time_limit(3m)
-  tab = open_with_a_trap()
+  tab = first_visit()
+  feed_a_trap(tab)
   run_for(tab, 2m)
-  expect text_of(tab, ".expected")
-    == "There's no expected profit while a trap is filling, since it will stop the hopper. The caught pieces need a way out."
+  expect tab.texts(css(".expected")) == [
+    "There's no expected profit while a trap is filling, since it will stop the hopper. The caught pieces need a way out.",
+  ]
   tab.type("Delivery", "Can bank")
   expect_no_profit(tab)
   expect tab.has_text(css(".trap"), "It's full")
-  expect text_of(tab, ".advice p")
-    == "88.6% of all pieces end up where they belong. Halving the errors of Magnet A would help most, and make that 91.7%."
+  expect tab.texts(css(".advice p")) == [
+    "88.6% of all pieces end up where they belong. Halving the errors of Magnet A would help most, and make that 91.7%.",
+  ]
 
   tab.click("Pause")
   send_the_rest(tab, "Magnet L", "Reject heap")
-  expect text_of(tab, ".expected b") == "£1,387"
+  expect expected_profit(tab) == "£1,387"
   expect tab.has_text(css(".advice p"), "Eddy F would help most, and make that £1,443.")
 }
 
 test "a plant that a trap has stopped sets no best, and wins no medal" {
   set_time_limit(3m)
-  tab = open_with_a_trap()
+  tab = first_visit()
+  feed_a_trap(tab)
   run_for(tab, 2m)
   send_the_picks(tab, "Eye J", "Glass press")
   for machine in ["Eddy F", "Screen I", "Blower C", "Magnet A"] {
@@ -98,13 +99,13 @@ test "a plant that a trap has stopped sets no best, and wins no medal" {
   }
 
   run_for(tab, 10s)
-  expect text_of(tab, ".best") == first_best
+  expect best_line(tab) == first_best
   expect_no_profit(tab)
 
   send_the_rest(tab, "Magnet L", "Reject heap")
   wait(500ms)
-  expect text_of(tab, ".expected b") == "£751"
-  expect text_of(tab, ".best") == "Best: £751, silver. Next target: £800 for gold."
+  expect expected_profit(tab) == "£751"
+  expect best_line(tab) == "Best: £751, silver. Next target: £800 for gold."
 }
 
 test "a trap that only slows the hopper withholds the profit, until the last glass has gone" {
@@ -127,5 +128,5 @@ test "a trap that only slows the hopper withholds the profit, until the last gla
   send_the_rest(tab, "Blower D", "Reject heap")
   run_for(tab, 20s)
   send_the_rest(tab, "Blower D", "Blower D")
-  expect tab.count(css(".trap, .trapping")) == 0 and text_of(tab, ".expected b") == "£1,593"
+  expect tab.count(css(".trap, .trapping")) == 0 and expected_profit(tab) == "£1,593"
 }

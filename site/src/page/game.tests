@@ -1,6 +1,8 @@
 import random
 import test_tabs { css, open_tab, wait }
-import ../probes { open_paused, send_the_picks, send_the_rest }
+import ../probes {
+  best_line, expected_profit, open_page, open_paused, send_the_picks, send_the_rest,
+}
 import ../rules/samples { Stage, wired }
 
 with test_tabs
@@ -20,11 +22,8 @@ test "a tab that's left open on a job doesn't save over what another tab builds 
 test "whatever two tabs do in turn, both show all that's been built, and Undo spares the other's" {
   set_time_limit(3m)
   (titles, allowed) = (["4. Flat cans", "6. Monday morning"], [5, 14])
-  tabs = [open_tab("/"), open_tab("/")]
-  for tab in tabs {
-    tab.set_frame_rate(1)
-    tab.type("Job", titles[0])
-  }
+  tabs = [open_page(frame_rate: 1), open_page(frame_rate: 1)]
+  for tab in tabs { tab.type("Job", titles[0]) }
 
   var rng = random.new(each(1, 2)), counts = [1, 1], last_job = 0
   var job_in = [0, 0], can_undo = [0, 0]
@@ -69,8 +68,7 @@ test "whatever two tabs do in turn, both show all that's been built, and Undo sp
 // A layout that went beyond its job's allowance would be replaced on the reload.
 test "whatever is built with the keys keeps to the allowance, and is there after a reload" {
   set_time_limit(3m)
-  tab = open_tab("/")
-  tab.set_frame_rate(1)
+  tab = open_page(frame_rate: 1)
   tab.type("Job", "5. Clear as glass")
   tab.click("Pause")
   tab.focus(css("canvas"))
@@ -112,17 +110,17 @@ test "however traps are made, fed and opened, there's no profit or best while a 
       else => tab.click(["Pause", "1×", "4×"][target])
     }
 
-    (best, was_caught) = (tab.texts(css(".best")), tab.has_text(css(".expected"), "caught pieces"))
+    (before, was_caught) = (best_line(tab), tab.has_text(css(".expected"), "caught pieces"))
     wait(700ms)
     if was_caught {
-      expect tab.texts(css(".best")) == best and tab.count(css(".expected b")) == 0
+      expect best_line(tab) == before and expected_profit(tab) is none
       steps_caught += 1
     }
   }
 
   for machine in ["Magnet B", "Eddy C"] { send_the_rest(tab, machine, "Reject heap") }
   send_the_rest(tab, "Eye A", "Reject heap")
-  expect steps_caught > 0 and tab.count(css(".expected b")) == 1
+  expect steps_caught > 0 and expected_profit(tab) is not none
 }
 
 test "the profit goes in the very frame that a piece is caught, though no trap is filling" {
@@ -138,7 +136,7 @@ test "the profit goes in the very frame that a piece is caught, though no trap i
 
   // The last glass has yet to reach the screen, which could still pass it to the heap.
   tab.type("Delivery", "Can bank")
-  expect tab.count(css(".expected b")) == 1
+  expect expected_profit(tab) is not none
   wait(3s)
   expect tab.has_text(css(".expected"), "The caught pieces need a way out.")
 }

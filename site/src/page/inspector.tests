@@ -1,5 +1,5 @@
-import test_tabs { BrowserTab, css, open_tab, wait }
-import ../probes { open_paused, select, send_the_picks, send_the_rest }
+import test_tabs { BrowserTab, css, wait }
+import ../probes { open_page, open_paused, select, send_the_picks, send_the_rest }
 import ../rules/deliveries { Delivery }
 import ../rules/machines { Kind }
 import ../rules/samples { Stage, wired }
@@ -10,8 +10,7 @@ with test_tabs
 fn piling_up(tab: BrowserTab) -> List<Text> { tab.texts(css("[role=tabpanel] .danger")) }
 
 test "glass is only said to pile up on a belt once it can get there" {
-  tab = open_tab("/")
-  tab.set_frame_rate(1)
+  tab = open_page(frame_rate: 1)
   send_the_picks(tab, "Magnet B", "Magnet B")
   send_the_rest(tab, "Magnet B", "Magnet B")
   tab.press_in(css("canvas"), "b")

@@ -1,6 +1,7 @@
 import test_tabs { BrowserTab, css, wait }
 import ../probes {
-  cells_of, drag, hue_at, hues_along, look, open_job, open_paused, open_plant, touch,
+  cells_of, drag, expected_profit, hue_at, hues_along, look, open_job, open_paused, open_plant,
+  touch,
 }
 import ../rules/blueprints
 import ../rules/jobs { Job }
@@ -96,7 +97,7 @@ test "the machine that would help most is marked, and tuning it gains what was p
   expect hues_along(tab, (7.0, 16.2), (7.4, 16.2), count: 9).any(hue => hue is :red | :yellow)
 
   tab.click("Tune it")
-  expect tab.texts(css(".expected b")) == ["£733"]
+  expect expected_profit(tab) == "£733"
 }
 
 test "in a job, the advice goes by that job's delivery and orders" {
@@ -258,7 +259,7 @@ test "a trap that has caught nothing isn't called full, however full its belt is
   tab.click("4×")
   for _ in 0..300 {
     wait(250ms)
-    expect tab.texts(css(".trap")) == [idle_trap] and tab.texts(css(".expected b")) == ["−£92"]
+    expect tab.texts(css(".trap")) == [idle_trap] and expected_profit(tab) == "−£92"
     expect tab.has_text(css(".overload"), "Magnet B, passed is due 208/s,")
   }
 }

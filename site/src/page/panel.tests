@@ -1,13 +1,12 @@
 import test_tabs { css, open_tab, wait }
-import ../probes { hues_along, look, open_job, open_plant, touch }
+import ../probes { hues_along, look, open_job, open_page, open_plant, touch }
 import ../rules/blueprints
 import ../rules/samples { solution }
 
 with test_tabs
 
 test "every row of the ledger adds up, and the rows come to all that the hopper has fed" {
-  tab = open_tab("/")
-  tab.set_frame_rate(4)
+  tab = open_page()
   tab.click("Ledger")
   wait(2400ms)
   cells = tab.texts(css(".ledger tbody :is(td, th)"))
@@ -88,8 +87,7 @@ test "the list of belts marks one that's overloaded, and one that fills" {
 
 test "every kind of machine shows its own table, before and after its tune-ups" {
   set_time_limit(3m)
-  tab = open_tab("/")
-  tab.set_frame_rate(2)
+  tab = open_page(frame_rate: 2)
   for (kind, when_new, when_tuned) in [
     ("screen", "6% 8% 5% 12% 15% 10%", "1.5% 2% 1.25% 3% 3.75% 2.5%"),
     ("magnet", "8% 6% 20% 4% never 7%", "2% 1.5% 5% 1% never 1.75%"),

@@ -1,6 +1,6 @@
 import json
-import test_tabs { BrowserTab, css, open_blank_tab, open_tab, wait }
-import ../probes { open_paused, send_the_rest }
+import test_tabs { BrowserTab, css, wait }
+import ../probes { best_line, expected_profit, open_page, open_paused, send_the_rest }
 import ../rules/blueprints
 import ../rules/career { Career }
 import ../rules/floor { Cell }
@@ -12,10 +12,6 @@ with test_tabs
 const silver_at_147 = "Best: £147, silver. Next target: £200 for gold."
 const gold_at_200 = "Best: £200, gold."
 
-fn card(tab: BrowserTab) -> Text { tab.texts(css(".job .best"))[0] }
-
-fn expected(tab: BrowserTab) -> Text { tab.texts(css(".job .expected b"))[0] }
-
 fn saved_layout(tab: BrowserTab, job: Job) -> Layout {
   career =
     json.try_decode<Career>(tab.stored(:local, "career") else "") else panic("nothing's saved")
@@ -24,11 +20,11 @@ fn saved_layout(tab: BrowserTab, job: Job) -> Layout {
 
 // Until the job is done, the card has to go on saying what it did.
 fn finish_job(tab: BrowserTab) {
-  before = card(tab)
+  before = best_line(tab)
   tab.click("4×")
   for _ in 0..120 {
     if tab.count(css(".done")) == 1 { return }
-    expect card(tab) == before
+    expect best_line(tab) == before
     wait(250ms)
   }
 
@@ -40,27 +36,28 @@ test "a best is set by finishing the job, rises only while running, and can be b
   var built = solution(:tins)
   built.move(1, Cell { x: 22, y: 11 })
   tab = open_paused(:tins, built)
-  expect expected(tab) == "£147" and card(tab) == "No best yet. Next target: £140 for silver."
+  expect expected_profit(tab) == "£147"
+    and best_line(tab) == "No best yet. Next target: £140 for silver."
   expect not tab.is_visible("Bring back my best")
   finish_job(tab)
-  expect card(tab) == silver_at_147
+  expect best_line(tab) == silver_at_147
 
   tab.click("Pause")
   send_the_rest(tab, "Magnet B", "Magnet A")
   wait(2s)
-  expect expected(tab) == "£200" and card(tab) == silver_at_147
+  expect expected_profit(tab) == "£200" and best_line(tab) == silver_at_147
   tab.click("1×")
   wait(500ms)
-  expect card(tab) == gold_at_200
+  expect best_line(tab) == gold_at_200
   expect tab.texts(css("header option"))[1..3] == ["1. Second opinion ✓ · gold", "2. Waste not"]
 
   tab.click("Start over")
   wait(1s)
-  expect expected(tab) == "−£57" and card(tab) == gold_at_200
+  expect expected_profit(tab) == "−£57" and best_line(tab) == gold_at_200
   tab.reload()
   tab.click("Bring back my best")
   built.connect(:from(1, :passed), :machine(0))
-  expect expected(tab) == "£200" and saved_layout(tab, :tins) == built
+  expect expected_profit(tab) == "£200" and saved_layout(tab, :tins) == built
   tab.click("Undo")
   expect saved_layout(tab, :tins) == blueprints.first_layout(:tins) and tab.is_disabled("Undo")
 }
@@ -69,18 +66,21 @@ test "an overloaded plant sets a best with no medal" {
   set_time_limit(3m)
   tab = open_paused(:thrift, samples.good_but_overloaded())
   finish_job(tab)
-  expect card(tab) == "Best: £197. Next target: £240 for silver."
+  expect best_line(tab) == "Best: £197. Next target: £240 for silver."
   expect tab.texts(css("header option"))[2] == "2. Waste not ✓"
 }
 
 test "on the open floor running is enough, and following the mark wins silver" {
   set_time_limit(3m)
-  tab = open_paused(:open_floor, blueprints.first_layout(:open_floor))
+
+  // The page is paused before it comes to the open floor, so only the head start has run there.
+  tab = open_paused(:tins, blueprints.first_layout(:tins))
+  tab.type("Job", "The open floor")
   wait(1s)
-  expect card(tab) == "No best yet. Next target: £750 for silver."
+  expect best_line(tab) == "No best yet. Next target: £750 for silver."
   tab.click("1×")
   wait(500ms)
-  expect card(tab) == "Best: £714. Next target: £750 for silver."
+  expect best_line(tab) == "Best: £714. Next target: £750 for silver."
 
   for (machine, profit) in [
     ("Eddy F", 733), ("Screen I", 746), ("Blower C", 757), ("Magnet A", 763),
@@ -92,7 +92,7 @@ test "on the open floor running is enough, and following the mark wins silver" {
   }
 
   expect tab.count(css(".advice .link")) == 0
-  expect card(tab) == "Best: £763, silver. Next target: £800 for gold."
+  expect best_line(tab) == "Best: £763, silver. Next target: £800 for gold."
   expect tab.texts(css("header option"))[0] == "The open floor · silver"
 }
 
@@ -100,10 +100,10 @@ test "a loss is a best, but nothing is while a trap is filling" {
   tab = open_paused(:open_floor, wired([Stage { kind: :magnet, passed: :machine(0) }]))
   tab.click("1×")
   wait(1s)
-  expect card(tab) == "No best yet. Next target: £750 for silver."
+  expect best_line(tab) == "No best yet. Next target: £750 for silver."
   send_the_rest(tab, "Magnet A", "Reject heap")
   wait(500ms)
-  expect card(tab) == "Best: −£108. Next target: £750 for silver."
+  expect best_line(tab) == "Best: −£108. Next target: £750 for silver."
 }
 
 test "a plant that falls short sets no best, and a trap leaves the best as it is" {
@@ -111,21 +111,22 @@ test "a plant that falls short sets no best, and a trap leaves the best as it is
   tab = open_paused(:clear, wired(samples.eyes_and_screens(1)))
   tab.click("4×")
   wait(15s)
-  expect expected(tab) == "£444" and card(tab) == "No best yet. Next target: £450 for silver."
+  expect expected_profit(tab) == "£444"
+    and best_line(tab) == "No best yet. Next target: £450 for silver."
   expect tab.texts(css(".advice .link")) == ["Screen D"]
   tab.click("Tune it")
   finish_job(tab)
   best_so_far = "Best: £491, silver. Next target: £500 for gold."
-  expect expected(tab) == "£491" and card(tab) == best_so_far
+  expect expected_profit(tab) == "£491" and best_line(tab) == best_so_far
 
   tab.click("Add magnet")
   send_the_rest(tab, "Magnet F", "Magnet F")
   wait(1s)
-  expect expected(tab) == "£479" and card(tab) == best_so_far
+  expect expected_profit(tab) == "£479" and best_line(tab) == best_so_far
   send_the_rest(tab, "Eye B", "Magnet F")
   wait(1s)
   expect tab.has_text(css(".expected"), "no expected profit while a trap is filling")
-  expect card(tab) == best_so_far
+  expect best_line(tab) == best_so_far
 }
 
 test "a job is done while a piece is caught, but its best waits until the piece has a way out" {
@@ -137,37 +138,34 @@ test "a job is done while a piece is caught, but its best waits until the piece 
   send_the_rest(tab, "Eye B", "Reject heap")
   finish_job(tab)
   wait(1s)
-  expect card(tab) == "No best yet. Next target: £450 for silver."
+  expect best_line(tab) == "No best yet. Next target: £450 for silver."
   send_the_rest(tab, "Magnet F", "Reject heap")
   wait(500ms)
-  expect card(tab) == "Best: £479, silver. Next target: £500 for gold."
+  expect best_line(tab) == "Best: £479, silver. Next target: £500 for gold."
 }
 
 test "a second tab that finishes the job with a worse plant doesn't lower the best" {
   set_time_limit(3m)
   first = open_paused(:tins, gold(:tins))
-  second = open_tab("/")
-  second.set_frame_rate(4)
+  second = open_page()
   second.click("Pause")
   finish_job(first)
   send_the_rest(second, "Magnet B", "Reject heap")
   finish_job(second)
   wait(1s)
-  expect expected(second) == "£147" and [card(first), card(second)] == [gold_at_200, gold_at_200]
+  expect expected_profit(second) == "£147"
+    and [best_line(first), best_line(second)] == [gold_at_200, gold_at_200]
   first.close()
   second.reload()
-  expect card(second) == gold_at_200
+  expect best_line(second) == gold_at_200
 }
 
 test "two tabs that run different jobs at once each get the other's best" {
   set_time_limit(3m)
   var career = Career()
   for job in [Job.tins, :thrift] { career.keep(job, gold(job)) }
-  (first, second) = (open_blank_tab(), open_blank_tab())
-  first.store(:local, "career", json.encode(career))
+  (first, second) = (open_page(save: json.encode(career)), open_page())
   for (tab, job) in [(first, Job.tins), (second, Job.thrift)] {
-    tab.set_frame_rate(4)
-    tab.visit("/")
     tab.click("Pause")
     tab.type("Job", job.name)
   }
@@ -190,7 +188,7 @@ test "a best is put back if another tab's save, made at the same moment, wipes i
   unaware.offer(:tins, solution(:tins))
   unaware.offer(:thrift, gold(:thrift))
   always(
-    () => card(tab) == gold_at_200,
+    () => best_line(tab) == gold_at_200,
     () => {
       tab.store(:local, "bests", json.encode(unaware))
       wait(1s)
@@ -198,7 +196,7 @@ test "a best is put back if another tab's save, made at the same moment, wipes i
   )
 
   tab.reload()
-  expect card(tab) == gold_at_200
+  expect best_line(tab) == gold_at_200
   expect tab.texts(css("header option"))[2] == "2. Waste not · gold"
 }
 
@@ -207,14 +205,12 @@ const old_save = `{"job":"tins","done":["tins"],"drafts":[{"job":"tins","layout"
 
 test "an old save opens with its tick, its layout and no best, and running the job gives it one" {
   set_time_limit(3m)
-  tab = open_blank_tab()
-  tab.store(:local, "career", old_save)
-  tab.set_frame_rate(4)
-  tab.visit("/")
-  expect tab.texts(css("header option"))[1] == "1. Second opinion ✓" and expected(tab) == "£147"
-  expect card(tab) == "No best yet. Next target: £140 for silver."
+  tab = open_page(save: old_save)
+  expect tab.texts(css("header option"))[1] == "1. Second opinion ✓"
+    and expected_profit(tab) == "£147"
+  expect best_line(tab) == "No best yet. Next target: £140 for silver."
   finish_job(tab)
-  expect card(tab) == silver_at_147
+  expect best_line(tab) == silver_at_147
 }
 
 test "winning a medal doesn't move the stage" {

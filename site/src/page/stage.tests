@@ -1,12 +1,12 @@
-import test_tabs { BoundingBox, BrowserTab, css, open_blank_tab }
-import ../probes { on_canvas, open_phone }
+import test_tabs { BoundingBox, BrowserTab, css }
+import ../probes { on_canvas, open_page, open_plant }
 
 with test_tabs
 
 test "on a phone held sideways, the whole floor is on the screen, and a finger can drag a belt" {
   set_time_limit(3m)
   (width, height) = each((844, 390), (800, 360), (667, 375))
-  tab = open_phone(width, height)
+  tab = open_plant(phone: (width, height))
   canvas = css("canvas")
   picture = tab.bounding_box(canvas)
   expect picture.y >= 0.0 and picture.y + picture.height <= F64(height)
@@ -57,16 +57,6 @@ fn sweep(tab: BrowserTab, viewport: BoundingBox, by: F64) -> List<Bool> {
   }
 }
 
-// A machine has been added, since its details have the most controls.
-fn open_without_picture() -> BrowserTab {
-  tab = open_blank_tab()
-  tab.add_touch_screen()
-  tab.set_frame_rate(1)
-  tab.visit("/")
-  tab.tap("Add magnet")
-  tab
-}
-
 test "on a phone held either way, a finger can reach every control and change nothing" {
   set_time_limit(3m)
 
@@ -81,7 +71,10 @@ test "on a phone held either way, a finger can reach every control and change no
     (320, 568),
     (320, 260),
   )
-  tab = open_without_picture()
+  tab = open_page(frame_rate: 1, has_touch: true)
+
+  // A machine's details have the most controls.
+  tab.tap("Add magnet")
   tab.resize(width, height)
   saved = tab.stored(:local, "career")
   viewport = BoundingBox { x: 0.0, y: 0.0, width: F64(width), height: F64(height) }
@@ -95,7 +88,8 @@ const fingertip = 48.0
 // If this holds, there's somewhere to swipe however far the page has been scrolled.
 test "on a small screen of any shape, the picture fits and leaves room for a finger" {
   set_time_limit(3m)
-  tab = open_without_picture()
+  tab = open_page(frame_rate: 1, has_touch: true)
+  tab.tap("Add magnet")
   for width in 320..=1040 by 60 {
     for height in 260..=980 by 60 {
       tab.resize(width, height)
