@@ -84,6 +84,29 @@ fn only(tab: BrowserTab, selector: Str) -> Text? {
   found.first()
 }
 
+// The cells of a table that are under this heading.
+fn column(tab: BrowserTab, table: Str, heading: Str) -> List<Text> {
+  headings = tab.texts(css("{table} thead th"))
+  place = headings.find(heading) else panic("no column is headed {heading}")
+  tab.texts(css("{table} tbody :is(td, th)")).chunks(headings.size).map(row => row[place])
+}
+
+// Shows the ledger, and reads a column's counts, which are in the order of the job's materials.
+pub fn ledger_column(tab: BrowserTab, heading: Str) -> List<Int> {
+  tab.click("Ledger")
+  column(tab, ".ledger", heading).map(count_in)
+}
+
+pub fn count_in(cell: Str) -> Int {
+  cell.replace(",", "").to_int() else panic("{cell} is no count")
+}
+
+// Shows the books, and reads a column: each product, the sales, the two costs, and the profit.
+pub fn books_column(tab: BrowserTab, heading: Str) -> List<Text> {
+  tab.click("Books")
+  column(tab, ".books", heading)
+}
+
 // ## Working the controls
 
 // This uses the keys, so it needs no picture.
@@ -115,11 +138,21 @@ pub fn look(tab: BrowserTab) {
   tab.set_gpu_drawing(false)
 }
 
-// Where a place is on the canvas, while the whole hall is in view.
+// The hall's walls, and the room that's left around them when it's all in view. These aren't taken
+// from hall.stet and camera.stet, so that the tests notice if the picture moves.
+const hall_left = -0.6
+const hall_top = -1.0
+const hall_width = 40.9
+const hall_height = 26.0
+const margin = 0.4
+
+// Where a place is on the canvas, while the whole hall is in view, centered and as large as fits.
 pub fn on_canvas(tab: BrowserTab, x: F64, y: F64) -> (F64, F64) {
   canvas = tab.bounding_box(css("canvas"))
-  scale = min(canvas.width / 41.7, canvas.height / 26.8)
-  (canvas.width / 2.0 + (x - 19.85) * scale, canvas.height / 2.0 + (y - 12.0) * scale)
+  scale =
+    min(canvas.width / (hall_width + 2.0 * margin), canvas.height / (hall_height + 2.0 * margin))
+  (across, down) = (x - hall_left - hall_width / 2.0, y - hall_top - hall_height / 2.0)
+  (canvas.width / 2.0 + across * scale, canvas.height / 2.0 + down * scale)
 }
 
 // The middle of each label that matches, to the nearest cell.

@@ -1,25 +1,16 @@
 import test_tabs { BrowserTab, css, open_tab, wait }
-import ../probes { open_paused }
+import ../probes { books_column, ledger_column, open_paused }
 import ../rules/samples { Stage, wired }
 
 with test_tabs
 
-fn total_of(tab: BrowserTab, cells: Str) -> Int {
-  tab.texts(cells).sum(cell => cell.replace(",", "").to_int() else panic("{cell} is no count"))
-}
-
 fn on_belts_and_heap(tab: BrowserTab) -> (Int, Int) {
-  tab.click("Ledger")
-  (
-    total_of(tab, css(".ledger tbody :is(td, th):nth-child(3)")),
-    total_of(tab, css(".ledger tbody :is(td, th):nth-child(5)")),
-  )
+  (ledger_column(tab, "Belts").sum(), ledger_column(tab, "Heap").sum())
 }
 
 // In pence, down the table.
 fn so_far(tab: BrowserTab) -> List<Int> {
-  tab.click("Books")
-  tab.texts(css(".books tbody :is(td, th):nth-child(3)")).map(cell => {
+  books_column(tab, "So far").map(cell => {
     expect cell[cell.size - 3] == '.'
     digits = cell.replace("−", "-").replace("£", "").replace(",", "").replace(".", "")
     digits.to_int() else panic("{cell} is no sum of money")
@@ -47,12 +38,11 @@ test "the books give each product's price and sales, and add up" {
   tab = open_tab("/")
   tab.click("Pause")
   figures = so_far(tab)
-  expect tab.texts(css(".books tbody :is(td, th):nth-child(1)")) == [
+  expect books_column(tab, "Books") == [
     "Steel", "Paper", "Aluminium", "Plastic", "Glass", "Sales", "Tipping", "Running costs",
     "Profit",
   ]
-  expect tab.texts(css(".books tbody :is(td, th):nth-child(2)"))[..5]
-    == ["£40", "£24", "£120", "£60", "£20"]
+  expect books_column(tab, "A bale")[..5] == ["£40", "£24", "£120", "£60", "£20"]
   expect tab.texts(css(".prices")) == [
     "A bale fetches its full price from 98% pure, three quarters from 95%, and half from 90%. Below that it costs £4 to tip. Each piece on the heap costs 2p. Each second costs 20p a machine and 10p a tune-up.",
   ]
@@ -63,22 +53,17 @@ test "the books give each product's price and sales, and add up" {
   expect figures[5..] == [sales, tipping, 232_00, sales - tipping - 232_00]
 }
 
-fn expected(tab: BrowserTab) -> List<Text> {
-  tab.click("Books")
-  tab.texts(css(".books tbody :is(td, th):nth-child(4)"))
-}
-
 // The sales of each product were worked out apart from the program.
 test "the books break the expected profit down, unless a trap is filling" {
   tab = open_tab("/")
-  expect expected(tab) == [
+  expect books_column(tab, "Expected") == [
     "£142.90", "£113.27", "£358.72", "£233.36", "£57.03", "£905.28", "£16.91", "£174.00", "£714",
   ]
 
   tab.click("Take the first job")
-  expect expected(tab) == ["£43.11", "£43.11", "£87.39", "£12.00", "−£57"]
+  expect books_column(tab, "Expected") == ["£43.11", "£43.11", "£87.39", "£12.00", "−£57"]
   tab.type("Job", "3. The roundabout")
-  expect expected(tab) == List.filled(6, Text(""))
+  expect books_column(tab, "Expected") == List.filled(6, Text(""))
 }
 
 test "bales are still sold while a trap is filling" {

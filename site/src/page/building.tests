@@ -1,5 +1,5 @@
-import test_tabs { BrowserTab, css, open_tab, wait }
-import ../probes { open_page, open_plant, touch }
+import test_tabs { css, open_tab, wait }
+import ../probes { ledger_column, open_page, open_plant, touch }
 
 with test_tabs
 
@@ -36,17 +36,12 @@ test "undo and redo go through the changes one at a time" {
   expect tab.has_text(css("h3"), "Magnet L")
 }
 
-fn in_bales(tab: BrowserTab) -> List<Text> {
-  tab.click("Ledger")
-  tab.texts(css(".ledger tbody :is(td, th):nth-child(4)"))
-}
-
 test "a new machine that nothing feeds doesn't deliver the pieces of one that it replaced" {
   set_time_limit(3m)
   tab = open_page()
   tab.type("Job", "5. Clear as glass")
   tab.click("Pause")
-  before = in_bales(tab)
+  before = ledger_column(tab, "Bales")
   expect before.size == 4
 
   tab.click("Eye A")
@@ -55,7 +50,7 @@ test "a new machine that nothing feeds doesn't deliver the pieces of one that it
   tab.type("Send what it picks to", "Glass press")
   tab.click("4×")
   wait(3s)
-  expect in_bales(tab) == before
+  expect ledger_column(tab, "Bales") == before
 }
 
 test "the open floor has room for the three machines that it offers" {

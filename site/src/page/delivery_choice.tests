@@ -1,7 +1,7 @@
 import test_tabs { BrowserTab, css, wait }
 import ../probes {
-  best_line, expected_profit, first_best, first_visit, hues_along, look, open_job, open_paused,
-  open_plant, touch,
+  best_line, books_column, expected_profit, first_best, first_visit, hues_along, ledger_column,
+  look, open_job, open_paused, open_plant, touch,
 }
 import ../rules/blueprints
 
@@ -12,24 +12,11 @@ const only_town_bins = "Only Town bins counts toward the best."
 // The chosen delivery, and the expected profit.
 fn state(tab: BrowserTab) -> (Text, Text?) { (tab.value("Delivery"), expected_profit(tab)) }
 
-// From steel down to the profit. Column 3 is the books so far, and 4 is what's expected.
-fn books(tab: BrowserTab, column: Int) -> List<Text> {
-  tab.click("Books")
-  tab.texts(css(".books tbody :is(td, th):nth-child({column})"))
-}
-
 // The ledger, the books so far, and the bales' labels.
 fn recorded(tab: BrowserTab) -> List<Text> {
   tab.click("Ledger")
   ledger = tab.texts(css(".ledger tbody tr"))
-  ledger + books(tab, 3) + tab.texts(css(".bale"))
-}
-
-// From paper down to grit.
-fn fed(tab: BrowserTab) -> List<Int> {
-  tab.click("Ledger")
-  cells = tab.texts(css(".ledger tbody :is(td, th):nth-child(2)"))
-  cells.map(cell => cell.replace(",", "").to_int() else panic("{cell} is no count"))
+  ledger + books_column(tab, "So far") + tab.texts(css(".bale"))
 }
 
 test "the card offers four deliveries, and gives the chosen one's percentages" {
@@ -62,7 +49,7 @@ test "the figures follow Pubs while paused, and what has been recorded stays as 
   expect tab.texts(css(".makeup li"))[0] == "99.1% glass"
   touch(tab, 32.0, 7.0)
   expect tab.texts(css(".makeup li"))[0] == "94.7% paper"
-  expect books(tab, 4)[5..] == ["£1,025.96", "£10.86", "£174.00", "£841"]
+  expect books_column(tab, "Expected")[5..] == ["£1,025.96", "£10.86", "£174.00", "£841"]
   expect tab.has_text(
     css(".advice p"),
     "is £841 a minute. Halving the errors of Eddy F would help most, and make that £875.",
@@ -74,7 +61,7 @@ test "the figures follow Offices and Can bank, and the glass press stays with no
   tab = open_plant()
   tab.click("Pause")
   tab.type("Delivery", "Offices")
-  expect books(tab, 4)[4..] == ["£0.00", "£840.15", "£14.82", "£174.00", "£651"]
+  expect books_column(tab, "Expected")[4..] == ["£0.00", "£840.15", "£14.82", "£174.00", "£651"]
   touch(tab, 32.0, 2.0)
   expect tab.texts(css(".makeup li"))[0] == "94.4% steel"
   touch(tab, 32.0, 22.0)
@@ -118,12 +105,12 @@ test "a minute of Offices feeds no glass and mostly paper, and Town bins feeds g
   set_time_limit(3m)
   tab = first_visit()
   tab.click("Pause")
-  before = fed(tab)
+  before = ledger_column(tab, "Fed in")
   tab.type("Delivery", "Offices")
   tab.click("4×")
   wait(15s)
   tab.click("Pause")
-  after = fed(tab)
+  after = ledger_column(tab, "Fed in")
   expect after[4] == before[4] > 0 and after.sum() - before.sum() == 60 * 80
 
   // That's three in five, give or take four standard deviations.
@@ -132,7 +119,7 @@ test "a minute of Offices feeds no glass and mostly paper, and Town bins feeds g
   tab.type("Delivery", "Town bins")
   tab.click("1×")
   wait(2s)
-  expect fed(tab)[4] > after[4]
+  expect ledger_column(tab, "Fed in")[4] > after[4]
 }
 
 test "only running on Town bins sets a best" {
@@ -222,5 +209,5 @@ test "the open floor's glass doesn't cost a job that has none its head start" {
   tab = open_paused(:tins, blueprints.first_layout(:roundabout))
   tab.type("Job", "The open floor")
   tab.click("Take the first job")
-  expect fed(tab).sum() > 0 and tab.count(css(".trap")) == 0
+  expect ledger_column(tab, "Fed in").sum() > 0 and tab.count(css(".trap")) == 0
 }

@@ -1,7 +1,7 @@
 import test_tabs { BrowserTab, css, open_tab, wait }
 import ../probes {
-  best_line, expected_profit, first_best, first_visit, open_paused, select, send_the_picks,
-  send_the_rest,
+  best_line, books_column, expected_profit, first_best, first_visit, open_paused, select,
+  send_the_picks, send_the_rest,
 }
 import ../rules/samples { Stage, wired }
 
@@ -43,8 +43,7 @@ fn expect_no_profit(tab: BrowserTab) {
   expect tab.texts(css(".expected")) == [
     "There's no expected profit while any piece is caught in a trap. The caught pieces need a way out.",
   ]
-  tab.click("Books")
-  column = tab.texts(css(".books tbody :is(td, th):nth-child(4)"))
+  column = books_column(tab, "Expected")
   expect column.size == 9 and not column.any(cell => cell.contains("£"))
 }
 

@@ -1,5 +1,5 @@
 import test_tabs { BrowserTab, css, open_tab, wait }
-import ../probes { drag, hues_along, look, open_job, open_paused, open_plant, touch }
+import ../probes { drag, hues_along, look, open_job, open_paused, open_plant, send_the_rest, touch }
 import ../rules/jobs { Job }
 import ../rules/samples
 
@@ -116,14 +116,6 @@ test "a trap that nothing reaches is flagged, but the job gets done" {
   expect tab.has_text(css(".trap"), "glass can never leave") and tab.is_visible("Job done.")
 }
 
-fn send_the_rest(tab: BrowserTab, from: (F64, F64), to: Str) {
-  touch(tab, from.0, from.1)
-  tab.type("Send the rest to", to)
-}
-
-const eye_b = (14.0, 3.0)
-const magnet_f = (14.0, 9.0)
-
 fn bale_counts(tab: BrowserTab) -> List<Text> { tab.texts(css(".orders tbody td:last-child")) }
 
 test "feeding a trap costs nothing while paused, but starts every order again once it runs" {
@@ -135,15 +127,15 @@ test "feeding a trap costs nothing while paused, but starts every order again on
   counted = bale_counts(tab)
   expect not tab.is_visible("Job done.")
 
-  send_the_rest(tab, eye_b, "Magnet F")
+  send_the_rest(tab, "Eye B", "Magnet F")
   wait(2s)
   expect tab.texts(css(".job .muted")) == [held_back] and bale_counts(tab) == counted
-  send_the_rest(tab, eye_b, "Reject heap")
+  send_the_rest(tab, "Eye B", "Reject heap")
   tab.click("1×")
   wait(600ms)
   expect bale_counts(tab) == counted and tab.has_text(css(".job"), "The figures are good.")
 
-  send_the_rest(tab, eye_b, "Magnet F")
+  send_the_rest(tab, "Eye B", "Magnet F")
   tab.click("4×")
   for _ in 0..10 {
     wait(1s)
@@ -151,7 +143,7 @@ test "feeding a trap costs nothing while paused, but starts every order again on
       == ["Plastic 98.8% ≥ 97 96.2% ≥ 93 0/3", "Glass 97.2% ≥ 97 95.5% ≥ 93 0/3"]
   }
 
-  send_the_rest(tab, magnet_f, "Reject heap")
+  send_the_rest(tab, "Magnet F", "Reject heap")
   wait(20s)
   expect tab.is_visible("Job done.")
 }
@@ -162,7 +154,7 @@ test "a job that's done keeps its tick when a trap is fed afterwards" {
   tab.click("4×")
   wait(20s)
   tab.click("Pause")
-  send_the_rest(tab, eye_b, "Magnet F")
+  send_the_rest(tab, "Eye B", "Magnet F")
   expect bale_counts(tab) == ["3/3", "3/3"] and tab.texts(css(".job .muted")) == [held_back]
 
   tab.click("1×")

@@ -1,5 +1,5 @@
 import test_tabs { BrowserTab, css, wait }
-import ../probes { cells_of, hues_along, look, open_job, places_of, touch }
+import ../probes { cells_of, hues_along, ledger_column, look, open_job, places_of, touch }
 import ../rules/blueprints
 import ../rules/design { Design }
 import ../rules/layout { Layout }
@@ -65,8 +65,7 @@ test "a bale that has to be tipped says what it cost, and the ledger keeps it in
   tab = open_job(:tins, built)
   tab.click("Pause")
   expect Set.of(tab.texts(css(".bale b"))) == Set.of([Text("−£4")])
-  tab.click("Ledger")
-  expect tab.texts(css(".ledger tbody :is(td, th):nth-child(5)")) == ["0", "0", "0"]
+  expect ledger_column(tab, "Heap") == [0, 0, 0]
 }
 
 // Whether any steel is drawn on the dock this far along.

@@ -1,7 +1,7 @@
 import test_tabs { BrowserTab, css, wait }
 import ../probes {
-  cells_of, drag, expected_profit, hue_at, hues_along, look, open_job, open_paused, open_plant,
-  touch,
+  cells_of, drag, expected_profit, hue_at, hues_along, ledger_column, look, open_job, open_paused,
+  open_plant, touch,
 }
 import ../rules/blueprints
 import ../rules/jobs { Job }
@@ -234,11 +234,10 @@ test "a trap isn't called full when it's another belt that the hopper is waiting
     Stage { kind: :screen, passed: :machine(2) },
     Stage { kind: :magnet, passed: :machine(2) },
   ]))
-  tab.click("Ledger")
   wait(16s)
-  fed = tab.texts(css(".ledger tbody :is(td, th):nth-child(2)"))
+  fed = ledger_column(tab, "Fed in")
   wait(1s)
-  expect tab.texts(css(".ledger tbody :is(td, th):nth-child(2)")) == fed
+  expect ledger_column(tab, "Fed in") == fed
   expect tab.has_text(css(".trap"), "It will fill up and stop the hopper")
 }
 

@@ -1,5 +1,5 @@
 import test_tabs { css, open_tab, wait }
-import ../probes { hues_along, look, open_job, open_page, open_plant, touch }
+import ../probes { count_in, hues_along, look, open_job, open_page, open_plant, touch }
 import ../rules/blueprints
 import ../rules/samples { solution }
 
@@ -15,7 +15,7 @@ test "every row of the ledger adds up, and the rows come to all that the hopper 
 
   var total = 0
   for row in cells.chunks(5) {
-    counts = row[1..].map(cell => cell.replace(",", "").to_int() else panic("{cell} is no count"))
+    counts = row[1..].map(count_in)
     expect counts[0] == counts[1] + counts[2] + counts[3]
     expect counts.all(count => count > 0)
     total += counts[0]
