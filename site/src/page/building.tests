@@ -58,3 +58,16 @@ test "the open floor has room for the three machines that it offers" {
   for _ in 0..3 { tab.click("Add eye") }
   expect tab.texts(css("h3")) == ["Eye N"] and tab.is_visible("0 machines left to add")
 }
+
+test "a job's tune-ups run out, and starting over can be undone" {
+  tab = open_tab("/")
+  tab.type("Job", "4. Flat cans")
+  tab.click("Add eddy")
+  tab.click("Halve its errors")
+  expect tab.is_disabled("Halve its errors")
+
+  tab.click("Start over")
+  expect tab.texts(css(".allowance span")) == ["4 machines left to add", "1 tune-up left"]
+  tab.click("Undo")
+  expect tab.texts(css(".allowance span")) == ["3 machines left to add", "0 tune-ups left"]
+}

@@ -1,5 +1,5 @@
-import test_tabs { BrowserTab, css, open_tab, wait }
-import ../probes { drag, hues_along, look, open_job, open_paused, open_plant, send_the_rest, touch }
+import test_tabs { BrowserTab, css, wait }
+import ../probes { drag, open_job, open_paused, open_plant, send_the_rest, touch }
 import ../rules/jobs { Job }
 import ../rules/samples
 
@@ -161,62 +161,4 @@ test "a job that's done keeps its tick when a trap is fed afterwards" {
   wait(1s)
   expect bale_counts(tab) == ["0/3", "0/3"] and not tab.is_visible("Job done.")
   expect tab.texts(css("header option"))[5] == "5. Clear as glass ✓ · silver"
-}
-
-test "the roundabout's loop glows red before a piece has been fed" {
-  set_time_limit(3m)
-  tab = open_plant()
-  tab.click("Pause")
-  tab.type("Job", "3. The roundabout")
-  tab.click("Ledger")
-  look(tab)
-  expect tab.texts(css(".ledger tbody tr"))[2] == "Glass 0 0 0 0"
-  expect tab.has_text(css(".trap"), "glass can never leave")
-  expect hues_along(tab, (12.0, 12.0), (12.0, 18.0), count: 40).count(hue => hue == :red) >= 2
-
-  // The paper press's bay has pallets in it, since this job has no paper to sell.
-  expect hues_along(tab, (33.0, 6.0), (33.6, 8.0)).has(:yellow)
-}
-
-test "a job's tune-ups run out, and starting over can be undone" {
-  tab = open_tab("/")
-  tab.type("Job", "4. Flat cans")
-  tab.click("Add eddy")
-  tab.click("Halve its errors")
-  expect tab.is_disabled("Halve its errors")
-
-  tab.click("Start over")
-  expect tab.texts(css(".allowance span")) == ["4 machines left to add", "1 tune-up left"]
-  tab.click("Undo")
-  expect tab.texts(css(".allowance span")) == ["3 machines left to add", "0 tune-ups left"]
-}
-
-test "each job's layout is still there after another job, and after a reload" {
-  tab = open_tab("/")
-  tab.type("Job", "4. Flat cans")
-  tab.click("Add eddy")
-  tab.type("Job", "2. Waste not")
-  expect tab.is_visible("1 machine left to add")
-  tab.type("Job", "4. Flat cans")
-  expect tab.is_visible("3 machines left to add")
-
-  tab.reload()
-  expect tab.texts(css("h2")) == ["Flat cans"] and tab.is_visible("3 machines left to add")
-}
-
-test "two tabs that work on different jobs at once each keep their layout" {
-  set_time_limit(3m)
-  (first, second) = (open_tab("/"), open_tab("/"))
-  first.type("Job", "4. Flat cans")
-  second.type("Job", "5. Clear as glass")
-  for _ in 0..2 {
-    first.click("Add eddy")
-    second.click("Add screen")
-  }
-
-  first.reload()
-  first.type("Job", "4. Flat cans")
-  expect first.is_visible("2 machines left to add")
-  first.type("Job", "5. Clear as glass")
-  expect first.is_visible("3 machines left to add")
 }

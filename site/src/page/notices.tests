@@ -289,3 +289,18 @@ test "a full loop that's neither a trap nor due any more is named for stopping t
   wait(5s)
   expect tab.count(css(".warning-note")) == 0
 }
+
+test "the roundabout's loop glows red before a piece has been fed" {
+  set_time_limit(3m)
+  tab = open_plant()
+  tab.click("Pause")
+  tab.type("Job", "3. The roundabout")
+  tab.click("Ledger")
+  look(tab)
+  expect tab.texts(css(".ledger tbody tr"))[2] == "Glass 0 0 0 0"
+  expect tab.has_text(css(".trap"), "glass can never leave")
+  expect hues_along(tab, (12.0, 12.0), (12.0, 18.0), count: 40).count(hue => hue == :red) >= 2
+
+  // The paper press's bay has pallets in it, since this job has no paper to sell.
+  expect hues_along(tab, (33.0, 6.0), (33.6, 8.0)).has(:yellow)
+}
