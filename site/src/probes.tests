@@ -78,6 +78,9 @@ pub fn best_line(tab: BrowserTab) -> Text {
   only(tab, ".job .best") else panic("there's no such line")
 }
 
+// The label of the speed that's chosen.
+pub fn chosen_speed(tab: BrowserTab) -> Text? { only(tab, "header [aria-pressed=true]") }
+
 fn only(tab: BrowserTab, selector: Str) -> Text? {
   found = tab.texts(css(selector))
   expect found.size <= 1

@@ -1,5 +1,5 @@
 import test_tabs { css, open_tab }
-import ../probes { open_job, touch }
+import ../probes { first_visit, open_job, touch }
 import ../rules/blueprints
 import ../rules/samples { solution }
 
@@ -59,4 +59,20 @@ test "the list of belts marks one that's overloaded, and one that fills" {
   expect tab.texts(css(".belt-list tbody tr"))[1..]
     == ["Magnet A, passed to Magnet A fills", "Magnet A, picked to Steel press 50.0% steel 56/s"]
   expect tab.texts(css(".belt-list .danger")) == ["fills"]
+}
+
+test "sorted by load, a belt that fills counts as the busiest" {
+  set_time_limit(3m)
+  tab = first_visit()
+  tab.type("Job", "3. The roundabout")
+  tab.click("Belts")
+  lightest_first: List<Text> = [
+    "Magnet A, picked to Steel press 50.0% steel 56/s",
+    "Hopper to Magnet A 35.0% steel 80/s",
+    "Magnet A, passed to Magnet A fills",
+  ]
+  tab.click("Load")
+  expect tab.texts(css(".belt-list tbody tr")) == lightest_first
+  tab.click("Load")
+  expect tab.texts(css(".belt-list tbody tr")) == lightest_first.reversed()
 }

@@ -1,5 +1,5 @@
 import test_tabs { css, open_tab, wait }
-import ../probes { ledger_column, open_page, open_plant, touch }
+import ../probes { first_visit, ledger_column, open_page, open_plant, select, touch }
 
 with test_tabs
 
@@ -70,4 +70,19 @@ test "a job's tune-ups run out, and starting over can be undone" {
   expect tab.texts(css(".allowance span")) == ["4 machines left to add", "1 tune-up left"]
   tab.click("Undo")
   expect tab.texts(css(".allowance span")) == ["3 machines left to add", "0 tune-ups left"]
+}
+
+test "only the last 200 steps can be undone" {
+  set_time_limit(3m)
+  tab = first_visit()
+  tab.click("Pause")
+  select(tab, "Magnet B")
+  for k in 0..201 {
+    tab.press(if k % 2 == 0 { "d" } else { "a" })
+  }
+
+  for _ in 0..199 { tab.press("ctrl+z") }
+  expect not tab.is_disabled("Undo")
+  tab.press("ctrl+z")
+  expect tab.is_disabled("Undo")
 }

@@ -129,3 +129,24 @@ test "a trap that only slows the hopper withholds the profit, until the last gla
   send_the_rest(tab, "Blower D", "Blower D")
   expect tab.count(css(".trap, .trapping")) == 0 and expected_profit(tab) == "£1,593"
 }
+
+test "the profit follows Undo and Redo at once, and a reload empties the trap" {
+  set_time_limit(3m)
+  tab = first_visit()
+  feed_a_trap(tab)
+  wait(15s)
+  send_the_picks(tab, "Eye J", "Glass press")
+  tab.click("Pause")
+  send_the_rest(tab, "Magnet L", "Reject heap")
+  expect expected_profit(tab) == "£702" and best_line(tab) == first_best
+  tab.click("Undo")
+  expect_no_profit(tab)
+  tab.click("Redo")
+  expect expected_profit(tab) == "£702" and best_line(tab) == first_best
+
+  tab.click("Undo")
+  tab.reload()
+  wait(1s)
+  expect tab.has_text(css(".trap"), "glass can never leave")
+  expect expected_profit(tab) == "£702" and best_line(tab) == first_best
+}

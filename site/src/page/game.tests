@@ -1,6 +1,9 @@
 import random
 import test_tabs { css, wait }
-import ../probes { best_line, expected_profit, open_paused, send_the_picks, send_the_rest }
+import ../probes {
+  best_line, books_column, chosen_speed, expected_profit, first_visit, open_paused, send_the_picks,
+  send_the_rest,
+}
 import ../rules/samples { Stage, wired }
 
 with test_tabs
@@ -57,4 +60,19 @@ test "the profit goes in the very frame that a piece is caught, though no trap i
   expect expected_profit(tab) is not none
   wait(3s)
   expect tab.has_text(css(".expected"), "The caught pieces need a way out.")
+}
+
+test "another job keeps the speed and the panel's section, but not the selection or Undo" {
+  tab = first_visit()
+  tab.click("Tune it")
+  probes.select(tab, "Eye J")
+  tab.click("Books")
+  tab.click("Pause")
+  tab.type("Job", "2. Waste not")
+  wait(2s)
+  expect chosen_speed(tab) == "Pause" and tab.count(css(".books")) == 1
+  expect books_column(tab, "So far")[3] == "£12.00" and expected_profit(tab) == "£147"
+  expect tab.is_disabled("Undo") and tab.is_disabled("Redo")
+  tab.click("Inspect")
+  expect tab.count(css(".hints")) == 1
 }

@@ -1,5 +1,7 @@
 import test_tabs { BrowserTab, css, wait }
-import ../probes { drag, open_job, open_paused, open_plant, send_the_rest, touch }
+import ../probes {
+  drag, first_visit, open_job, open_paused, open_plant, send_the_picks, send_the_rest, touch,
+}
 import ../rules/jobs { Job }
 import ../rules/samples
 
@@ -161,4 +163,21 @@ test "a job that's done keeps its tick when a trap is fed afterwards" {
   wait(1s)
   expect bale_counts(tab) == ["0/3", "0/3"] and not tab.is_visible("Job done.")
   expect tab.texts(css("header option"))[5] == "5. Clear as glass ✓ · silver"
+}
+
+test "a notice says that a job is done, but only the first time" {
+  set_time_limit(3m)
+  tab = first_visit()
+  tab.click("Take the first job")
+  tab.click("Add magnet")
+  send_the_picks(tab, "Magnet B", "Steel press")
+  send_the_picks(tab, "Magnet A", "Magnet B")
+  for is_first_time in [true, false] {
+    expect not tab.is_visible("Job done.")
+    tab.click("4×")
+    expect test_tabs.becomes_true(1m, () => tab.is_visible("Job done."))
+    wait(250ms)
+    expect tab.is_visible("Every order is filled. “Second opinion” is done.") == is_first_time
+    tab.reload()
+  }
 }

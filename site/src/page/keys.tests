@@ -1,6 +1,6 @@
 import shading { vec2 }
 import test_tabs { BoundingBox, css, open_tab }
-import ../probes { open_job, open_plant }
+import ../probes { chosen_speed, first_visit, open_job, open_plant, select }
 import ../rules/design { Design }
 import ../rules/jobs { Job }
 import ../rules/samples
@@ -132,4 +132,22 @@ test "the keys can bring each corner of the hall into a close view" {
 
 fn is_inside(inner: BoundingBox, outer: BoundingBox) -> Bool {
   outer.x <= inner.x <= outer.x + outer.width and outer.y <= inner.y <= outer.y + outer.height
+}
+
+test "the key that pauses goes on at 1×, whatever the speed was" {
+  tab = first_visit()
+  tab.click("4×")
+  tab.press("p")
+  expect chosen_speed(tab) == "Pause"
+  tab.press("p")
+  expect chosen_speed(tab) == "1×"
+}
+
+test "a move off the floor is no step to undo, and Escape brings the hints back" {
+  tab = first_visit()
+  select(tab, "Magnet A")
+  tab.press("w")
+  expect tab.is_disabled("Undo") and tab.count(css(".hints")) == 0
+  tab.press("escape")
+  expect tab.count(css(".hints")) == 1
 }

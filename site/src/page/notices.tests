@@ -1,7 +1,7 @@
 import test_tabs { BrowserTab, css, wait }
 import ../probes {
-  cells_of, drag, expected_profit, hue_at, hues_along, ledger_column, look, open_job, open_paused,
-  open_plant, touch,
+  best_line, cells_of, drag, expected_profit, first_best, hue_at, hues_along, ledger_column, look,
+  open_job, open_paused, open_plant, select, touch,
 }
 import ../rules/blueprints
 import ../rules/jobs { Job }
@@ -303,4 +303,30 @@ test "the roundabout's loop glows red before a piece has been fed" {
 
   // The paper press's bay has pallets in it, since this job has no paper to sell.
   expect hues_along(tab, (33.0, 6.0), (33.6, 8.0)).has(:yellow)
+}
+
+test "with the first machine gone, nothing is marked, and Undo brings the mark back" {
+  set_time_limit(3m)
+  tab = open_plant()
+  select(tab, "Magnet A")
+  tab.click("Remove")
+  wait(1s)
+  expect expected_profit(tab) == "−£252" and best_line(tab) == first_best
+  expect tab.texts(css(".advice p")) == ["10.0% of all pieces end up where they belong."]
+  expect tab.texts(css(".flag")) == ["Drag a belt here"]
+
+  tab.click("Undo")
+  expect expected_profit(tab) == "£714" and cells_of(tab, css(".advised")) == [(9, 13)]
+  expect tab.has_text(css(".advice p"), "Eddy F would help most, and make that £733.")
+}
+
+test "a loop that's far overloaded is no trap, and its figures are cut short" {
+  tab = open_paused(:open_floor, wired([Stage { kind: :eye, tuning: 2, passed: :machine(0) }]))
+  expect tab.count(css(".trap")) == 0
+  expect tab.has_text(css(".overload"), "Eye A, passed is due >999/s,")
+  expect tab.texts(css(".job .expected"))
+    == ["Expected profit: −£27 a minute. The busiest belt leaves a feed of about 1.8/s."]
+  select(tab, "Eye A")
+  tab.press("b")
+  expect tab.is_visible("It's expected to run over 999% full.")
 }
