@@ -8,7 +8,17 @@ import ./game
 import ./swatch { Swatch }
 import ./words
 
-data Line { from: Text, to: Text, material: Material?, purity: F64, load: F64, load_text: Text }
+// `load` is only for sorting, in which a belt that fills counts as the busiest.
+data Line {
+  from: Text,
+  to: Text,
+  material: Material?,
+  purity: F64,
+  load: F64,
+  load_text: Text,
+  will_back_up: Bool,
+}
+
 Line is fields.Fields
 
 fn line_for(belt: Belt) -> Line {
@@ -21,6 +31,7 @@ fn line_for(belt: Belt) -> Line {
     purity: material.map(most => stream.purity(most)) else 0.0,
     load: if stream.is_filling() { F64.infinity() } else { stream.load() },
     load_text: words.load(stream),
+    will_back_up: stream.will_back_up(),
   }
 }
 
@@ -47,7 +58,7 @@ pub view BeltList() {
           {words.percent(line.purity)}
           <small><Swatch material={material}/>{material.name}</small>
         }
-        else => <span class.danger={line.load > F64(plant.belt_capacity)}>{line.load_text}</span>
+        else => <span class.danger={line.will_back_up}>{line.load_text}</span>
       }
     }
   </data_table.Table>

@@ -162,7 +162,7 @@ pub fn start(next: Job) {
 
   // The last plant's pieces mustn't be taken for this one's leftovers.
   @snapshot = @work
-  run_for(head_start_seconds(next, not @plan.caught.is_empty()))
+  run_for(head_start_seconds(next, not @plan.flagged.is_empty()))
   @snapshot = @work
 }
 

@@ -63,13 +63,13 @@ view Label(at: Vec2, children: view(), ...span) {
 // Says what's wrong with a machine, if anything.
 view MachineFlag(slot: Slot) {
   machine = game.built.slots[slot] else return
-  caught = Material.all.filter(material => {
+  trapped = Material.all.filter(material => {
     Outlet.all.any(outlet => game.plan.circling_on(:from(slot, outlet)).has(material))
   })
 
-  if not caught.is_empty() {
+  if not trapped.is_empty() {
     <Label at={center(machine.at) + vec2(0, 1.95)} class="flag trapping">
-      "No way out for {if caught.size > 2 { "{caught.size} materials" } else { words.list(caught) }}"
+      "No way out for {if trapped.size > 2 { "{trapped.size} materials" } else { words.list(trapped) }}"
     </Label>
   } else if not game.built.belts().any(belt => game.built.target(belt) == :machine(slot)) {
     <Label at={center(machine.at) + vec2(0, -1.95)} class="flag unfed">"Drag a belt here"</Label>
@@ -80,7 +80,7 @@ view MachineFlag(slot: Slot) {
 view BeltTag(at: Vec2, belt: Belt) {
   stream = game.plan.forecast.on(belt)
 
-  <Label at={at} class="tag" class.overloaded={stream.is_overloaded()}>
+  <Label at={at} class="tag" class.overloaded={stream.will_back_up()}>
     if belt is :from(slot, outlet) and game.selected == :machine(slot) { <em>{outlet.name}</em> }
     if stream.main_material() is some(material) and not stream.is_filling() {
       <b><Swatch material={material}/>{words.whole_percent(stream.purity(material))}</b>

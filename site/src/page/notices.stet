@@ -11,7 +11,7 @@ pub view Warnings() {
   for k, warning in warnings.all(game.plan, game.snapshot) key k {
     match warning {
       :trap(outlook) => <p role="alert" class="warning-note trap">
-        <b>"There's a loop that {words.list(game.plan.caught)} can never leave."</b>
+        <b>"There's a loop that {words.list(game.plan.flagged)} can never leave."</b>
         " {describe(outlook)}"
       </p>
       :overload(belt) => <p role="alert" class="warning-note overload">

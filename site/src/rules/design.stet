@@ -10,8 +10,8 @@ import ./plant { Lengths }
 import ./routes { Route }
 import ./traps
 
-// `leftovers` are the materials that the delivery lacks, but that are still on the belts. `caught`
-// has those of both sorts that some loop would never let go. `has_caught_piece` is whether any
+// `leftovers` are the materials that the delivery lacks, but that are still on the belts. `flagged`
+// has those of both sorts that have a trap, even an empty one. `has_caught_piece` is whether any
 // piece that's on the belts now has no way out.
 pub type Design {
   pub readonly job: Job,
@@ -25,13 +25,13 @@ pub type Design {
   pub readonly estimate: Estimate?,
   pub readonly profit: Int?,
   pub readonly gains: List<Advice>,
-  pub readonly caught: List<Material>,
+  pub readonly flagged: List<Material>,
   circling: List<List<Material>>,
 }
   // Every trap for something in the delivery, or left from an earlier one, is flagged, and
   // nothing else is.
   claim every material: Material {
-    @caught.has(material)
+    @flagged.has(material)
       == ((@job.mix(@delivery).of(material) > 0 or @leftovers.has(material))
         and any slot: Slot { traps.is_trapped(@layout, material, slot) })
   }
@@ -71,7 +71,8 @@ pub fn Design.new(
   mix = job.mix(delivery)
   laid = routes.lay(built)
   expected = Forecast(built, mix)
-  caught = traps.caught(built).filter(material => mix.of(material) > 0 or leftovers.has(material))
+  flagged = traps.materials_with_a_trap(built)
+    .filter(material => mix.of(material) > 0 or leftovers.has(material))
   Design {
     job,
     delivery,
@@ -84,8 +85,8 @@ pub fn Design.new(
     profit: estimate.profit(built, expected, has_caught_piece),
     forecast: expected,
     gains: advice.gains(built, mix, job.products(), job.orders(), has_caught_piece),
-    circling: traps.circling(built, caught),
-    caught,
+    circling: traps.circling(built, flagged),
+    flagged,
   }
 }
 

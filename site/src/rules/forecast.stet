@@ -19,7 +19,13 @@ pub fn Stream.rate(self, material: Material) -> F64 { @rates[Int(material)] }
 
 pub fn Stream.load(self) -> F64 { @rates.sum() }
 
-pub fn Stream.is_overloaded(self) -> Bool { @is_filling() or @load() > F64(plant.belt_capacity) }
+// A belt that's filling isn't called overloaded too, since it has no steady load.
+pub fn Stream.is_overloaded(self) -> Bool {
+  not @is_filling() and @load() > F64(plant.belt_capacity)
+}
+
+// Either way, the hopper will have to wait for it.
+pub fn Stream.will_back_up(self) -> Bool { @is_filling() or @is_overloaded() }
 
 // The share of the stream that's this material, from 0.0 to 1.0.
 pub fn Stream.purity(self, material: Material) -> F64 {

@@ -64,7 +64,7 @@ test "whatever isn't trapped comes out as fast as it goes in" (
   built = wired(stages)
   forecast = Forecast(built, everything)
   leaving = forecast.at_heap().rate(kind) + forecast.presses.sum(stream => stream.rate(kind))
-  if traps.caught(built).has(kind) {
+  if traps.materials_with_a_trap(built).has(kind) {
     expect leaving <= 80.0 / 6.0 + 1e-9
   } else {
     expect is_close(leaving, 80.0 / 6.0)
@@ -161,8 +161,11 @@ test "in every job, each belt of a running plant carries what was forecast of ea
   }
 }
 
-test "a belt is overloaded when it's due more than 120 pieces a second" {
+test "a belt is overloaded when it's due more than 120 pieces a second, unless it's filling" {
   load = each(119.9, 120.0, 120.1)
-  expect Stream { rates: [100.0, 0.0, 0.0, 0.0, 0.0, load - 100.0] }.is_overloaded()
-    == (load > 120.05)
+  steady = Stream { rates: [100.0, 0.0, 0.0, 0.0, 0.0, load - 100.0] }
+  expect steady.is_overloaded() == (load > 120.05) and steady.will_back_up() == (load > 120.05)
+
+  filling = Stream { ..steady, piling_up: [:glass] }
+  expect not filling.is_overloaded() and filling.will_back_up()
 }

@@ -7,7 +7,7 @@ test "every job can be done with what it allows, and without overloading a belt"
   expected = Forecast(built, job.mix())
   expect built.machines().size <= job.machines and built.tune_ups() <= job.tune_ups
   expect job.orders().all(order => order.is_met_by(expected))
-  expect not built.belts().any(belt => expected.on(belt).is_overloaded())
+  expect not built.belts().any(belt => expected.on(belt).will_back_up())
 }
 
 test "no job begins with an order already met" (job: Job) {
@@ -16,7 +16,8 @@ test "no job begins with an order already met" (job: Job) {
 }
 
 test "only the roundabout begins with a trap" (job: Job) {
-  expect traps.caught(blueprints.first_layout(job)).is_empty() == (job != :roundabout)
+  expect traps.materials_with_a_trap(blueprints.first_layout(job)).is_empty()
+    == (job != :roundabout)
 }
 
 test "the open floor begins with nearly pure bales of everything" {

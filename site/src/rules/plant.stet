@@ -95,7 +95,8 @@ pub spec fn is_caught(piece: Piece, layout: Layout) -> Bool {
 pub fn Plant.has_caught_piece(self) -> Bool {
   claim result == any piece in @pieces { is_caught(piece, @layout) }
 
-  traps.caught(@layout).any(material => @is_bringing(material, traps.trapped(@layout, material)))
+  traps.materials_with_a_trap(@layout)
+    .any(material => @is_bringing(material, traps.trapped(@layout, material)))
 }
 
 // Whether some piece of this material is caught, or still could be.

@@ -112,11 +112,11 @@ test "orders are held back just when some of the delivery can get into a trap" (
     }
   }))
 
-  is_caught = Job.clear.materials().any(material => {
+  can_reach_a_trap = Job.clear.materials().any(material => {
     traps.reachable(built, material, 0).any(slot => traps.trapped(built, material)[slot])
   })
 
-  expect keeps_its_bales(built) == not is_caught
+  expect keeps_its_bales(built) == not can_reach_a_trap
 }
 
 test "a trap holds orders back even if less than one piece in a trillion gets to it" {
@@ -160,7 +160,7 @@ test "a bale that's 95.0% steel is refused by the first job's order, and still f
 
 test "the roundabout is flagged before it starts, and later fills with glass" {
   plan = Design(:roundabout, blueprints.first_layout(:roundabout))
-  expect plan.caught == [:glass]
+  expect plan.flagged == [:glass]
 
   var shift = Shift(1, plan.layout)
   run(edit shift, plan, 2)
@@ -209,7 +209,7 @@ test "a layout never holds more than it would with every belt just full" (stages
 }
 
 test "a trap isn't flagged for a material that the job doesn't have" {
-  expect Design(:tins, blueprints.first_layout(:roundabout)).caught == []
+  expect Design(:tins, blueprints.first_layout(:roundabout)).flagged == []
 }
 
 test "the open floor keeps up with its hopper, and is never finished" {

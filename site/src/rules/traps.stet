@@ -1,5 +1,6 @@
 // Finds the loops that some material can never leave. It only needs the layout, so a trap is known
-// as soon as it's built, before any piece has reached it.
+// as soon as it's built, before any piece has reached it. "Caught" is kept for real pieces, which
+// are in plant.stet.
 import ./layout { Belt, Layout, Slot, max_machines }
 import ./machines { Outlet }
 import ./materials { Material }
@@ -87,8 +88,8 @@ proof fn longer_ways_add_nothing(built: Layout, material: Material, is_free: [Bo
   if steps > 0 { longer_ways_add_nothing(built, material, is_free, steps - 1) }
 }
 
-// The materials that are caught somewhere in the layout.
-pub fn caught(built: Layout) -> List<Material> {
+// The materials that have a trap somewhere in the layout, even an empty one.
+pub fn materials_with_a_trap(built: Layout) -> List<Material> {
   claim every material: Material {
     result.has(material) == any slot: Slot { is_trapped(built, material, slot) }
   }

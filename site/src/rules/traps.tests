@@ -4,7 +4,7 @@ import ./samples { Stage, wired }
 
 test "a magnet that's fed what it passes traps glass, which it never picks" {
   built = wired([Stage { kind: :magnet, picked: :press(:steel), passed: :machine(0) }])
-  expect caught(built) == [:glass]
+  expect materials_with_a_trap(built) == [:glass]
   expect loop_of(built, :glass) == [0]
   expect loop_of(built, :paper) == []
 }
@@ -15,7 +15,7 @@ test "a return loop is no trap if everything can get out of it" {
     Stage { kind: :magnet, picked: :press(:steel), passed: :machine(0) },
   ])
 
-  expect caught(built) == []
+  expect materials_with_a_trap(built) == []
 }
 
 test "a machine that only leads into a trap is trapped, but isn't part of the loop" {
@@ -35,14 +35,14 @@ test "a ring of all fourteen machines traps everything, until one outlet is open
     Stage { kind: :eye, picked: :machine(next), passed: :machine(next) }
   }))
 
-  expect caught(built) == Material.all
+  expect materials_with_a_trap(built) == Material.all
   built.connect(:from(13, :picked), :heap)
-  expect caught(built) == []
+  expect materials_with_a_trap(built) == []
 }
 
 test "every trap has a loop to show" (stages: List<Stage>, material: Material) {
   built = wired(stages)
-  expect caught(built).has(material) == not loop_of(built, material).is_empty()
+  expect materials_with_a_trap(built).has(material) == not loop_of(built, material).is_empty()
 }
 
 // A slow model. `ways[from][to]` is whether the material can get from one machine to another, or to
@@ -83,7 +83,7 @@ test "a material circles on just the belts of its loop, which fill if the hopper
 ) {
   built = if is_looped { looped(stages) } else { wired(stages) }
   expected = Forecast(built, Tally { counts: [1, 1, 1, 1, 1, 1] })
-  found = circling(built, caught(built))
+  found = circling(built, materials_with_a_trap(built))
   ways = Material.all.map(material => ways_for(built, material))
   for (slot, machine) in built.machines() {
     for outlet in Outlet.all {

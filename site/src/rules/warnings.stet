@@ -20,14 +20,14 @@ const long_wait = 2 * plant.ticks_per_second
 pub fn all(plan: Design, work: Shift) -> List<Warning> {
   require plan.layout == work.plant.layout
   spec pieces = work.plant.pieces
-  claim result.any(warning => warning is :trap(_)) == not plan.caught.is_empty()
+  claim result.any(warning => warning is :trap(_)) == not plan.flagged.is_empty()
   claim if overloaded_belt(plan) is some(belt) { result.has(:overload(belt)) }
 
   // No piece on the belts has a trap that goes unflagged, whichever delivery it came with.
   claim if plan.leftovers == work.plant.leftovers(plan.mix()) {
     every piece in pieces {
       if any slot: Slot { traps.is_trapped(plan.layout, piece.material, slot) } {
-        plan.caught.has(piece.material) and result.any(warning => warning is :trap(_))
+        plan.flagged.has(piece.material) and result.any(warning => warning is :trap(_))
       }
     }
   }
@@ -39,7 +39,7 @@ pub fn all(plan: Design, work: Shift) -> List<Warning> {
 
   // A trap is called full just when a full belt of its loop carries a piece that it traps.
   claim result.has(:trap(:full))
-    == (not plan.caught.is_empty() and any piece in pieces {
+    == (not plan.flagged.is_empty() and any piece in pieces {
       plan.circling_on(piece.belt).has(piece.material)
         and plant.is_full(pieces, piece.belt, plan.lengths)
     })
@@ -58,7 +58,7 @@ pub fn all(plan: Design, work: Shift) -> List<Warning> {
 
   full = work.plant.full_belts(plan.lengths)
   var found = List<Warning>()
-  if not plan.caught.is_empty() { found.push(:trap(outlook(plan, work.plant, full))) }
+  if not plan.flagged.is_empty() { found.push(:trap(outlook(plan, work.plant, full))) }
   if overloaded_belt(plan) is some(belt) { found.push(:overload(belt)) }
   if work.ticks_waited < long_wait or found.any(explains_wait) { return found }
 
@@ -90,10 +90,6 @@ fn overloaded_belt(plan: Design) -> Belt? {
     }
   }
 
-  overloaded = plan.layout.belts().filter(belt => {
-    stream = plan.forecast.on(belt)
-    stream.is_overloaded() and not stream.is_filling()
-  })
-
+  overloaded = plan.layout.belts().filter(belt => plan.forecast.on(belt).is_overloaded())
   overloaded.max_by(belt => plan.forecast.on(belt).load())
 }

@@ -43,7 +43,7 @@ test "a trap is flagged before glass from an earlier delivery fills it, and afte
   var work = Shift(1, blueprints.first_layout(:roundabout))
   run(edit work, :pubs, 4)
   plan = plan_for(work, :offices)
-  expect plan.caught == [:glass] and plan.circling_on(:from(0, :passed)) == [:glass]
+  expect plan.flagged == [:glass] and plan.circling_on(:from(0, :passed)) == [:glass]
   expect all(plan, work).has(:trap(:leftovers)) and not work.is_hopper_waiting()
 
   run(edit work, :pubs, 60)
@@ -55,8 +55,8 @@ test "a trap isn't flagged for a material that's neither delivered nor on the be
   var work = Shift(1, blueprints.first_layout(:roundabout))
   run(edit work, :can_bank, 4)
   plan = plan_for(work, :offices)
-  expect plan.caught == [] and plan.circling_on(:from(0, :passed)) == []
-  expect plan_for(work, :pubs).caught == [:glass]
+  expect plan.flagged == [] and plan.circling_on(:from(0, :passed)) == []
+  expect plan_for(work, :pubs).flagged == [:glass]
 }
 
 test "leftovers are warned of just when some piece of them is in a trap or has a way to one" (

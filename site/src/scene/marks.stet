@@ -42,7 +42,7 @@ pub fn Marks.new(plan: Design, focus: Focus, pulse: F32) -> Marks {
 
 fn Marks.show_forecast(edit self, plan: Design, pulse: F32) {
   for route in plan.routes {
-    if not plan.circling_on(route.belt).is_empty() or plan.forecast.on(route.belt).is_overloaded() {
+    if not plan.circling_on(route.belt).is_empty() or plan.forecast.on(route.belt).will_back_up() {
       @glow(route, 0.66 + pulse * 0.14, alarm_color)
     }
   }
