@@ -17,7 +17,7 @@ pub view ExpectedProfit() {
     } else {
       "There's no expected profit while any piece is caught in a trap."
     }
-    if game.plan.has_caught_piece { " The caught pieces need a way out." }
+    if game.plan.contents.has_caught_piece { " The caught pieces need a way out." }
   </p>
 }
 

@@ -26,20 +26,12 @@ pub var delivery = Delivery.town_bins
 
 pub fn choose_delivery(next: Delivery) { @delivery = next }
 
-live leftovers = @snapshot.plant.leftovers(@job.mix(chosen: @delivery))
-live has_caught_piece = @snapshot.plant.has_caught_piece()
+live contents = @snapshot.plant.contents(@job.mix(chosen: @delivery))
+pub live plan = Design(@job, @built, @delivery, @contents)
 
-pub live plan = Design(
-  @job,
-  @built,
-  delivery: @delivery,
-  leftovers: @leftovers,
-  has_caught_piece: @has_caught_piece,
-)
-
-// The card, the books, the advice and the bests all go by this profit. It has to answer to the
-// pieces as they are now, and not as they were at the last snapshot.
-tested claim (@plan.profit is none) == (@plan.is_trap_filling() or @work.plant.has_caught_piece())
+// The profit has to answer to the pieces as they are now, and not as they were at the last
+// snapshot.
+tested claim (@plan.profit() is none) == (@plan.is_trap_filling() or @work.plant.has_caught_piece())
 
 pub var history = History<Layout>.new(max_steps: 200)
 
@@ -142,7 +134,7 @@ fn run_for(seconds: F64) {
   @lately.ticks = until
 
   // A newly caught piece can't wait for the next snapshot, or a best could be set meanwhile.
-  if @work.plant.has_caught_piece() != @has_caught_piece { @snapshot = @work }
+  if @work.plant.has_caught_piece() != @contents.has_caught_piece { @snapshot = @work }
 }
 
 // A plant has usually been at work for a while when it's first seen. One with a trap hasn't, so

@@ -3,7 +3,7 @@ import test_tabs { BoundingBox, css, open_tab }
 import ../probes { chosen_speed, first_visit, open_job, open_plant, select }
 import ../rules/design { Design }
 import ../rules/jobs { Job }
-import ../rules/samples
+import ../rules/samples { plan_of }
 import ../scene/things
 import ./words
 
@@ -94,7 +94,7 @@ fn clickable(plan: Design) -> Set<Text> {
 test "the keys can select everything that a click can" {
   set_time_limit(3m)
   job = each(Job.thrift, :monday)
-  plan = Design(job, samples.solution(job))
+  plan = plan_of(job, samples.solution(job))
   tab = open_job(job, plan.layout)
   var reached = Set<Text>()
   for key in ["n", "b"] {

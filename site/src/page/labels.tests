@@ -1,9 +1,8 @@
 import test_tabs { BrowserTab, css, wait }
 import ../probes { cells_of, hues_along, ledger_column, look, open_job, places_of, touch }
 import ../rules/blueprints
-import ../rules/design { Design }
 import ../rules/layout { Layout }
-import ../rules/samples { Stage, wired }
+import ../rules/samples { Stage, plan_of, wired }
 
 with test_tabs
 
@@ -97,7 +96,7 @@ test "a bale's label stays under it as it slides, at either speed and through a 
 
 test "every belt's tag has that belt's own figures" {
   set_time_limit(3m)
-  plan = Design(:open_floor, blueprints.first_layout(:open_floor))
+  plan = plan_of(:open_floor, blueprints.first_layout(:open_floor))
   tab = open_job(plan.job, plan.layout)
   (texts, places) = (tab.texts(css(".tag")), places_of(tab, css(".tag")))
   expect texts.size == plan.layout.belts().size

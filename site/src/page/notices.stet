@@ -47,7 +47,7 @@ pub view Advice() {
       " of all pieces end up where they belong."
       if game.plan.advice() is some(best) {
         // The advice gives the first figure that the tune-up would change.
-        profit = if best.extra_profit != 0 { game.plan.profit } else { none }
+        profit = if best.extra_profit != 0 { game.plan.profit() } else { none }
         if best.lowers(shortfall) {
           " The orders' shortfall is {words.points(shortfall)} points."
         } else if profit is some(now) {

@@ -26,7 +26,7 @@ fn pool() {
 // This is called in every frame, so it doesn't forecast again for a plant that's no better.
 pub fn offer(plan: Design) {
   if not plan.counts_toward_best() { return }
-  profit = plan.profit else return
+  profit = plan.profit() else return
   if best(plan.job) is some(standing) and standing.profit >= profit { return }
   @known.offer(plan.job, plan.layout)
   pool()

@@ -35,13 +35,14 @@ pub fn tuned(built: Layout, slot: Slot) -> Layout? {
   trial
 }
 
-// Tries a tune-up on each machine that can take one, and forecasts the whole plant again.
+// Tries a tune-up on each machine that can take one, and forecasts the whole plant again. `profit`
+// is what the plant expects as it stands, if anything.
 pub fn gains(
   built: Layout,
   mix: Tally,
   products: [Material],
   orders: [Order],
-  has_caught_piece: Bool = false,
+  profit: Int?,
 ) -> List<Advice> {
   claim every slot: Slot {
     result.any(option => option.slot == slot) == can_be_tuned(built, slot)
@@ -50,30 +51,29 @@ pub fn gains(
   claim every option in result {
     tuned(built, option.slot) is some(trial)
       and identical(option.shortfall, jobs.shortfall(orders, Forecast(trial, mix)))
-      and option.extra_profit == rise(
-        estimate.profit(built, Forecast(built, mix), has_caught_piece),
-        estimate.profit(trial, Forecast(trial, mix), has_caught_piece),
-      )
+      and option.extra_profit == rise(profit, trial, Forecast(trial, mix))
   }
 
-  before = Forecast(built, mix)
-  profit = estimate.profit(built, before, has_caught_piece)
-  right = sorted_right(before, products)
+  right = sorted_right(Forecast(built, mix), products)
   built.machines().filter_map(((slot, _)) => {
     trial = try tuned(built, slot)
     after = Forecast(trial, mix)
     Advice {
       slot,
       shortfall: jobs.shortfall(orders, after),
-      extra_profit: rise(profit, estimate.profit(trial, after, has_caught_piece)),
+      extra_profit: rise(profit, trial, after),
       gain: sorted_right(after, products) - right,
     }
   })
 }
 
-// While a trap is filling or holds a piece, there's no profit for a tune-up to change.
-fn rise(before: Int?, after: Int?) -> Int {
-  if before is some(was) and after is some(will_be) { will_be - was } else { 0 }
+// A plant that has no expected profit has none for a tune-up to change.
+fn rise(profit: Int?, changed: Layout, after: Forecast) -> Int {
+  if profit is some(was) and estimate.profit(changed, after) is some(will_be) {
+    will_be - was
+  } else {
+    0
+  }
 }
 
 pub fn Advice.lowers(self, shortfall: F64) -> Bool { @shortfall < shortfall - rounding }

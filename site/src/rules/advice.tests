@@ -2,7 +2,10 @@ import ./samples { Stage, wired }
 
 const steel_and_paper = Tally { counts: [1, 0, 1, 0, 0, 0] }
 
-fn advise(built: Layout) -> Advice? { best(gains(built, steel_and_paper, [:steel], []), 0.0) }
+fn advise(built: Layout) -> Advice? {
+  profit = estimate.profit(built, Forecast(built, steel_and_paper))
+  best(gains(built, steel_and_paper, [:steel], [], profit), 0.0)
+}
 
 test "tuning a lone magnet saves a tenth of the steel, and 4% of the paper" {
   advice = advise(wired([Stage { kind: :magnet, picked: :press(:steel) }])) else panic("no advice")

@@ -1,8 +1,7 @@
 import ./blueprints
-import ./design { Design }
 import ./floor { Cell }
 import ./medals
-import ./samples { Stage, gold, solution, wired }
+import ./samples { Stage, gold, plan_of, solution, wired }
 import ./shift { Shift }
 
 fn best_after(job: Job, offered: [Layout]) -> Best? {
@@ -35,7 +34,7 @@ test "a plant that falls short, fills a trap or has more than its job allows is 
 test "every gold can be won, by running a plant that its job allows" {
   set_time_limit(2m)
   job = each(Job.all)
-  plan = Design(job, gold(job))
+  plan = plan_of(job, gold(job))
   var work = Shift(1, plan.layout)
   for _ in 0..300 * 80 {
     _ = work.tick(plan)

@@ -1,13 +1,12 @@
 import ./deliveries { Delivery }
-import ./design { Design }
 import ./jobs { Job }
 import ./layout { Layout }
 import ./plant { Output }
-import ./samples { Stage, solution, wired }
+import ./samples { Stage, plan_of, solution, wired }
 import ./shift { Shift }
 
 test "a plant that heaps everything pays for its magnet and its heap, and for a removal at once" {
-  plan = Design(:tins, wired([Stage { kind: :magnet }]))
+  plan = plan_of(:tins, wired([Stage { kind: :magnet }]))
   var work = Shift(1, plan.layout)
   for _ in 0..30 * 80 { _ = work.tick(plan) }
   before = work.books()
@@ -27,7 +26,7 @@ test "a plant that heaps everything pays for its magnet and its heap, and for a 
 test "only whole seconds are charged, even for an unfed machine and while the hopper waits" {
   closed_loop = Stage { kind: :magnet, picked: :machine(0), passed: :machine(0) }
   built = wired([closed_loop, Stage { kind: :eye, tuning: 2 }])
-  plan = Design(:clear, built)
+  plan = plan_of(:clear, built)
   var work = Shift(1, built)
   for ticks in 1..=30 * 80 {
     _ = work.tick(plan)
@@ -63,7 +62,7 @@ test "the books agree with a journal of every bale, reject and second, however t
 
   var work = Shift(1, Layout()), journal = Journal {}, ticks = 0
   for (built, delivery, length) in spells {
-    plan = Design(job, built, delivery: delivery)
+    plan = plan_of(job, built, delivery: delivery)
     journal.enter(work.rebuild(built))
     for _ in 0..length {
       journal.enter(work.tick(plan))

@@ -2,10 +2,11 @@ import ./blueprints
 import ./design { Design }
 import ./jobs { Job }
 import ./materials { Material }
+import ./samples { plan_of }
 import ./shift { Shift }
 
 fn open_floor(delivery: Delivery) -> Design {
-  Design(:open_floor, blueprints.first_layout(:open_floor), delivery: delivery)
+  plan_of(:open_floor, blueprints.first_layout(:open_floor), delivery: delivery)
 }
 
 test "the open floor gets the chosen delivery, and each job keeps its own" {
@@ -25,7 +26,7 @@ test "the open floor gets the chosen delivery, and each job keeps its own" {
 test "with Offices, tuning Blower C or Eddy F would pay alike, and C gets more pieces right" {
   plan = open_floor(:offices)
   (blower, eddy) = (plan.gains[2], plan.gains[5])
-  expect plan.profit == 651 and (blower.extra_profit, eddy.extra_profit) == (15, 15)
+  expect plan.profit() == 651 and (blower.extra_profit, eddy.extra_profit) == (15, 15)
   expect blower.gain > eddy.gain and plan.advice()?.slot == 2
 }
 

@@ -6,24 +6,20 @@ import ./forecast { Forecast }
 import ./jobs { Job }
 import ./layout { Belt, Layout, Slot, Target }
 import ./materials { Material, Tally }
-import ./plant { Lengths }
+import ./plant { Contents, Lengths }
 import ./routes { Route }
 import ./traps
 
-// `leftovers` are the materials that the delivery lacks, but that are still on the belts. `flagged`
-// has those of both sorts that have a trap, even an empty one. `has_caught_piece` is whether any
-// piece that's on the belts now has no way out.
+// `flagged` has the materials whose traps are warned of, even if those are empty.
 pub type Design {
   pub readonly job: Job,
   pub readonly delivery: Delivery,
-  pub readonly leftovers: List<Material>,
-  pub readonly has_caught_piece: Bool,
+  pub readonly contents: Contents,
   pub readonly layout: Layout,
   pub readonly routes: List<Route>,
   pub readonly lengths: Lengths,
   pub readonly forecast: Forecast,
   pub readonly estimate: Estimate?,
-  pub readonly profit: Int?,
   pub readonly gains: List<Advice>,
   pub readonly flagged: List<Material>,
   circling: List<List<Material>>,
@@ -32,7 +28,7 @@ pub type Design {
   // nothing else is.
   claim every material: Material {
     @flagged.has(material)
-      == ((@job.mix(@delivery).of(material) > 0 or @leftovers.has(material))
+      == ((@job.mix(@delivery).of(material) > 0 or @contents.leftovers.has(material))
         and any slot: Slot { traps.is_trapped(@layout, material, slot) })
   }
   // A material is only said to circle on a belt from which it has no way out.
@@ -44,47 +40,44 @@ pub type Design {
   claim identical(@routes, routes.lay(@layout)) and @lengths == routes.lengths(@routes)
   // The figures are for this layout, with this delivery and this job's products and orders.
   claim identical(@forecast, Forecast(@layout, @job.mix(@delivery)))
-  claim identical(@estimate, estimate.of(@layout, @forecast, @has_caught_piece))
-  claim @profit == estimate.profit(@layout, @forecast, @has_caught_piece)
+  claim if not @contents.has_caught_piece { identical(@estimate, estimate.of(@layout, @forecast)) }
   claim identical(
     @gains,
-    advice.gains(@layout, @job.mix(@delivery), @job.products(), @job.orders(), @has_caught_piece),
+    advice.gains(@layout, @job.mix(@delivery), @job.products(), @job.orders(), @estimate?.profit()),
   )
-  // While a piece is caught there's no expected profit, and none for the mark to go by.
-  claim if @has_caught_piece {
-    @estimate is none and @profit is none and every option in @gains { option.extra_profit == 0 }
+  // There's an expected profit just when no trap is filling and no piece is caught.
+  claim (@estimate is none)
+    == (@contents.has_caught_piece or @layout.belts().any(belt => @forecast.on(belt).is_filling()))
+  // While a piece is caught, there's none for the mark to go by either.
+  claim if @contents.has_caught_piece {
+    every option in @gains { option.extra_profit == 0 }
   }
   claim every slot: Slot {
     @gains.any(option => option.slot == slot) == advice.can_be_tuned(@layout, slot)
   }
 
-pub fn Design.new(
-  job: Job,
-  built: Layout,
-  delivery: Delivery = :town_bins,
-  leftovers: [Material] = [],
-  has_caught_piece: Bool = false,
-) -> Design {
+pub fn Design.new(job: Job, built: Layout, delivery: Delivery, contents: Contents) -> Design {
   claim result.job == job and result.layout == built and result.delivery == delivery
-  claim result.leftovers == leftovers and result.has_caught_piece == has_caught_piece
+  claim result.contents == contents
 
   mix = job.mix(delivery)
   laid = routes.lay(built)
   expected = Forecast(built, mix)
   flagged = traps.materials_with_a_trap(built)
-    .filter(material => mix.of(material) > 0 or leftovers.has(material))
+    .filter(material => mix.of(material) > 0 or contents.leftovers.has(material))
+
+  // Pieces that are caught can slow or stop the hopper, in a way that the forecast can't see.
+  money = if contents.has_caught_piece { none } else { estimate.of(built, expected) }
   Design {
     job,
     delivery,
-    leftovers,
-    has_caught_piece,
+    contents,
     layout: built,
     lengths: routes.lengths(laid),
     routes: laid,
-    estimate: estimate.of(built, expected, has_caught_piece),
-    profit: estimate.profit(built, expected, has_caught_piece),
     forecast: expected,
-    gains: advice.gains(built, mix, job.products(), job.orders(), has_caught_piece),
+    gains: advice.gains(built, mix, job.products(), job.orders(), money?.profit()),
+    estimate: money,
     circling: traps.circling(built, flagged),
     flagged,
   }
@@ -103,6 +96,9 @@ pub fn Design.counts_toward_best(self) -> Bool {
 pub fn Design.circling_on(self, belt: Belt) -> read List<Material> { @circling[belt.index()] }
 
 pub fn Design.is_trap_filling(self) -> Bool { @forecast.is_trap_filling(@layout) }
+
+// The expected profit, which the card, the books, the advice and the bests all go by.
+pub fn Design.profit(self) -> Int? { @estimate?.profit() }
 
 pub fn Design.shortfall(self) -> F64 { jobs.shortfall(@job.orders(), @forecast) }
 
@@ -138,7 +134,7 @@ pub fn Design.advice(self) -> Advice? {
 
   // It only gives up expected profit for a smaller shortfall.
   claim if result is some(marked) and profit_after_tuning(self, marked.slot) is some(after) {
-    if @profit is some(before) and after < before { marked.shortfall < @shortfall() }
+    if @profit() is some(before) and after < before { marked.shortfall < @shortfall() }
   }
 
   // A tune-up that meets the orders leaves no shortfall, and any other leaves too much to tie.
@@ -173,7 +169,7 @@ pub fn Design.advice(self) -> Advice? {
   }
 
   prove every option in @gains {
-    if @profit is some(before) and profit_after_tuning(self, option.slot) is some(after) {
+    if @profit() is some(before) and profit_after_tuning(self, option.slot) is some(after) {
       option.extra_profit == after - before
     }
   }

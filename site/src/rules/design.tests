@@ -1,7 +1,7 @@
 import ./blueprints
 import ./estimate { slow_profit }
 import ./machines
-import ./samples { Stage, solution, wired }
+import ./samples { Stage, plan_of, solution, wired }
 
 // The pieces a second that end up where they belong in this job. It's worked out from the belts
 // that leave the plant, and shares nothing with the advice.
@@ -80,13 +80,13 @@ fn expect_best_is_marked(
   delivery: Delivery = :town_bins,
   is_caught: Bool = false,
 ) {
-  plan = Design(job, built, delivery: delivery, has_caught_piece: is_caught)
+  plan = Design(job, built, delivery, Contents { leftovers: [], has_caught_piece: is_caught })
   best = best_trial(job, built, delivery, is_caught)
   expect (100.0 * plan.shortfall() - points_short(job, built)).abs() < 1e-10
   expect plan.advice()?.slot == best?.slot
   if plan.advice() is some(marked) and best is some(trial) {
     expect (100.0 * marked.shortfall - trial.points).abs() < 1e-10
-    expect plan.profit.map(now => now + marked.extra_profit) == trial.profit
+    expect plan.profit().map(now => now + marked.extra_profit) == trial.profit
     expect (marked.gain - trial.gain).abs() < 1e-12
   }
 }
@@ -107,16 +107,16 @@ test "while a piece is caught, the mark goes by the orders and then the pieces" 
 
 test "following the mark on the open floor tunes F, I, C and A, and then stops" {
   var built = blueprints.first_layout(:open_floor), steps = List<(Slot, Int?)>()
-  while Design(:open_floor, built).advice() is some(marked) {
+  while plan_of(:open_floor, built).advice() is some(marked) {
     built.tune(marked.slot, built.machine(marked.slot).sorter.tuning + 1)
-    steps.push((marked.slot, Design(:open_floor, built).profit))
+    steps.push((marked.slot, plan_of(:open_floor, built).profit()))
   }
 
   expect steps == [(5, 733), (8, 746), (2, 757), (0, 763)]
 }
 
 test "nothing is marked where every tune-up would cost more than it brings in" {
-  plan = Design(:clear, samples.gold(:clear))
+  plan = plan_of(:clear, samples.gold(:clear))
   expect plan.advice() is none and plan.gains.all(option => option.extra_profit < 0)
   expect plan.gains.any(option => option.gain > 0.0)
 }
@@ -135,7 +135,7 @@ test "in a good layout with other tune-ups and a belt moved, the mark is on the 
   var built = solution(job)
   for slot, tuning in tunings { built.tune(slot, tuning) }
   expect_best_is_marked(job, built)
-  targets = Design(job, built).targets()
+  targets = plan_of(job, built).targets()
   built.connect(belt, targets[Int(choice) % targets.size])
   expect_best_is_marked(job, built)
 }
@@ -149,7 +149,7 @@ test "on the open floor, the mark is on the machine that helps most with the cho
   set_time_limit(2m)
   var built = blueprints.first_layout(:open_floor)
   for slot, tuning in tunings { built.tune(slot, tuning) }
-  targets = Design(:open_floor, built).targets()
+  targets = plan_of(:open_floor, built).targets()
   built.connect(belt, targets[Int(choice) % targets.size])
   expect_best_is_marked(:open_floor, built, delivery: delivery)
 }
@@ -161,6 +161,6 @@ test "the same layout is marked differently in jobs that deliver and order diffe
   ])
 
   // Both jobs order glass, but only the roundabout has any steel.
-  expect Design(:roundabout, built).advice()?.slot == 0
-  expect Design(:clear, built).advice()?.slot == 1
+  expect plan_of(:roundabout, built).advice()?.slot == 0
+  expect plan_of(:clear, built).advice()?.slot == 1
 }

@@ -15,13 +15,11 @@ pub type Estimate {
   pub readonly pace: F64,
 }
 
-// A trap that's filling will stop the hopper, and pieces that are already caught in one can slow or
-// stop it in a way that the forecast can't see. So neither plant has steady figures.
-pub fn of(built: Layout, expected: Forecast, has_caught_piece: Bool = false) -> Estimate? {
-  claim (result is none)
-    == (has_caught_piece or built.belts().any(belt => expected.on(belt).is_filling()))
+// A trap that's filling will stop the hopper, so its plant has no steady figures.
+pub fn of(built: Layout, expected: Forecast) -> Estimate? {
+  claim (result is none) == built.belts().any(belt => expected.on(belt).is_filling())
 
-  if has_caught_piece or expected.is_trap_filling(built) { return none }
+  if expected.is_trap_filling(built) { return none }
 
   capacity = F64(plant.belt_capacity)
   busiest = built.belts().map(belt => expected.on(belt).load()).max() else panic("there's no belt")
@@ -40,9 +38,7 @@ pub fn of(built: Layout, expected: Forecast, has_caught_piece: Bool = false) -> 
   Estimate { sales, tipping, running_costs: 60 * prices.of_a_second(built), pace }
 }
 
-pub fn profit(built: Layout, expected: Forecast, has_caught_piece: Bool = false) -> Int? {
-  of(built, expected, has_caught_piece)?.profit()
-}
+pub fn profit(built: Layout, expected: Forecast) -> Int? { of(built, expected)?.profit() }
 
 // What a bale fetches on average, and its chance of being sold at all, if each of its pieces is
 // drawn independently at this purity.

@@ -1,10 +1,9 @@
 import ./blueprints
 import ./deliveries { Delivery }
-import ./design { Design }
 import ./jobs { Job }
 import ./layout { Belt, Target }
 import ./machines { Kind, Tuning }
-import ./samples { Stage, wired }
+import ./samples { Stage, plan_of, wired }
 import ./shift { Shift }
 
 fn estimate_for(job: Job, built: Layout) -> Estimate {
@@ -132,7 +131,7 @@ test "so does the open floor with any delivery, other tune-ups and a belt moved"
 
 test "a running plant's books come near to its estimate" {
   set_time_limit(2m)
-  plan = Design(:tins, each(samples.gold(:tins), blueprints.first_layout(:tins)))
+  plan = plan_of(:tins, each(samples.gold(:tins), blueprints.first_layout(:tins)))
   var work = Shift(1, plan.layout)
   for _ in 0..60 * 80 { _ = work.tick(plan) }
   settled = work.books().profit()

@@ -3,7 +3,7 @@ import ./blueprints
 import ./design { Design }
 import ./jobs { Job }
 import ./plant { Plant }
-import ./samples { Stage, solution, wired }
+import ./samples { Stage, plan_of, solution, wired }
 import ./shift { Shift }
 
 const steel_and_paper = Tally { counts: [3, 0, 1, 0, 0, 0] }
@@ -42,7 +42,7 @@ test "a trap only fills if its material can get there" {
   idle = Forecast(fed_none, everything).on(:from(1, :passed))
   expect filling.is_filling() and not idle.is_filling()
   for built in [fed_glass, fed_none] {
-    expect Design(:open_floor, built).circling_on(:from(1, :passed)) == [:glass]
+    expect plan_of(:open_floor, built).circling_on(:from(1, :passed)) == [:glass]
   }
 }
 
@@ -105,7 +105,7 @@ fn arriving(expected: Forecast, built: Layout, target: Target, material: Materia
 // Outside a trap, only one set of rates can balance like this, so it pins down every belt.
 test "every machine shares out what reaches it as its table says" (stages: List<Stage>, job: Job) {
   built = wired(stages)
-  expected = Design(job, built).forecast
+  expected = plan_of(job, built).forecast
   for material in Material.all {
     expect is_close(expected.on(:feed).rate(material), 0.8 * F64(job.mix().of(material)))
     for (slot, machine) in built.machines() {
@@ -146,7 +146,7 @@ fn count_rides(plan: Design, count: Int) -> Map<(Belt, Material), Map<Int, Int>>
 test "in every job, each belt of a running plant carries what was forecast of each material" {
   set_time_limit(2m)
   job = each(Job.all)
-  plan = Design(job, if job == :open_floor { blueprints.first_layout(job) } else { solution(job) })
+  plan = plan_of(job, if job == :open_floor { blueprints.first_layout(job) } else { solution(job) })
   rides = count_rides(plan, 12_000)
   for belt in plan.layout.belts() {
     for material in Material.all {

@@ -75,16 +75,22 @@ pub fn Plant.on_belts(self, material: Material) -> Int {
   @pieces.count(piece => piece.material == material)
 }
 
-// The materials that this mix lacks, but that are still on the belts.
-pub fn Plant.leftovers(self, mix: Tally) -> List<Material> {
+// What the pieces on the belts tell that a layout can't. `leftovers` are the materials that the
+// delivery lacks, but that are still there.
+pub data Contents { leftovers: List<Material>, has_caught_piece: Bool }
+
+pub fn Plant.contents(self, mix: Tally) -> Contents {
+  claim result.has_caught_piece == @has_caught_piece()
   claim every material: Material {
-    result.has(material)
+    result.leftovers.has(material)
       == (mix.of(material) == 0 and any piece in @pieces { piece.material == material })
   }
 
-  Material.all.filter(material => {
+  leftovers = Material.all.filter(material => {
     mix.of(material) == 0 and @pieces.any(piece => piece.material == material)
   })
+
+  Contents { leftovers, has_caught_piece: @has_caught_piece() }
 }
 
 // A piece is caught once its belt leads to a machine from which it has no way out.

@@ -1,9 +1,17 @@
 // Layouts and prices for the other tests.
+import ./deliveries { Delivery }
+import ./design { Design }
 import ./floor { Cell }
 import ./jobs { Job }
 import ./layout { Layout, Machine, Target }
 import ./machines { Kind, Sorter, Tuning }
 import ./materials { Material }
+import ./plant { Contents }
+
+// The design for a plant that has nothing on its belts.
+pub fn plan_of(job: Job, built: Layout, delivery: Delivery = :town_bins) -> Design {
+  Design(job, built, delivery, Contents { leftovers: [], has_caught_piece: false })
+}
 
 // A machine, and where it sends what it picks and what it passes.
 pub data Stage { kind: Kind, picked: Target = :heap, passed: Target = :heap, tuning: Tuning = 0 }

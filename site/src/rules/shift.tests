@@ -1,7 +1,7 @@
 import ./blueprints
 import ./forecast { Forecast }
 import ./layout { Layout, Target }
-import ./samples { Stage, solution, wired }
+import ./samples { Stage, plan_of, solution, wired }
 import ./traps
 
 fn run(edit shift: Shift, plan: Design, seconds: Int) {
@@ -18,20 +18,20 @@ fn cascade() -> Layout {
 
 test "two magnets in a row finish the first job, and taking one away starts the order again" {
   var shift = Shift(1, cascade())
-  run(edit shift, Design(:tins, cascade()), 25)
+  run(edit shift, plan_of(:tins, cascade()), 25)
   expect 0 < shift.accepted.of(:steel) and not shift.has_finished(:tins)
 
-  run(edit shift, Design(:tins, cascade()), 30)
+  run(edit shift, plan_of(:tins, cascade()), 30)
   expect shift.has_finished(:tins)
 
-  run(edit shift, Design(:tins, blueprints.first_layout(:tins)), 1)
+  run(edit shift, plan_of(:tins, blueprints.first_layout(:tins)), 1)
   expect shift.accepted.total() == 0
 }
 
 test "each job is done with the third good bale of its last order, and no sooner" {
   set_time_limit(2m)
   job = each(Job.all.filter(other => other != :open_floor))
-  plan = Design(job, solution(job))
+  plan = plan_of(job, solution(job))
   var shift = Shift(1, plan.layout), good = Tally {}
   while not job.products().all(product => good.of(product) >= 3) {
     expect not shift.has_finished(job)
@@ -48,14 +48,14 @@ test "each job is done with the third good bale of its last order, and no sooner
 
 test "pure bales don't count while too much is being thrown away" {
   var shift = Shift(1, cascade())
-  run(edit shift, Design(:thrift, cascade()), 60)
+  run(edit shift, plan_of(:thrift, cascade()), 60)
   expect shift.plant.press(:steel).dock.any(bale => bale.purity >= 970)
   expect shift.accepted.total() == 0
 }
 
 test "good bales fill no order while a trap is filling, or once it's full" {
   set_time_limit(2m)
-  plan = Design(:roundabout, samples.good_but_for_a_trap())
+  plan = plan_of(:roundabout, samples.good_but_for_a_trap())
   var shift = Shift(1, plan.layout)
   for _ in 0..300 {
     run(edit shift, plan, 1)
@@ -90,10 +90,10 @@ fn in_tail(target: Target, count: Int) -> Target {
 // Whether the orders keep their bales when the plant runs on for a moment in this layout.
 fn keeps_its_bales(changed: Layout) -> Bool {
   var shift = Shift(1, with_tail([]))
-  good = Design(:clear, with_tail([]))
+  good = plan_of(:clear, with_tail([]))
   while shift.accepted.total() == 0 { _ = shift.tick(good) }
   _ = shift.rebuild(changed)
-  _ = shift.tick(Design(:clear, changed))
+  _ = shift.tick(plan_of(:clear, changed))
   shift.accepted.total() > 0
 }
 
@@ -159,7 +159,7 @@ test "a bale that's 95.0% steel is refused by the first job's order, and still f
 }
 
 test "the roundabout is flagged before it starts, and later fills with glass" {
-  plan = Design(:roundabout, blueprints.first_layout(:roundabout))
+  plan = plan_of(:roundabout, blueprints.first_layout(:roundabout))
   expect plan.flagged == [:glass]
 
   var shift = Shift(1, plan.layout)
@@ -178,7 +178,7 @@ fn load_on(shift: Shift, plan: Design, belt: layout.Belt) -> Int {
 }
 
 test "the roundabout's loop goes on to about twice full, with what was already on its way" {
-  plan = Design(:roundabout, blueprints.first_layout(:roundabout))
+  plan = plan_of(:roundabout, blueprints.first_layout(:roundabout))
   var shift = Shift(each(0..4), plan.layout), peak = 0
   for _ in 0..90 * plant.ticks_per_second {
     before = load_on(shift, plan, :from(0, :passed))
@@ -201,7 +201,7 @@ test "a layout never holds more than it would with every belt just full" (stages
 
   if closed.is_empty() { return }
 
-  plan = Design(:open_floor, wired(closed))
+  plan = plan_of(:open_floor, wired(closed))
   var shift = Shift(1, plan.layout)
   run(edit shift, plan, 25)
   expect shift.plant.pieces.size == shift.plant.fed.total() < 25 * plant.ticks_per_second
@@ -209,11 +209,11 @@ test "a layout never holds more than it would with every belt just full" (stages
 }
 
 test "a trap isn't flagged for a material that the job doesn't have" {
-  expect Design(:tins, blueprints.first_layout(:roundabout)).flagged == []
+  expect plan_of(:tins, blueprints.first_layout(:roundabout)).flagged == []
 }
 
 test "the open floor keeps up with its hopper, and is never finished" {
-  plan = Design(:open_floor, blueprints.first_layout(:open_floor))
+  plan = plan_of(:open_floor, blueprints.first_layout(:open_floor))
   var shift = Shift(1, plan.layout)
   run(edit shift, plan, 60)
   expect shift.plant.fed.total() == 60 * plant.ticks_per_second

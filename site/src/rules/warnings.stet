@@ -24,7 +24,7 @@ pub fn all(plan: Design, work: Shift) -> List<Warning> {
   claim if overloaded_belt(plan) is some(belt) { result.has(:overload(belt)) }
 
   // No piece on the belts has a trap that goes unflagged, whichever delivery it came with.
-  claim if plan.leftovers == work.plant.leftovers(plan.mix()) {
+  claim if plan.contents.leftovers == work.plant.contents(plan.mix()).leftovers {
     every piece in pieces {
       if any slot: Slot { traps.is_trapped(plan.layout, piece.material, slot) } {
         plan.flagged.has(piece.material) and result.any(warning => warning is :trap(_))
@@ -77,7 +77,11 @@ fn outlook(plan: Design, running: Plant, full: [Belt]) -> Outlook {
   )
   if is_full { return :full }
   if plan.is_trap_filling() { return :filling }
-  if plan.leftovers.any(material => running.could_catch(material)) { :leftovers } else { :idle }
+  if plan.contents.leftovers.any(material => running.could_catch(material)) {
+    :leftovers
+  } else {
+    :idle
+  }
 }
 
 // The busiest of the overloaded belts.

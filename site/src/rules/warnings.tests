@@ -1,13 +1,13 @@
 import ./blueprints
 import ./deliveries { Delivery }
 import ./layout { Target, max_machines }
-import ./samples { Stage, solution, wired }
+import ./samples { Stage, plan_of, solution, wired }
 import ./jobs
 import ./traps { looped, outside, ways_for }
 
 test "a ring of long belts stops the hopper before any is full, and the warning says why" {
   set_time_limit(2m)
-  plan = Design(:open_floor, wired(List.filled_by(max_machines, k => {
+  plan = plan_of(:open_floor, wired(List.filled_by(max_machines, k => {
     next = Target.machine((k + 9) % max_machines)
     Stage { kind: :eye, picked: next, passed: next }
   })))
@@ -21,7 +21,7 @@ test "a ring of long belts stops the hopper before any is full, and the warning 
 }
 
 test "a plant that keeps up with its hopper has no warning" {
-  plan = Design(:monday, solution(:monday))
+  plan = plan_of(:monday, solution(:monday))
   var work = Shift(1, plan.layout)
   for _ in 0..60 {
     for _ in 0..plant.ticks_per_second { _ = work.tick(plan) }
@@ -30,8 +30,8 @@ test "a plant that keeps up with its hopper has no warning" {
 }
 
 fn plan_for(work: Shift, delivery: Delivery) -> Design {
-  leftovers = work.plant.leftovers(jobs.Job.open_floor.mix(chosen: delivery))
-  Design(:open_floor, work.plant.layout, delivery: delivery, leftovers: leftovers)
+  contents = work.plant.contents(jobs.Job.open_floor.mix(chosen: delivery))
+  Design(:open_floor, work.plant.layout, delivery, contents)
 }
 
 fn run(edit work: Shift, delivery: Delivery, seconds: Int) {
@@ -67,7 +67,7 @@ test "leftovers are warned of just when some piece of them is in a trap or has a
   run(edit work, :town_bins, 2)
   run(edit work, :can_bank, 2)
   plan = plan_for(work, :can_bank)
-  is_at_risk = plan.leftovers.any(material => {
+  is_at_risk = plan.contents.leftovers.any(material => {
     ways = ways_for(plan.layout, material)
     dead_ends =
       plan.layout.machines().map(((slot, _)) => slot).filter(slot => not ways[slot][outside])

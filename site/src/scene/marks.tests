@@ -1,11 +1,11 @@
 import ../rules/blueprints
 import ../rules/jobs { Job }
-import ../rules/samples { Stage, solution, wired }
+import ../rules/samples { Stage, plan_of, solution, wired }
 
 test "the brackets are around the advised machine, and there are none without advice" {
   job = each(Job.all)
   for built in [blueprints.first_layout(job), solution(job)] {
-    plan = Design(job, built)
+    plan = plan_of(job, built)
     bracketed = Marks(plan, Focus {}, 0.0).rings.map(ring => ring.around.at)
     expect bracketed == match plan.advice() {
       some(best) => [ink.center(built.machine(best.slot).at)]
@@ -37,6 +37,6 @@ test "the belts of every trap glow, even of one that nothing reaches, and no oth
   ])
 
   // No glass gets past the first magnet to the second, and no belt leads to the eddy.
-  expect glowing(Design(:roundabout, built)) == ([:from(1, :passed), :from(3, :passed)], false)
-  expect glowing(Design(:roundabout, solution(:roundabout))) == ([], false)
+  expect glowing(plan_of(:roundabout, built)) == ([:from(1, :passed), :from(3, :passed)], false)
+  expect glowing(plan_of(:roundabout, solution(:roundabout))) == ([], false)
 }

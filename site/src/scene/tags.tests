@@ -1,9 +1,10 @@
 import ../rules/blueprints
 import ../rules/jobs { Job }
+import ../rules/samples { plan_of }
 
 test "every belt has a tag beside it, and no two tags overlap" {
   job = each(Job.all)
-  plan = Design(job, blueprints.first_layout(job))
+  plan = plan_of(job, blueprints.first_layout(job))
   tags = place(plan)
   expect tags.map(tag => tag.belt) == plan.routes.map(route => route.belt)
   for k, tag in tags {

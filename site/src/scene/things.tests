@@ -1,8 +1,8 @@
 import ../rules/blueprints
-import ../rules/samples { Stage, wired }
+import ../rules/samples { Stage, plan_of, wired }
 
 test "a point finds the machine, belt, press or heap that's drawn there" {
-  plan = Design(:tins, blueprints.first_layout(:tins))
+  plan = plan_of(:tins, blueprints.first_layout(:tins))
   expect thing_at(plan, vec2(13.4, 14.0)) == :machine(0)
   expect thing_at(plan, vec2(2.0, 3.0)) == :belt(:feed)
   expect thing_at(plan, vec2(30.0, 3.0)) == :belt(:from(0, :picked))
@@ -15,7 +15,7 @@ test "a point finds the machine, belt, press or heap that's drawn there" {
 }
 
 test "wherever belts meet, a point finds the one that's drawn last" (stages: List<Stage>) {
-  plan = Design(:open_floor, wired(stages[..min(stages.size, 5)]))
+  plan = plan_of(:open_floor, wired(stages[..min(stages.size, 5)]))
   laid = belts.tiles(plan)
   var showing = Map<Cell, belts.Tile>()
   for tile in laid.ground + laid.bridges { showing[cell_at(tile.at)] = tile }
@@ -31,7 +31,7 @@ test "wherever belts meet, a point finds the one that's drawn last" (stages: Lis
 }
 
 test "nothing is found outside the hall's walls" (x: i8, y: i8) {
-  plan = Design(:monday, blueprints.first_layout(:monday))
+  plan = plan_of(:monday, blueprints.first_layout(:monday))
   point = vec2(F32(x), F32(y)) / 2.0
   if point.x > 40.3 or point.x < -1 or point.y < -1 or point.y > 25 {
     expect thing_at(plan, point) is none
