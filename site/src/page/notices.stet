@@ -1,6 +1,6 @@
 // What the forecast has to tell the player: traps, overloads, and the machine to improve.
 import icons { Icon }
-import ../rules/advice
+import ../rules/advice { Trial }
 import ../rules/plant
 import ../rules/warnings { Outlook }
 import ./building
@@ -37,40 +37,50 @@ table describe(outlook: Outlook) -> Str {
   :full      => "It's full, and the hopper has stopped. Give it a way out."
 }
 
+// The advice quotes the first figure that the tune-up would change: a sentence on how that stands,
+// and a clause on what it would become. The share that's sorted right needs no such sentence, since
+// the advice always begins with it.
+fn quote(marked: Trial, right: F64) -> (Text?, Text) {
+  shortfall = game.plan.shortfall()
+  if marked.lowers(shortfall) {
+    outcome: Text = if marked.shortfall > 0.0 {
+      "make that {words.points(marked.shortfall)}"
+    } else {
+      "every order's figures would be met"
+    }
+
+    ("The orders' shortfall is {words.points(shortfall)} points.", outcome)
+  } else if marked.extra_profit != 0 and game.plan.profit() is some(now) {
+    (
+      "The expected profit is {words.pounds(now)} a minute.",
+      "make that {words.pounds(now + marked.extra_profit)}",
+    )
+  } else {
+    (none, "make that {words.percent(right + marked.extra_right)}")
+  }
+}
+
 pub view Advice() {
   right = advice.sorted_right(game.plan.forecast, game.job.products())
-  shortfall = game.plan.shortfall()
+  best = game.plan.advice()
 
   <div class="advice">
     <p>
       <b>{words.percent(right)}</b>
       " of all pieces end up where they belong."
-      if game.plan.advice() is some(best) {
-        // The advice gives the first figure that the tune-up would change.
-        profit = if best.extra_profit != 0 { game.plan.profit() } else { none }
-        if best.lowers(shortfall) {
-          " The orders' shortfall is {words.points(shortfall)} points."
-        } else if profit is some(now) {
-          " The expected profit is {words.pounds(now)} a minute."
-        }
+      if best is some(marked) {
+        (standing, outcome) = quote(marked, right)
+        if standing is some(sentence) { " {sentence}" }
         " Halving the errors of "
-        <button class="link" on.click={game.select(:machine(best.slot))}>
-          {words.machine(game.built, best.slot)}
+        <button class="link" on.click={game.select(:machine(marked.slot))}>
+          {words.machine(game.built, marked.slot)}
         </button>
         " would help most, and "
-        if best.lowers(shortfall) and best.shortfall > 0.0 {
-          "make that {words.points(best.shortfall)}."
-        } else if best.lowers(shortfall) {
-          "every order's figures would be met."
-        } else if profit is some(now) {
-          "make that {words.pounds(now + best.extra_profit)}."
-        } else {
-          "make that {words.percent(right + best.gain)}."
-        }
+        "{outcome}."
       }
     </p>
-    if game.plan.advice() is some(best) and building.can_tune(best.slot) {
-      <button class="small" on.click={building.tune_up(best.slot)}>
+    if best is some(marked) and building.can_tune(marked.slot) {
+      <button class="small" on.click={building.tune_up(marked.slot)}>
         <Icon name={icons.wrench}/>"Tune it"
       </button>
     }

@@ -25,9 +25,9 @@ test "the open floor gets the chosen delivery, and each job keeps its own" {
 
 test "with Offices, tuning Blower C or Eddy F would pay alike, and C gets more pieces right" {
   plan = open_floor(:offices)
-  (blower, eddy) = (plan.gains[2], plan.gains[5])
+  (blower, eddy) = (plan.trials[2], plan.trials[5])
   expect plan.profit() == 651 and (blower.extra_profit, eddy.extra_profit) == (15, 15)
-  expect blower.gain > eddy.gain and plan.advice()?.slot == 2
+  expect blower.extra_right > eddy.extra_right and plan.advice()?.slot == 2
 }
 
 test "the hopper feeds each new delivery's mix, and nothing that it lacks from the first piece on" {

@@ -1,5 +1,5 @@
 // A layout for a job, with everything that can be worked out from it without moving a piece.
-import ./advice { Advice }
+import ./advice { Trial }
 import ./deliveries { Delivery }
 import ./estimate { Estimate }
 import ./forecast { Forecast }
@@ -20,7 +20,7 @@ pub type Design {
   pub readonly lengths: Lengths,
   pub readonly forecast: Forecast,
   pub readonly estimate: Estimate?,
-  pub readonly gains: List<Advice>,
+  pub readonly trials: List<Trial>,
   pub readonly flagged: List<Material>,
   circling: List<List<Material>>,
 }
@@ -42,18 +42,24 @@ pub type Design {
   claim identical(@forecast, Forecast(@layout, @job.mix(@delivery)))
   claim if not @contents.has_caught_piece { identical(@estimate, estimate.of(@layout, @forecast)) }
   claim identical(
-    @gains,
-    advice.gains(@layout, @job.mix(@delivery), @job.products(), @job.orders(), @estimate?.profit()),
+    @trials,
+    advice.trials(
+      @layout,
+      @job.mix(@delivery),
+      @job.products(),
+      @job.orders(),
+      @estimate?.profit(),
+    ),
   )
   // There's an expected profit just when no trap is filling and no piece is caught.
   claim (@estimate is none)
     == (@contents.has_caught_piece or @layout.belts().any(belt => @forecast.on(belt).is_filling()))
   // While a piece is caught, there's none for the mark to go by either.
   claim if @contents.has_caught_piece {
-    every option in @gains { option.extra_profit == 0 }
+    every trial in @trials { trial.extra_profit == 0 }
   }
   claim every slot: Slot {
-    @gains.any(option => option.slot == slot) == advice.can_be_tuned(@layout, slot)
+    @trials.any(trial => trial.slot == slot) == advice.can_be_tuned(@layout, slot)
   }
 
 pub fn Design.new(job: Job, built: Layout, delivery: Delivery, contents: Contents) -> Design {
@@ -76,7 +82,7 @@ pub fn Design.new(job: Job, built: Layout, delivery: Delivery, contents: Content
     lengths: routes.lengths(laid),
     routes: laid,
     forecast: expected,
-    gains: advice.gains(built, mix, job.products(), job.orders(), money?.profit()),
+    trials: advice.trials(built, mix, job.products(), job.orders(), money?.profit()),
     estimate: money,
     circling: traps.circling(built, flagged),
     flagged,
@@ -116,8 +122,8 @@ spec fn would_meet_orders(plan: Design, slot: Slot) -> Bool {
     and every order in plan.job.orders() { order.is_met_by(after) }
 }
 
-pub fn Design.advice(self) -> Advice? {
-  claim identical(result, advice.best(@gains, @shortfall()))
+pub fn Design.advice(self) -> Trial? {
+  claim identical(result, advice.best(@trials, @shortfall()))
   claim if result is some(marked) { advice.can_be_tuned(@layout, marked.slot) }
 
   // If one tune-up would meet the orders, following the mark does.
@@ -138,45 +144,45 @@ pub fn Design.advice(self) -> Advice? {
   }
 
   // A tune-up that meets the orders leaves no shortfall, and any other leaves too much to tie.
-  prove every option in @gains {
-    after_tuning(self, option.slot) is some(after)
-      and identical(option.shortfall, jobs.shortfall(@job.orders(), after))
+  prove every trial in @trials {
+    after_tuning(self, trial.slot) is some(after)
+      and identical(trial.shortfall, jobs.shortfall(@job.orders(), after))
   }
 
-  prove every option in @gains {
-    if would_meet_orders(self, option.slot) {
-      option.shortfall == 0.0
+  prove every trial in @trials {
+    if would_meet_orders(self, trial.slot) {
+      trial.shortfall == 0.0
     } else {
-      not (option.shortfall < 1e-10)
+      not (trial.shortfall < 1e-10)
     }
   }
 
   prove every slot: Slot {
     if would_meet_orders(self, slot) {
-      any option in @gains { option.slot == slot }
+      any trial in @trials { trial.slot == slot }
     }
   }
 
   now = @shortfall()
   prove now == 0.0 or not (now < 1e-10)
-  prove every option in @gains {
-    if now > 0.0 and option.shortfall == 0.0 { option.helps(now) }
+  prove every trial in @trials {
+    if now > 0.0 and trial.shortfall == 0.0 { trial.helps(now) }
   }
 
-  best = advice.best(@gains, now)
+  best = advice.best(@trials, now)
   prove if best is some(marked) {
     would_meet_orders(self, marked.slot) or not (marked.shortfall < 1e-10)
   }
 
-  prove every option in @gains {
-    if @profit() is some(before) and profit_after_tuning(self, option.slot) is some(after) {
-      option.extra_profit == after - before
+  prove every trial in @trials {
+    if @profit() is some(before) and profit_after_tuning(self, trial.slot) is some(after) {
+      trial.extra_profit == after - before
     }
   }
 
   proof nought_adds_nothing(now)
-  prove every option in @gains {
-    if option.shortfall == 0.0 { option.shortfall + 1e-12 == 1e-12 }
+  prove every trial in @trials {
+    if trial.shortfall == 0.0 { trial.shortfall + 1e-12 == 1e-12 }
   }
 
   best

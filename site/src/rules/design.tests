@@ -38,19 +38,25 @@ fn points_short(job: Job, built: Layout) -> F64 {
 
 // What one more tune-up would leave short, the profit that it would expect, and the share of all
 // the pieces that it would put right.
-data Trial { slot: Slot, points: F64, profit: Int?, gain: F64 }
+data SlowTrial { slot: Slot, points: F64, profit: Int?, gain: F64 }
 
-fn try_tuning(job: Job, built: Layout, delivery: Delivery, is_caught: Bool, slot: Slot) -> Trial {
+fn try_tuning(
+  job: Job,
+  built: Layout,
+  delivery: Delivery,
+  is_caught: Bool,
+  slot: Slot,
+) -> SlowTrial {
   var tuned = copy built
   tuned.tune(slot, built.machine(slot).sorter.tuning + 1)
   gain = (pieces_right(job, tuned, delivery) - pieces_right(job, built, delivery)) / 80.0
   profit = slow_profit(job, tuned, delivery, is_caught)
-  Trial { slot, points: points_short(job, tuned), profit, gain }
+  SlowTrial { slot, points: points_short(job, tuned), profit, gain }
 }
 
 // A slow model, which goes through the machines by letter, and keeps the best so far.
-fn best_trial(job: Job, built: Layout, delivery: Delivery, is_caught: Bool) -> Trial? {
-  var best: Trial? = none
+fn best_trial(job: Job, built: Layout, delivery: Delivery, is_caught: Bool) -> SlowTrial? {
+  var best: SlowTrial? = none
   for (slot, machine) in built.machines() {
     if machine.sorter.tuning == 2 { continue }
     trial = try_tuning(job, built, delivery, is_caught, slot)
@@ -87,7 +93,7 @@ fn expect_best_is_marked(
   if plan.advice() is some(marked) and best is some(trial) {
     expect (100.0 * marked.shortfall - trial.points).abs() < 1e-10
     expect plan.profit().map(now => now + marked.extra_profit) == trial.profit
-    expect (marked.gain - trial.gain).abs() < 1e-12
+    expect (marked.extra_right - trial.gain).abs() < 1e-12
   }
 }
 
@@ -117,8 +123,8 @@ test "following the mark on the open floor tunes F, I, C and A, and then stops" 
 
 test "nothing is marked where every tune-up would cost more than it brings in" {
   plan = plan_of(:clear, samples.gold(:clear))
-  expect plan.advice() is none and plan.gains.all(option => option.extra_profit < 0)
-  expect plan.gains.any(option => option.gain > 0.0)
+  expect plan.advice() is none and plan.trials.all(trial => trial.extra_profit < 0)
+  expect plan.trials.any(trial => trial.extra_right > 0.0)
 }
 
 test "in any layout, the mark is on the machine that helps most" (job: Job, stages: List<Stage>) {
