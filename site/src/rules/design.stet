@@ -108,88 +108,12 @@ pub fn Design.profit(self) -> Int? { @estimate?.profit() }
 
 pub fn Design.shortfall(self) -> F64 { jobs.shortfall(@job.orders(), @forecast) }
 
-// The plant's forecast after a tune-up of this machine, unless it can't take one.
-spec fn after_tuning(plan: Design, slot: Slot) -> Forecast? {
-  Forecast(try advice.tuned(plan.layout, slot), plan.mix())
-}
-
-spec fn profit_after_tuning(plan: Design, slot: Slot) -> Int? {
-  estimate.profit(try advice.tuned(plan.layout, slot), try after_tuning(plan, slot))
-}
-
-spec fn would_meet_orders(plan: Design, slot: Slot) -> Bool {
-  after_tuning(plan, slot) is some(after)
-    and every order in plan.job.orders() { order.is_met_by(after) }
-}
-
+// The tune-up that's marked. What following it is proved to do is in advice_promises.stet.
 pub fn Design.advice(self) -> Trial? {
   claim identical(result, advice.best(@trials, @shortfall()))
   claim if result is some(marked) { advice.can_be_tuned(@layout, marked.slot) }
 
-  // If one tune-up would meet the orders, following the mark does.
-  claim if @shortfall() > 0.0 and any slot: Slot { would_meet_orders(self, slot) } {
-    result is some(marked) and would_meet_orders(self, marked.slot)
-  }
-
-  // Following it never raises the shortfall by more than rounding, nor spoils orders that are met.
-  claim if result is some(marked) {
-    after_tuning(self, marked.slot) is some(after)
-      and jobs.shortfall(@job.orders(), after) <= @shortfall() + 1e-12
-      and (if @shortfall() == 0.0 { would_meet_orders(self, marked.slot) })
-  }
-
-  // It only gives up expected profit for a smaller shortfall.
-  claim if result is some(marked) and profit_after_tuning(self, marked.slot) is some(after) {
-    if @profit() is some(before) and after < before { marked.shortfall < @shortfall() }
-  }
-
-  // A tune-up that meets the orders leaves no shortfall, and any other leaves too much to tie.
-  prove every trial in @trials {
-    after_tuning(self, trial.slot) is some(after)
-      and identical(trial.shortfall, jobs.shortfall(@job.orders(), after))
-  }
-
-  prove every trial in @trials {
-    if would_meet_orders(self, trial.slot) {
-      trial.shortfall == 0.0
-    } else {
-      not (trial.shortfall < 1e-10)
-    }
-  }
-
-  prove every slot: Slot {
-    if would_meet_orders(self, slot) {
-      any trial in @trials { trial.slot == slot }
-    }
-  }
-
-  now = @shortfall()
-  prove now == 0.0 or not (now < 1e-10)
-  prove every trial in @trials {
-    if now > 0.0 and trial.shortfall == 0.0 { trial.helps(now) }
-  }
-
-  best = advice.best(@trials, now)
-  prove if best is some(marked) {
-    would_meet_orders(self, marked.slot) or not (marked.shortfall < 1e-10)
-  }
-
-  prove every trial in @trials {
-    if @profit() is some(before) and profit_after_tuning(self, trial.slot) is some(after) {
-      trial.extra_profit == after - before
-    }
-  }
-
-  proof nought_adds_nothing(now)
-  prove every trial in @trials {
-    if trial.shortfall == 0.0 { trial.shortfall + 1e-12 == 1e-12 }
-  }
-
-  best
-}
-
-proof fn nought_adds_nothing(share: F64) {
-  claim if share == 0.0 { share + 1e-12 == 1e-12 }
+  advice.best(@trials, @shortfall())
 }
 
 // Everything that a belt can lead to.
