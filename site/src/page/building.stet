@@ -4,7 +4,9 @@ import ../rules/floor { Cell }
 import ../rules/layout { Belt, Layout, Slot, Target }
 import ../rules/machines { Kind, Sorter, Tuning }
 import ../rules/sites
+import ./edits
 import ./game
+import ./selection
 
 pub live machines_left = game.job.machines - game.built.machines().size
 pub live tune_ups_left = game.job.tune_ups - game.built.tune_ups()
@@ -12,7 +14,7 @@ pub live tune_ups_left = game.job.tune_ups - game.built.tune_ups()
 fn change(make_change: fn(edit Layout)) {
   var changed = copy game.built
   make_change(edit changed)
-  game.rebuild(changed)
+  edits.rebuild(changed)
 }
 
 pub fn add(kind: Kind) {
@@ -24,8 +26,8 @@ pub fn add(kind: Kind) {
 
   var changed = copy game.built
   slot = changed.add(Sorter { kind }, site) catch e { panic("a free site was refused: {e.name}") }
-  game.rebuild(changed)
-  game.select(:machine(slot))
+  edits.rebuild(changed)
+  selection.select(:machine(slot))
 }
 
 pub fn remove(slot: Slot) { change((edit built) => built.remove(slot)) }

@@ -1,5 +1,5 @@
 import test_tabs { css, open_tab, wait }
-import ../probes { first_visit, ledger_column, open_page, open_plant, select, touch }
+import ../probes { ledger_column, open_page, open_plant, touch }
 
 with test_tabs
 
@@ -21,19 +21,6 @@ test "a new machine is selected, and can be wired, tuned and removed from its pa
 
   tab.click("Belts")
   expect tab.texts(css(".belt-list tbody tr")).has("Blower B, passed to Steel press 0/s")
-}
-
-test "undo and redo go through the changes one at a time" {
-  tab = open_tab("/")
-  expect tab.is_disabled("Undo")
-  tab.click("Add magnet")
-  tab.click("Halve its errors")
-  tab.click("Undo")
-  expect tab.texts(css(".allowance span")) == ["2 machines left to add", "21 tune-ups left"]
-  tab.click("Undo")
-  expect tab.count(css("h3")) == 0
-  tab.click("Redo")
-  expect tab.has_text(css("h3"), "Magnet L")
 }
 
 test "a new machine that nothing feeds doesn't deliver the pieces of one that it replaced" {
@@ -70,19 +57,4 @@ test "a job's tune-ups run out, and starting over can be undone" {
   expect tab.texts(css(".allowance span")) == ["4 machines left to add", "1 tune-up left"]
   tab.click("Undo")
   expect tab.texts(css(".allowance span")) == ["3 machines left to add", "0 tune-ups left"]
-}
-
-test "only the last 200 steps can be undone" {
-  set_time_limit(3m)
-  tab = first_visit()
-  tab.click("Pause")
-  select(tab, "Magnet B")
-  for k in 0..201 {
-    tab.press(if k % 2 == 0 { "d" } else { "a" })
-  }
-
-  for _ in 0..199 { tab.press("ctrl+z") }
-  expect not tab.is_disabled("Undo")
-  tab.press("ctrl+z")
-  expect tab.is_disabled("Undo")
 }

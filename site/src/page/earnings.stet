@@ -1,6 +1,7 @@
 // The money on the job's card.
 import icons { Icon }
 import ../rules/medals
+import ./edits
 import ./game
 import ./records
 import ./words
@@ -41,7 +42,7 @@ pub view BestProfit() {
     <p class="muted">"Only Town bins counts toward the best."</p>
   }
   if best is some(standing) {
-    <button class="small" on.click={game.rebuild(standing.layout)}>
+    <button class="small" on.click={edits.rebuild(standing.layout)}>
       <Icon name={icons.trophy}/>"Bring back my best"
     </button>
   }

@@ -1,8 +1,8 @@
 import random
 import test_tabs { css, wait }
 import ../probes {
-  best_line, books_column, chosen_speed, expected_profit, first_visit, open_paused, send_the_picks,
-  send_the_rest,
+  best_line, books_column, chosen_speed, expected_profit, first_visit, open_paused, select,
+  send_the_picks, send_the_rest,
 }
 import ../rules/samples { Stage, wired }
 
@@ -65,7 +65,7 @@ test "the profit goes in the very frame that a piece is caught, though no trap i
 test "another job keeps the speed and the panel's section, but not the selection or Undo" {
   tab = first_visit()
   tab.click("Tune it")
-  probes.select(tab, "Eye J")
+  select(tab, "Eye J")
   tab.click("Books")
   tab.click("Pause")
   tab.type("Job", "2. Waste not")

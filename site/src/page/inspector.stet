@@ -9,10 +9,11 @@ import ./building
 import ./error_table { ErrorTable }
 import ./game
 import ./makeup { Makeup }
+import ./selection
 import ./words
 
 pub view Inspector() {
-  match game.selected {
+  match selection.selected {
     some(:machine(slot)) => <MachineDetails slot={slot}/>
     some(:belt(belt)) => <BeltDetails belt={belt}/>
     some(:press(material)) => <PressDetails material={material}/>

@@ -7,6 +7,7 @@ import ../rules/materials { Material }
 import ./delivery_choice { DeliveryChoice }
 import ./earnings { BestProfit, ExpectedProfit }
 import ./game
+import ./saves
 import ./swatch { Swatch }
 import ./words
 
@@ -32,10 +33,10 @@ view Progress() {
   is_finished = game.snapshot.has_finished(game.job)
 
   if is_finished {
-    next = if game.is_every_job_done { none } else { game.job.next() }
+    next = if saves.is_every_job_done { none } else { game.job.next() }
     <div class="done row" role="status">
       <b>
-        if game.is_every_job_done { "That's every job done." } else { "Job done." }
+        if saves.is_every_job_done { "That's every job done." } else { "Job done." }
       </b>
       <button class="primary end" on.click={game.start(next else :open_floor)}>
         if next is none { "Back to the open floor" } else { "Next job" }

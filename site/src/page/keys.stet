@@ -7,7 +7,9 @@ import ../rules/layout { Slot }
 import ../rules/machines { Kind }
 import ../scene/things { Thing }
 import ./building
+import ./edits
 import ./game
+import ./selection
 
 type Action =
   | add(Kind)
@@ -50,21 +52,21 @@ pub fn show_help() { @shows_help = true }
 pub fn press(event: KeyEvent) {
   match @listener.press(event, @commands) else return {
     :add(kind) => building.add(kind)
-    :select_next => game.select(next_thing())
-    :select_belt => game.select(next_belt())
-    :deselect => game.select(none)
+    :select_next => selection.select(next_thing())
+    :select_belt => selection.select(next_belt())
+    :deselect => selection.select(none)
     :nudge(step) => if selected_machine() is some(slot) { building.nudge(slot, step) }
     :tune => if selected_machine() is some(slot) { building.tune_up(slot) }
     :remove => if selected_machine() is some(slot) { building.remove(slot) }
-    :undo => game.undo()
-    :redo => game.redo()
+    :undo => edits.undo()
+    :redo => edits.redo()
     :pause => game.set_speed(if game.speed == :paused { :normal } else { :paused })
     :help => show_help()
   }
 }
 
 fn selected_machine() -> Slot? {
-  if game.selected is some(:machine(slot)) { slot } else { none }
+  if selection.selected is some(:machine(slot)) { slot } else { none }
 }
 
 // The hopper's belt comes first, and then the machines, the presses and the heap.
@@ -79,7 +81,7 @@ fn next_belt() -> Thing {
 }
 
 fn next_of(all: [Thing]) -> Thing {
-  now = all.find_where(thing => thing == game.selected) else -1
+  now = all.find_where(thing => thing == selection.selected) else -1
   all[(now + 1) % all.size]
 }
 

@@ -13,6 +13,7 @@ import ../scene/tags
 import ./building
 import ./camera
 import ./game
+import ./selection
 import ./swatch { Swatch }
 import ./words
 
@@ -81,7 +82,9 @@ view BeltTag(at: Vec2, belt: Belt) {
   stream = game.plan.forecast.on(belt)
 
   <Label at={at} class="tag" class.overloaded={stream.will_back_up()}>
-    if belt is :from(slot, outlet) and game.selected == :machine(slot) { <em>{outlet.name}</em> }
+    if belt is :from(slot, outlet) and selection.selected == :machine(slot) {
+      <em>{outlet.name}</em>
+    }
     if stream.main_material() is some(material) and not stream.is_filling() {
       <b><Swatch material={material}/>{words.whole_percent(stream.purity(material))}</b>
     }

@@ -5,6 +5,7 @@ import ../rules/plant
 import ../rules/warnings { Outlook }
 import ./building
 import ./game
+import ./selection
 import ./words
 
 pub view Warnings() {
@@ -72,7 +73,7 @@ pub view Advice() {
         (standing, outcome) = quote(marked, right)
         if standing is some(sentence) { " {sentence}" }
         " Halving the errors of "
-        <button class="link" on.click={game.select(:machine(marked.slot))}>
+        <button class="link" on.click={selection.select(:machine(marked.slot))}>
           {words.machine(game.built, marked.slot)}
         </button>
         " would help most, and "

@@ -2,11 +2,11 @@
 import widgets/tabs
 import ./accounts { Accounts }
 import ./belt_list { BeltList }
-import ./game { Section }
 import ./inspector { Inspector }
 import ./job_card { JobCard }
 import ./ledger { Ledger }
 import ./notices { Advice, Warnings }
+import ./selection { Section }
 
 pub view Panel() {
   <aside>
@@ -17,13 +17,13 @@ pub view Panel() {
       id="figures"
       aria-label="Figures"
       items={Section.all}
-      selected={game.section}
-      on.select={game.show_section(value)}
+      selected={selection.section}
+      on.select={selection.show_section(value)}
     >
       view label(tab) { {tab.title} }
     </tabs.Tabs>
     <tabs.Panel id="figures" class="stack">
-      match game.section {
+      match selection.section {
         :inspect => <Inspector/>
         :belts => <BeltList/>
         :ledger => <Ledger/>

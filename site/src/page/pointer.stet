@@ -7,7 +7,9 @@ import ../scene/marks { Aim, Focus }
 import ../scene/things { Thing }
 import ./building
 import ./camera
+import ./edits
 import ./game
+import ./selection
 
 // What a press would drag. A machine's `offset` is from the pointer to its center.
 type Grip = floor | machine(slot: Slot, offset: Vec2) | belt(Belt)
@@ -17,7 +19,7 @@ var grip = Grip.floor
 var hovered: Thing? = none
 var aim: Aim? = none
 
-pub live focus = Focus { selected: game.selected, hovered: @hovered, aim: @aim }
+pub live focus = Focus { selected: selection.selected, hovered: @hovered, aim: @aim }
 
 pub live cursor: Literal = match @hovered {
   _ if @aim is not none => "grabbing"
@@ -56,11 +58,11 @@ pub fn move(event: PointerEvent) {
     :floor => camera.follow(motion)
     :machine(slot, offset) => {
       @hovered = none
-      game.select(:machine(slot))
-      game.slide(slot, things.cell_at(place_of(event) + offset))
+      selection.select(:machine(slot))
+      edits.slide(slot, things.cell_at(place_of(event) + offset))
     }
     :belt(belt) => {
-      game.select(:belt(belt))
+      selection.select(:belt(belt))
       @aim = Aim { belt, to: place_of(event) }
       if @hovered is some(:belt(_)) { @hovered = none }
     }
@@ -69,7 +71,7 @@ pub fn move(event: PointerEvent) {
 
 // A belt that's dropped on the bare floor stays as it was.
 pub fn lift(event: PointerEvent) {
-  if @pointers.lift(event) { game.select(thing_under(event)) }
+  if @pointers.lift(event) { selection.select(thing_under(event)) }
   if @aim is some(held) and thing_under(event)?.target() is some(target) {
     building.connect(held.belt, target)
   }
@@ -84,7 +86,7 @@ pub fn cancel(event: PointerEvent) {
 
 fn let_go() {
   (@grip, @aim) = (:floor, none)
-  game.finish_sliding()
+  edits.finish_sliding()
 }
 
 pub fn leave() { @hovered = none }

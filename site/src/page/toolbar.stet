@@ -2,7 +2,7 @@
 import icons { Icon }
 import ../rules/machines { Kind }
 import ./building
-import ./game
+import ./edits
 
 table icon_of(kind: Kind) -> icons.Drawing {
   :screen => icons.grid_3x3
@@ -37,8 +37,8 @@ pub view Toolbar() {
         class="ghost icon"
         aria-label="Undo"
         data-tip="Undo"
-        disabled={not game.history.can_undo()}
-        on.click={game.undo()}
+        disabled={not edits.history.can_undo()}
+        on.click={edits.undo()}
       >
         <Icon name={icons.undo_2}/>
       </button>
@@ -46,8 +46,8 @@ pub view Toolbar() {
         class="ghost icon"
         aria-label="Redo"
         data-tip="Redo"
-        disabled={not game.history.can_redo()}
-        on.click={game.redo()}
+        disabled={not edits.history.can_redo()}
+        on.click={edits.redo()}
       >
         <Icon name={icons.redo_2}/>
       </button>

@@ -3,10 +3,12 @@ import icons { Icon }
 import ../rules/blueprints
 import ../rules/jobs { Job }
 import ../rules/medals
+import ./edits
 import ./game { Speed }
 import ./keys
 import ./labels
 import ./records
+import ./saves
 
 pub view TopBar() {
   <header>
@@ -16,7 +18,7 @@ pub view TopBar() {
         <option value={job.name}>"{title(job)}{medal_won(job)}"</option>
       }
     </select>
-    <button class="ghost" on.click={game.rebuild(blueprints.first_layout(game.job))}>
+    <button class="ghost" on.click={edits.rebuild(blueprints.first_layout(game.job))}>
       <Icon name={icons.rotate_ccw}/>
       "Start over"
     </button>
@@ -44,7 +46,7 @@ pub view TopBar() {
 
 fn title(job: Job) -> Text {
   if job == :open_floor { return job.title }
-  "{Int(job)}. {job.title}{if game.jobs_done.has(job) { " ✓" } else { "" }}"
+  "{Int(job)}. {job.title}{if saves.jobs_done.has(job) { " ✓" } else { "" }}"
 }
 
 fn medal_won(job: Job) -> Text {
