@@ -4,6 +4,7 @@ import extra/data_table { column }
 import ../rules/materials { Material }
 import ../rules/prices
 import ./game
+import ./runner
 import ./swatch { Swatch }
 import ./words
 
@@ -24,7 +25,7 @@ fn line_for(title: Str, so_far: Int, expected: F64?) -> Line {
 }
 
 fn all_lines() -> List<Line> {
-  (books, estimate) = (game.snapshot.books(), game.plan.estimate)
+  (books, estimate) = (runner.snapshot.books(), game.plan.estimate)
   products = game.job.products().map(product => Line {
     ..line_for(product.title, books.sales_of(product), estimate?.sales_of(product)),
     product,

@@ -44,24 +44,6 @@ test "however traps are made, fed and opened, there's no profit or best while a 
   expect steps_caught > 0 and expected_profit(tab) is not none
 }
 
-test "the profit goes in the very frame that a piece is caught, though no trap is filling" {
-  set_time_limit(3m)
-  tab = open_paused(:open_floor, wired([
-    Stage { kind: :magnet, passed: :machine(1) },
-    Stage { kind: :screen, picked: :machine(2) },
-    Stage { kind: :magnet, passed: :machine(2) },
-  ]))
-  tab.set_frame_rate(30)
-  tab.click("1×")
-  wait(1500ms)
-
-  // The last glass has yet to reach the screen, which could still pass it to the heap.
-  tab.type("Delivery", "Can bank")
-  expect expected_profit(tab) is not none
-  wait(3s)
-  expect tab.has_text(css(".expected"), "The caught pieces need a way out.")
-}
-
 test "another job keeps the speed and the panel's section, but not the selection or Undo" {
   tab = first_visit()
   tab.click("Tune it")

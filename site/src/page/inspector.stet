@@ -9,6 +9,7 @@ import ./building
 import ./error_table { ErrorTable }
 import ./game
 import ./makeup { Makeup }
+import ./runner
 import ./selection
 import ./words
 
@@ -105,7 +106,7 @@ fn load_percent(load: F64) -> Text {
 
 view PressDetails(material: Material) {
   stream = game.plan.forecast.at_press(material)
-  press = game.snapshot.plant.press(material)
+  press = runner.snapshot.plant.press(material)
 
   <h3>"{material.title} press" <small>{words.load(stream)}</small></h3>
   <Makeup stream={stream}/>

@@ -7,6 +7,7 @@ import ../rules/materials { Material }
 import ./delivery_choice { DeliveryChoice }
 import ./earnings { BestProfit, ExpectedProfit }
 import ./game
+import ./runner
 import ./saves
 import ./swatch { Swatch }
 import ./words
@@ -30,7 +31,7 @@ pub view JobCard() {
 }
 
 view Progress() {
-  is_finished = game.snapshot.has_finished(game.job)
+  is_finished = runner.snapshot.has_finished(game.job)
 
   if is_finished {
     next = if saves.is_every_job_done { none } else { game.job.next() }
@@ -83,7 +84,7 @@ fn line_for(order: Order) -> Line {
       needed: order.recovery,
       is_enough: order.recovers_enough(expected),
     },
-    bales: game.snapshot.accepted.of(material),
+    bales: runner.snapshot.accepted.of(material),
   }
 }
 

@@ -9,6 +9,7 @@ import ../scene/things { Thing }
 import ./building
 import ./edits
 import ./game
+import ./runner
 import ./selection
 
 type Action =
@@ -60,7 +61,7 @@ pub fn press(event: KeyEvent) {
     :remove => if selected_machine() is some(slot) { building.remove(slot) }
     :undo => edits.undo()
     :redo => edits.redo()
-    :pause => game.set_speed(if game.speed == :paused { :normal } else { :paused })
+    :pause => runner.set_speed(if runner.speed == :paused { :normal } else { :paused })
     :help => show_help()
   }
 }

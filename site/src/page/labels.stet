@@ -13,6 +13,7 @@ import ../scene/tags
 import ./building
 import ./camera
 import ./game
+import ./runner
 import ./selection
 import ./swatch { Swatch }
 import ./words
@@ -52,7 +53,7 @@ pub view Labels() {
     }
     for (slot, _) in game.built.machines() key slot { <MachineFlag slot={slot}/> }
     for material in game.job.products() {
-      <PressLabels press={game.snapshot.plant.press(material)}/>
+      <PressLabels press={runner.snapshot.plant.press(material)}/>
     }
   </div>
 }
@@ -94,7 +95,7 @@ view BeltTag(at: Vec2, belt: Belt) {
 
 view PressLabels(press: Press) {
   // The labels go by the plant's clock, as the bales do, so they keep together at any speed.
-  live slid = dock.slide(game.lately.seconds_since_bale(press.material))
+  live slid = dock.slide(runner.lately.seconds_since_bale(press.material, runner.clock))
   material = press.material
   order = game.job.orders().first_where(wanted => wanted.material == material)
 

@@ -3,6 +3,7 @@ import fields
 import extra/data_table { column }
 import ../rules/materials { Material }
 import ./game
+import ./runner
 import ./swatch { Swatch }
 
 data Line { material: Material, fed: Int, on_belts: Int, in_bales: Int, on_heap: Int }
@@ -11,10 +12,10 @@ Line is fields.Fields
 pub view Ledger() {
   live lines = game.job.materials().map(material => Line {
     material,
-    fed: game.snapshot.plant.fed.of(material),
-    on_belts: game.snapshot.plant.on_belts(material),
-    in_bales: game.snapshot.plant.in_bales(material),
-    on_heap: game.snapshot.plant.heap.of(material),
+    fed: runner.snapshot.plant.fed.of(material),
+    on_belts: runner.snapshot.plant.on_belts(material),
+    in_bales: runner.snapshot.plant.in_bales(material),
+    on_heap: runner.snapshot.plant.heap.of(material),
   })
 
   live columns = [

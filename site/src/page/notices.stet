@@ -5,11 +5,12 @@ import ../rules/plant
 import ../rules/warnings { Outlook }
 import ./building
 import ./game
+import ./runner
 import ./selection
 import ./words
 
 pub view Warnings() {
-  for k, warning in warnings.all(game.plan, game.snapshot) key k {
+  for k, warning in warnings.all(game.plan, runner.snapshot) key k {
     match warning {
       :trap(outlook) => <p role="alert" class="warning-note trap">
         <b>"There's a loop that {words.list(game.plan.flagged)} can never leave."</b>

@@ -9,6 +9,7 @@ import ./camera
 import ./game
 import ./labels { Labels }
 import ./pointer
+import ./runner
 
 var screen: HTMLCanvasElement? = none
 var has_gpu: Bool? = none
@@ -38,8 +39,9 @@ task paint {
       canvas,
       camera.in_view(),
       game.plan,
-      game.work,
-      game.lately,
+      runner.work,
+      runner.lately,
+      runner.clock,
       Marks(game.plan, pointer.focus, pulse),
     )
   }

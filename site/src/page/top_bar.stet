@@ -4,10 +4,11 @@ import ../rules/blueprints
 import ../rules/jobs { Job }
 import ../rules/medals
 import ./edits
-import ./game { Speed }
+import ./game
 import ./keys
 import ./labels
 import ./records
+import ./runner { Speed }
 import ./saves
 
 pub view TopBar() {
@@ -33,7 +34,7 @@ pub view TopBar() {
     </label>
     <div class="segmented" role="group" aria-label="Speed">
       for speed in Speed.all {
-        <button aria-pressed={game.speed == speed} on.click={game.set_speed(speed)}>
+        <button aria-pressed={runner.speed == speed} on.click={runner.set_speed(speed)}>
           {speed.title}
         </button>
       }

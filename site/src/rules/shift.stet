@@ -15,7 +15,7 @@ pub type Shift {
   pub readonly plant: Plant,
   pub readonly accepted: Tally = Tally {},
   pub readonly ticks_waited: Size = 0,
-  ticks_run: Size = 0,
+  pub readonly ticks_run: Size = 0,
   running_costs: Int = 0,
   rng: Rng,
 }

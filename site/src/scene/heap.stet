@@ -3,6 +3,7 @@ import gpu
 import graphics { RenderPass }
 import math { pi }
 import shading { Quad, exp, noise, saturate, sin, smoothstep, srgb, vec2 }
+import ../rules/clock { PlantClock }
 import ../rules/floor
 import ./ink { Ink, box, center, circle, outline, stripes }
 import ./recent { Recent }
@@ -17,10 +18,10 @@ const flight_seconds: F32 = 0.6
 fn radius_of(count: Int) -> F32 { 2.7 * (1.0 - exp(F32(count) / -900.0)).sqrt() }
 
 // The newest rejects, which have buried all the others.
-pub fn pile(lately: Recent) -> List<Scrap> {
+pub fn pile(lately: Recent, now: PlantClock) -> List<Scrap> {
   var all = List<Scrap>()
   for k, reject in lately.rejects {
-    flight = saturate(lately.seconds_since(reject.tick) / flight_seconds)
+    flight = saturate(F32(now.seconds_since(reject.tick)) / flight_seconds)
     landing = middle + scraps.scatter(reject.number) * radius_of(reject.number)
     sinking = smoothstep(0.0, 80.0, F32(k + recent.rejects_kept - lately.rejects.size))
     all.push(Scrap {

@@ -2,6 +2,7 @@
 import browser
 import graphics { Frame, RenderPass }
 import shading { Camera2d }
+import ../rules/clock { PlantClock }
 import ../rules/design { Design }
 import ../rules/plant
 import ../rules/shift { Shift }
@@ -24,26 +25,30 @@ pub fn draw(
   plan: Design,
   work: Shift,
   lately: Recent,
+  now: PlantClock,
   marked: Marks,
 ) {
   frame = Frame.new(canvas)
   pixel = camera.size.y / F32(frame.height)
-  seconds = lately.seconds()
-  travel = F32(lately.ticks / F64(plant.ticks_per_cell) % 1.0)
+
+  // This is for things that spin and shake. It starts again each hour, before an F32 gets too
+  // coarse.
+  seconds = F32(now.seconds_since(0.0) % 3600.0)
+  travel = F32(now.ticks / F64(plant.ticks_per_cell) % 1.0)
 
   tiles = belts.tiles(plan)
   housings = plan.layout.machines().map(((_, machine)) => Housing.of(machine))
-  riding = riders.place(work.plant.pieces, plan, F32(lately.ticks % 1.0))
+  riding = riders.place(work.plant.pieces, plan, F32(now.ticks % 1.0))
   var bays = Dock {}
   for material in plan.job.products() {
-    bays.add(work.plant.press(material), lately.seconds_since_bale(material))
+    bays.add(work.plant.press(material), lately.seconds_since_bale(material, now))
   }
 
   frame.render_to_screen(ink.dark, (edit pass) => {
     pass.camera = camera
     hall.draw_floor(edit pass, pixel)
     marked.draw_under(edit pass, pixel)
-    draw_yard(edit pass, plan, work, lately, pixel)
+    draw_yard(edit pass, plan, work, lately, now, pixel)
     belts.draw(edit pass, tiles.ground, travel, pixel)
     sorters.draw_decks(edit pass, housings, seconds, pixel)
     pallets.draw(edit pass, plan.job.products(), pixel)
@@ -61,10 +66,17 @@ pub fn draw(
 }
 
 // Where the rubbish comes in, and where the rejects end up.
-fn draw_yard(edit pass: RenderPass, plan: Design, work: Shift, lately: Recent, pixel: F32) {
+fn draw_yard(
+  edit pass: RenderPass,
+  plan: Design,
+  work: Shift,
+  lately: Recent,
+  now: PlantClock,
+  pixel: F32,
+) {
   (fed, rejected) = (work.plant.fed.total(), work.plant.heap.total())
   intake.draw_bed(edit pass, fed, pixel)
   heap.draw_pen(edit pass, rejected, pixel)
-  scraps.draw(edit pass, intake.load(plan.mix(), fed) + heap.pile(lately), pixel)
+  scraps.draw(edit pass, intake.load(plan.mix(), fed) + heap.pile(lately, now), pixel)
   heap.draw_spout_and_shade(edit pass, rejected, pixel)
 }
