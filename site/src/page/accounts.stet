@@ -62,6 +62,6 @@ pub view Accounts() {
   </data_table.Table>
   <p class="muted">"What's expected is an estimate, for one minute of running."</p>
   <p class="muted prices">
-    "A bale fetches its full price from 98% pure, three quarters from 95%, and half from 90%. Below that it costs {words.pounds(prices.tipping_a_bale / 100)} to tip. Each piece on the heap costs {prices.tipping_a_piece}p. Each second costs {prices.running_a_machine}p a machine and {prices.running_a_tune_up}p a tune-up."
+    "A bale fetches its full price from {prices.purity_for_full}% pure, three quarters from {prices.purity_for_three_quarters}%, and half from {prices.purity_for_half}%. Below that it costs {words.pounds(prices.tipping_a_bale / 100)} to tip. Each piece on the heap costs {prices.tipping_a_piece}p. Each second costs {prices.running_a_machine}p a machine and {prices.running_a_tune_up}p a tune-up."
   </p>
 }

@@ -37,6 +37,10 @@ pub fn Cell.is_site(self) -> Bool {
   first_site.x <= @x <= last_site.x and first_site.y <= @y <= last_site.y
 }
 
+// The floor is marked out in square bays, which new machines are put down in the middle of.
+pub const bay_size = 6
+pub const bay_middle = bay_size / 2
+
 pub const last_belt_column = 30
 
 // Belts keep to the middle of the floor, clear of the hopper, the heap and the presses.

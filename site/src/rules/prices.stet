@@ -12,12 +12,17 @@ pub table full_price(material: Material) -> Int {
   :grit      => 0
 }
 
+// The least purity, in percent, at which a bale fetches each share of its full price.
+pub const purity_for_full = 98
+pub const purity_for_three_quarters = 95
+pub const purity_for_half = 90
+
 // What a bale fetches, by its purity in tenths of a percent. It's none if nobody will buy it.
 pub fn of_bale(material: Material, purity: Int) -> Int? {
   full = full_price(material)
-  if purity >= 980 { return full }
-  if purity >= 950 { return full * 3 / 4 }
-  if purity >= 900 { full / 2 } else { none }
+  if purity >= purity_for_full * 10 { return full }
+  if purity >= purity_for_three_quarters * 10 { return full * 3 / 4 }
+  if purity >= purity_for_half * 10 { full / 2 } else { none }
 }
 
 pub const tipping_a_bale = 4_00

@@ -22,6 +22,8 @@ pub fn for_new_machine(plan: Design) -> Cell? {
 }
 
 // Machines that are put down in even rows leave room for the most others.
-fn is_in_rows(site: Cell) -> Bool { site.x % 6 == 3 and site.y % 6 == 3 }
+fn is_in_rows(site: Cell) -> Bool {
+  site.x % floor.bay_size == floor.bay_middle and site.y % floor.bay_size == floor.bay_middle
+}
 
 fn distance_from_middle(site: Cell) -> Int { (site.x - 20).abs() + (site.y - 10).abs() }

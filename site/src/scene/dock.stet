@@ -86,8 +86,8 @@ pub fn Dock.draw_beds(self, edit pass: RenderPass, pixel: F32) {
   )
 }
 
-const case_center = vec2(0.1, 0.0)
-const half_case = vec2(1.62, 1.95)
+pub const case_center = vec2(0.1, 0.0)
+pub const half_case = vec2(1.62, 1.95)
 
 fn bed_color(at: Vec2, pixel: F32) -> Rgba {
   var paint = Ink { pixel }
@@ -125,7 +125,8 @@ pub fn Dock.draw_covers(self, edit pass: RenderPass, seconds: F32, pixel: F32) {
 fn case_color(at: Vec2, press: Block, seconds: F32, pixel: F32) -> Rgba {
   var paint = Ink { pixel }
   opening = box(at - chamber, half_bale + vec2(0.02, 0.02), 0.1)
-  sorters.paint_case(edit paint, at, box(at - case_center, half_case, 0.24), opening, ink.steel)
+  body = box(at - case_center, half_case, sorters.case_rounding)
+  sorters.paint_case(edit paint, at, body, opening, ink.steel)
   paint.fill(box(at - vec2(-1.2, 0.0), vec2(0.16, 1.7), 0.08), press.color)
 
   // The ram nudges all the time, and follows each finished bale to the door.

@@ -1,6 +1,7 @@
 // The hall that the plant stands in: a concrete floor, and the walls around it.
 import graphics { RenderPass }
 import shading { Rgb, Vec2, modulo, noise, smoothstep, srgb, vec2, white }
+import ../rules/floor
 import ./ink { Ink, box, outline, stripes }
 
 pub const top_left = vec2(-0.6, -1.0)
@@ -42,7 +43,8 @@ fn floor_color(at: Vec2, pixel: F32) -> Rgb {
 fn paint_markings(edit paint: Ink, at: Vec2) {
   wear = 0.3 + noise(at * 1.7) * 0.4
   working_floor = box(at - vec2(17.6, 12.0), vec2(11.4, 11.5), 0.6)
-  in_bay = vec2(modulo(at.x, 6.0), modulo(at.y, 6.0)) - vec2(3, 3)
+  (bay, middle) = (F32(floor.bay_size), F32(floor.bay_middle))
+  in_bay = vec2(modulo(at.x, bay), modulo(at.y, bay)) - vec2(middle, middle)
   corners = max(
     outline(box(in_bay, vec2(1.75, 1.75), 0.1), 0.05),
     1.15 - min(in_bay.x.abs(), in_bay.y.abs()),

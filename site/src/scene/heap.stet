@@ -9,9 +9,11 @@ import ./ink { Ink, box, center, circle, outline, stripes }
 import ./recent { Recent }
 import ./scraps { Scrap }
 
-const middle = center(floor.heap)
+pub const middle = center(floor.heap)
 const spout = middle + vec2(0.0, -3.3)
 const pen_radius: F32 = 2.95
+const half_wall: F32 = 0.09
+pub const outer_radius = pen_radius + half_wall
 const flight_seconds: F32 = 0.6
 
 // The heap spreads quickly at first, and never outgrows its pen.
@@ -48,7 +50,7 @@ pub fn draw_pen(edit pass: RenderPass, count: Int, pixel: F32) {
       var paint = Ink { pixel }
       paint.blur(circle(at - ink.shadow_fall * 0.15, pen_radius + 0.1), 0.2, ink.dark, 0.5)
       paint.fill(circle(at, pen_radius), srgb(0x4a463f) * (0.8 + noise(at * 2.0) * 0.4))
-      paint.fill(outline(circle(at, pen_radius), 0.09), ink.steel)
+      paint.fill(outline(circle(at, pen_radius), half_wall), ink.steel)
       paint.blur(circle(at, radius), 0.3, ink.dark, bulk)
       paint.color
     },

@@ -10,7 +10,10 @@ import ./ink { Ink, box, center, circle }
 import ./scraps
 import ./works
 
-const half_size = vec2(1.52, 1.52)
+pub const half_size = vec2(1.52, 1.52)
+
+// Of the corners of a case, whether it's a machine's or a press's.
+pub const case_rounding: F32 = 0.24
 
 // `picks` has the chance that each material is picked out, from 0.0 to 1.0.
 pub data Housing { at: Vec2, kind: Kind, tuning: u32, picks: [F32; materials.material_count] }
@@ -69,7 +72,7 @@ fn window(at: Vec2) -> F32 { box(at - window_center, vec2(1.24, 0.72), 0.3) }
 
 fn Housing.color_at(self, at: Vec2, seconds: F32, pixel: F32) -> Rgba {
   var paint = Ink { pixel }
-  paint_case(edit paint, at, box(at, half_size, 0.24), window(at), color_of(@kind))
+  paint_case(edit paint, at, box(at, half_size, case_rounding), window(at), color_of(@kind))
   works.paint(edit paint, @kind, at - window_center, seconds)
   @paint_gauges(edit paint, at - vec2(0.0, 1.03))
 

@@ -5,8 +5,11 @@ import ../rules/floor { Cell }
 import ../rules/layout { Belt, Slot, Target }
 import ../rules/materials { Material }
 import ./belts
+import ./dock
 import ./hall
+import ./heap
 import ./ink { box, center }
+import ./sorters
 
 // The hopper counts as part of its belt.
 pub type Thing = machine(Slot) | belt(Belt) | press(Material) | heap
@@ -45,15 +48,19 @@ pub fn footprint(plan: Design, target: Target) -> Footprint {
   match target {
     :machine(slot) => Footprint {
       at: center(plan.layout.machine(slot).at),
-      half_size: vec2(1.52, 1.52),
-      rounding: 0.24,
+      half_size: sorters.half_size,
+      rounding: sorters.case_rounding,
     }
     :press(material) => Footprint {
-      at: center(floor.press(material)) + vec2(0.1, 0),
-      half_size: vec2(1.62, 1.95),
-      rounding: 0.24,
+      at: center(floor.press(material)) + dock.case_center,
+      half_size: dock.half_case,
+      rounding: sorters.case_rounding,
     }
-    :heap => Footprint { at: center(floor.heap), half_size: vec2(3.04, 3.04), rounding: 3.04 }
+    :heap => Footprint {
+      at: heap.middle,
+      half_size: vec2(heap.outer_radius, heap.outer_radius),
+      rounding: heap.outer_radius,
+    }
   }
 }
 

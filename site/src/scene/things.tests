@@ -37,3 +37,14 @@ test "nothing is found outside the hall's walls" (x: i8, y: i8) {
     expect thing_at(plan, point) is none
   }
 }
+
+test "a machine, a press and the heap can each be pointed at up to the edge, and no further" {
+  plan = plan_of(:tins, blueprints.first_layout(:tins))
+  (thing, edge, outward) = each(
+    (Thing.machine(0), vec2(12.0, 16.52), vec2(0.0, 0.01)),
+    (Thing.press(:steel), vec2(32.0, 3.95), vec2(0.0, 0.01)),
+    (Thing.press(:steel), vec2(30.48, 1.0), vec2(-0.01, 0.0)),
+    (Thing.heap, vec2(3.0, 24.04), vec2(0.0, 0.01)),
+  )
+  expect thing_at(plan, edge - outward) == thing and thing_at(plan, edge + outward) != thing
+}
