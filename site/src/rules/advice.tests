@@ -1,10 +1,10 @@
 import ./samples { Stage, wired }
 
-const steel_and_paper = Tally { counts: [1, 0, 1, 0, 0, 0] }
+const half_steel_half_paper = Tally { counts: [1, 0, 1, 0, 0, 0] }
 
 fn advise(built: Layout) -> Trial? {
-  profit = estimate.profit(built, Forecast(built, steel_and_paper))
-  best(trials(built, steel_and_paper, [:steel], [], profit), 0.0)
+  profit = estimate.profit(built, Forecast(built, half_steel_half_paper))
+  best(trials(built, half_steel_half_paper, [:steel], [], profit), 0.0)
 }
 
 test "tuning a lone magnet saves a tenth of the steel, and 4% of the paper" {

@@ -1,10 +1,8 @@
+import ./samples { press_with }
+
 test "a bale's label gives the exact share of its own material" {
   strays = each(0..=200)
-  var press = Press(:steel)
-  for k in 0..bale_size {
-    _ = press.add(if k < strays { :grit } else { :steel })
-  }
-
+  press = press_with(:steel, 200 - strays)
   expect press.dock.map(bale => bale.label()) == ["{(F64(200 - strays) / 2.0).to_fixed(1)}%"]
 }
 
@@ -17,15 +15,6 @@ test "the dock keeps the last four bales, and those that are shipped still count
   expect press.dock.map(bale => bale.label()) == ["99.5%", "99.0%", "98.5%", "98.0%"]
   expect (press.bales_made, press.loose.size) == (5, 7)
   expect (press.baled(:paper), press.baled(:glass)) == (15, 992)
-}
-
-fn press_with(product: Material, right: Int) -> Press {
-  var press = Press(product)
-  for k in 0..bale_size {
-    _ = press.add(if k < right { product } else { :grit })
-  }
-
-  press
 }
 
 test "a steel bale fetches £40 from 196 pieces right, £30 from 190, £20 from 180, and else is tipped" {

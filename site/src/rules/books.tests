@@ -2,13 +2,13 @@ import ./deliveries { Delivery }
 import ./jobs { Job }
 import ./layout { Layout }
 import ./plant { Output }
-import ./samples { Stage, plan_of, solution, wired }
+import ./samples { Stage, plan_of, run, solution, wired }
 import ./shift { Shift }
 
 test "a plant that heaps everything pays for its magnet and its heap, and for a removal at once" {
   plan = plan_of(:tins, wired([Stage { kind: :magnet }]))
   var work = Shift(1, plan.layout)
-  for _ in 0..30 * 80 { _ = work.tick(plan) }
+  run(edit work, plan, 30s)
   before = work.books()
   expect (before.all_sales(), before.running_costs) == (0, 6_00)
   expect before.tipping == 2 * work.plant.heap.total() > 0

@@ -2,7 +2,7 @@ import ./blueprints
 import ./design { Design }
 import ./jobs { Job }
 import ./materials { Material }
-import ./samples { plan_of }
+import ./samples { plan_of, run }
 import ./shift { Shift }
 
 fn open_floor(delivery: Delivery) -> Design {
@@ -33,9 +33,9 @@ test "with Offices, tuning Blower C or Eddy F would pay alike, and C gets more p
 test "the hopper feeds each new delivery's mix, and nothing that it lacks from the first piece on" {
   (first, second) = (open_floor(each(Delivery.all)), open_floor(each(Delivery.all)))
   var work = Shift(1, first.layout)
-  for _ in 0..400 { _ = work.tick(first) }
+  run(edit work, first, 5s)
   before = work.plant.fed
-  for _ in 0..1000 { _ = work.tick(second) }
+  run(edit work, second, 12.5s)
 
   expect work.plant.fed.total() == 1400
   for material in Material.all {

@@ -1,7 +1,6 @@
 import ./blueprints
 import ./estimate { slow_profit }
-import ./machines
-import ./samples { Stage, plan_of, solution, wired }
+import ./samples { Stage, Variation, plan_of, solution, wired }
 
 // The pieces a second that end up where they belong in this job. It's worked out from the belts
 // that leave the plant, and shares nothing with the advice.
@@ -131,33 +130,23 @@ test "in any layout, the mark is on the machine that helps most" (job: Job, stag
   expect_best_is_marked(job, wired(stages))
 }
 
-// Generated layouts seldom come near their orders, so these start from one that meets them.
 test "in a good layout with other tune-ups and a belt moved, the mark is on the one that helps most" (
   job: Job,
-  tunings: [machines.Tuning; 10],
-  belt: Belt,
-  choice: u8,
+  variation: Variation,
 ) {
-  var built = solution(job)
-  for slot, tuning in tunings { built.tune(slot, tuning) }
-  expect_best_is_marked(job, built)
-  targets = plan_of(job, built).targets()
-  built.connect(belt, targets[Int(choice) % targets.size])
-  expect_best_is_marked(job, built)
+  good = plan_of(job, solution(job))
+  for built in variation.of(good.layout, good.targets()) { expect_best_is_marked(job, built) }
 }
 
 test "on the open floor, the mark is on the machine that helps most with the chosen delivery" (
   delivery: Delivery,
-  tunings: [machines.Tuning; 11],
-  belt: Belt,
-  choice: u8,
+  variation: Variation,
 ) {
   set_time_limit(2m)
-  var built = blueprints.first_layout(:open_floor)
-  for slot, tuning in tunings { built.tune(slot, tuning) }
-  targets = plan_of(:open_floor, built).targets()
-  built.connect(belt, targets[Int(choice) % targets.size])
-  expect_best_is_marked(:open_floor, built, delivery: delivery)
+  good = plan_of(:open_floor, blueprints.first_layout(:open_floor))
+  for built in variation.of(good.layout, good.targets()) {
+    expect_best_is_marked(:open_floor, built, delivery: delivery)
+  }
 }
 
 test "the same layout is marked differently in jobs that deliver and order different things" {

@@ -1,9 +1,9 @@
 import ./blueprints
 import ./deliveries { Delivery }
 import ./jobs { Job }
-import ./layout { Belt, Target }
-import ./machines { Kind, Tuning }
-import ./samples { Stage, plan_of, wired }
+import ./layout { Target }
+import ./machines { Kind }
+import ./samples { Stage, Variation, plan_of, run, wired }
 import ./shift { Shift }
 
 fn estimate_for(job: Job, built: Layout) -> Estimate {
@@ -17,7 +17,7 @@ fn figures(job: Job, built: Layout) -> Text {
   "{parts.map(pence => (pence / 100.0).to_fixed(2)).join(" ")} {found.profit()}"
 }
 
-test "the first layouts expect what the ticket worked out" {
+test "the first job begins by expecting to lose £57, and the open floor to make £714" {
   expect figures(:tins, blueprints.first_layout(:tins)) == "43.11 87.39 12.00 -57"
   expect figures(:open_floor, blueprints.first_layout(:open_floor)) == "905.28 16.91 174.00 714"
 }
@@ -50,7 +50,7 @@ test "an idle trap only costs its running, and one that's filling leaves no esti
   expect of(built, Forecast(built, Job.clear.mix())) is none
 }
 
-test "the best layouts known expect what the ticket worked out" {
+test "each job's gold layout expects its known profit, from £200 to £996" {
   expect Job.all.map(job => estimate_for(job, samples.gold(job)).profit())
     == [812, 200, 265, 330, 996, 506, 729]
 }
@@ -102,40 +102,36 @@ test "any layout expects what the slow model does" (job: Job, stages: List<Stage
   expect_as_modeled(job, wired(stages))
 }
 
-// Generated layouts seldom sell a bale, so these start from one that does.
-test "so does a good layout with other tune-ups and a belt moved" (
-  job: Job,
-  tunings: [Tuning; 11],
-  belt: Belt,
-  target: Target,
-) {
-  var built = samples.gold(job)
-  for slot, tuning in tunings { built.tune(slot, tuning) }
-  expect_as_modeled(job, built)
-  built.connect(belt, target)
-  expect_as_modeled(job, built)
+// An estimate knows nothing of the job, so a belt can be moved to a press that the job lacks.
+fn every_target() -> List<Target> {
+  List.filled_by(layout.max_machines, slot => Target.machine(slot))
+    + Material.all.map(material => Target.press(material))
+    + [Target.heap]
 }
 
-test "so does the open floor with any delivery, other tune-ups and a belt moved" (
-  delivery: Delivery,
-  tunings: [Tuning; 11],
-  belt: Belt,
-  target: Target,
+test "a good layout with other tune-ups and a belt moved expects what the slow model does" (
+  job: Job,
+  variation: Variation,
 ) {
-  var built = blueprints.first_layout(:open_floor)
-  for slot, tuning in tunings { built.tune(slot, tuning) }
-  expect_as_modeled(:open_floor, built, delivery: delivery)
-  built.connect(belt, target)
-  expect_as_modeled(:open_floor, built, delivery: delivery)
+  for built in variation.of(samples.gold(job), every_target()) { expect_as_modeled(job, built) }
+}
+
+test "with any delivery, a variation of the open floor expects what the slow model does" (
+  delivery: Delivery,
+  variation: Variation,
+) {
+  for built in variation.of(blueprints.first_layout(:open_floor), every_target()) {
+    expect_as_modeled(:open_floor, built, delivery: delivery)
+  }
 }
 
 test "a running plant's books come near to its estimate" {
   set_time_limit(2m)
   plan = plan_of(:tins, each(samples.gold(:tins), blueprints.first_layout(:tins)))
   var work = Shift(1, plan.layout)
-  for _ in 0..60 * 80 { _ = work.tick(plan) }
+  run(edit work, plan, 1m)
   settled = work.books().profit()
-  for _ in 0..20 * 60 * 80 { _ = work.tick(plan) }
+  run(edit work, plan, 20m)
 
   // Twenty minutes make about 170 bales, whose prices vary by about £10.
   a_minute = (work.books().profit() - settled) / 20 / 100

@@ -6,13 +6,14 @@ import ./plant { Plant }
 import ./samples { Stage, plan_of, solution, wired }
 import ./shift { Shift }
 
-const steel_and_paper = Tally { counts: [3, 0, 1, 0, 0, 0] }
+const paper_with_some_steel = Tally { counts: [3, 0, 1, 0, 0, 0] }
 const everything = Tally { counts: [1, 1, 1, 1, 1, 1] }
 
 fn is_close(a: F64, b: F64) -> Bool { (a - b).abs() <= 1e-9 * max(b, 1.0) }
 
 test "one magnet's belts carry what its table says" {
-  forecast = Forecast(wired([Stage { kind: :magnet, picked: :press(:steel) }]), steel_and_paper)
+  forecast =
+    Forecast(wired([Stage { kind: :magnet, picked: :press(:steel) }]), paper_with_some_steel)
 
   // Each second it gets 20 pieces of steel and 60 of paper, and picks 16 and 4.8 of them.
   expect is_close(forecast.on(:from(0, :picked)).load(), 20.8)
@@ -28,7 +29,7 @@ test "a return loop is counted every time that it goes round" {
   ])
 
   // Steel comes back to the first magnet with a chance of 0.8 * 0.2.
-  forecast = Forecast(built, steel_and_paper)
+  forecast = Forecast(built, paper_with_some_steel)
   expect is_close(forecast.recovery(:steel), 0.64 / 0.84)
   expect is_close(forecast.on(:from(0, :picked)).rate(:steel), 20.0 * 0.8 / 0.84)
 }
@@ -52,7 +53,7 @@ test "a loop that paper leaves once in a quadrillion rounds still balances" {
     Stage { kind: :eddy, picked, passed: :machine(0) }
   }))
 
-  forecast = Forecast(built, steel_and_paper)
+  forecast = Forecast(built, paper_with_some_steel)
   expect forecast.on(:from(0, :passed)).load() > 1e15
   expect is_close(forecast.at_heap().load(), 80.0)
 }

@@ -1,16 +1,24 @@
-// Layouts and prices for the other tests.
+// Layouts, bales and prices for the other tests, and a way to run a shift.
+import ./bales { Press, bale_size }
 import ./deliveries { Delivery }
 import ./design { Design }
 import ./floor { Cell }
 import ./jobs { Job }
-import ./layout { Layout, Machine, Target }
+import ./layout { Belt, Layout, Machine, Target }
 import ./machines { Kind, Sorter, Tuning }
 import ./materials { Material }
 import ./plant { Contents }
+import ./shift { Shift }
 
 // The design for a plant that has nothing on its belts.
 pub fn plan_of(job: Job, built: Layout, delivery: Delivery = :town_bins) -> Design {
   Design(job, built, delivery, Contents { leftovers: [], has_caught_piece: false })
+}
+
+// Runs on for this much of the plant's time, in the design's layout.
+pub fn run(edit work: Shift, plan: Design, time: Duration) {
+  _ = work.rebuild(plan.layout)
+  for _ in 0..time.ms() * plant.ticks_per_second / 1000 { _ = work.tick(plan) }
 }
 
 // A machine, and where it sends what it picks and what it passes.
@@ -146,6 +154,19 @@ pub fn gold(job: Job) -> Layout {
   })
 }
 
+// Generated layouts seldom sell a bale or come near their orders. So some tests begin with a good
+// layout, and vary it by one of these.
+pub data Variation { tunings: [Tuning; 11], belt: Belt, choice: u8 }
+
+// The layout with other tune-ups, and then also with a belt moved to one of these targets.
+pub fn Variation.of(self, good: Layout, targets: [Target]) -> List<Layout> {
+  var tuned = copy good
+  for slot, tuning in @tunings { tuned.tune(slot, tuning) }
+  var moved = copy tuned
+  moved.connect(@belt, targets[Int(@choice) % targets.size])
+  [tuned, moved]
+}
+
 // Meets the order of "Waste not", but its busiest belt is due 151.8 pieces a second.
 pub fn good_but_overloaded() -> Layout {
   wired([
@@ -180,6 +201,16 @@ pub fn eyes_and_screens(tuning: Tuning) -> List<Stage> {
 // The same, with a magnet that glass could never leave, and that nothing leads to.
 pub fn good_with_an_idle_trap() -> Layout {
   wired(eyes_and_screens(2) + [stage(:magnet, :heap, :machine(5))])
+}
+
+// A press that has made one bale, with this many pieces right.
+pub fn press_with(product: Material, right: Int) -> Press {
+  var press = Press(product)
+  for k in 0..bale_size {
+    _ = press.add(if k < right { product } else { :grit })
+  }
+
+  press
 }
 
 // What a bale with this many pieces right fetches. It shares nothing with the program's prices.

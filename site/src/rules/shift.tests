@@ -1,30 +1,18 @@
 import ./blueprints
 import ./forecast { Forecast }
 import ./layout { Layout, Target }
-import ./samples { Stage, plan_of, solution, wired }
+import ./samples { Stage, plan_of, press_with, run, solution, wired }
 import ./traps
 
-fn run(edit shift: Shift, plan: Design, seconds: Int) {
-  _ = shift.rebuild(plan.layout)
-  for _ in 0..seconds * plant.ticks_per_second { _ = shift.tick(plan) }
-}
-
-fn cascade() -> Layout {
-  wired([
-    Stage { kind: :magnet, picked: :machine(1) },
-    Stage { kind: :magnet, picked: :press(:steel) },
-  ])
-}
-
 test "two magnets in a row finish the first job, and taking one away starts the order again" {
-  var shift = Shift(1, cascade())
-  run(edit shift, plan_of(:tins, cascade()), 25)
+  var shift = Shift(1, solution(:tins))
+  run(edit shift, plan_of(:tins, solution(:tins)), 25s)
   expect 0 < shift.accepted.of(:steel) and not shift.has_finished(:tins)
 
-  run(edit shift, plan_of(:tins, cascade()), 30)
+  run(edit shift, plan_of(:tins, solution(:tins)), 30s)
   expect shift.has_finished(:tins)
 
-  run(edit shift, plan_of(:tins, blueprints.first_layout(:tins)), 1)
+  run(edit shift, plan_of(:tins, blueprints.first_layout(:tins)), 1s)
   expect shift.accepted.total() == 0
 }
 
@@ -47,8 +35,8 @@ test "each job is done with the third good bale of its last order, and no sooner
 }
 
 test "pure bales don't count while too much is being thrown away" {
-  var shift = Shift(1, cascade())
-  run(edit shift, plan_of(:thrift, cascade()), 60)
+  var shift = Shift(1, solution(:tins))
+  run(edit shift, plan_of(:thrift, solution(:tins)), 60s)
   expect shift.plant.press(:steel).dock.any(bale => bale.purity >= 970)
   expect shift.accepted.total() == 0
 }
@@ -58,7 +46,7 @@ test "good bales fill no order while a trap is filling, or once it's full" {
   plan = plan_of(:roundabout, samples.good_but_for_a_trap())
   var shift = Shift(1, plan.layout)
   for _ in 0..300 {
-    run(edit shift, plan, 1)
+    run(edit shift, plan, 1s)
     expect shift.accepted.total() == 0 and not shift.has_finished(:roundabout)
   }
 
@@ -140,21 +128,14 @@ test "an overloaded belt holds no order back" {
 
 test "a bale with six strays passes an order for 97%, and one with seven doesn't" {
   strays = each(6, 7)
-  var press = bales.Press(:steel), accepted = Tally {}
-  for k in 0..bales.bale_size {
-    _ = press.add(if k < strays { :paper } else { :steel })
-  }
-
+  press = press_with(:steel, 200 - strays)
+  var accepted = Tally {}
   judge(edit accepted, Order { material: :steel, purity: 97, recovery: 0 }, true, press.dock)
   expect accepted.of(:steel) == 7 - strays
 }
 
 test "a bale that's 95.0% steel is refused by the first job's order, and still fetches £30" {
-  var press = bales.Press(:steel)
-  for k in 0..bales.bale_size {
-    _ = press.add(if k < 10 { :paper } else { :steel })
-  }
-
+  press = press_with(:steel, 190)
   expect not jobs.Job.tins.orders()[0].accepts(press.dock[0]) and press.sales == 30_00
 }
 
@@ -163,11 +144,11 @@ test "the roundabout is flagged before it starts, and later fills with glass" {
   expect plan.flagged == [:glass]
 
   var shift = Shift(1, plan.layout)
-  run(edit shift, plan, 2)
+  run(edit shift, plan, 2s)
   expect not shift.is_hopper_waiting()
 
   // The hopper starts again once, when everything but the glass has drained out.
-  run(edit shift, plan, 180)
+  run(edit shift, plan, 180s)
   expect shift.is_hopper_waiting()
   expect shift.plant.on_belts(:glass) == shift.plant.fed.of(:glass)
 }
@@ -203,7 +184,7 @@ test "a layout never holds more than it would with every belt just full" (stages
 
   plan = plan_of(:open_floor, wired(closed))
   var shift = Shift(1, plan.layout)
-  run(edit shift, plan, 25)
+  run(edit shift, plan, 25s)
   expect shift.plant.pieces.size == shift.plant.fed.total() < 25 * plant.ticks_per_second
   expect shift.plant.pieces.size <= plan.routes.sum(route => 30 * route.length())
 }
@@ -215,7 +196,7 @@ test "a trap isn't flagged for a material that the job doesn't have" {
 test "the open floor keeps up with its hopper, and is never finished" {
   plan = plan_of(:open_floor, blueprints.first_layout(:open_floor))
   var shift = Shift(1, plan.layout)
-  run(edit shift, plan, 60)
+  run(edit shift, plan, 60s)
   expect shift.plant.fed.total() == 60 * plant.ticks_per_second
   expect not shift.has_finished(:open_floor)
 }

@@ -1,7 +1,7 @@
 import ./blueprints
 import ./deliveries { Delivery }
 import ./layout { Target, max_machines }
-import ./samples { Stage, plan_of, solution, wired }
+import ./samples { Stage, plan_of, run, solution, wired }
 import ./jobs
 import ./traps { looped, outside, ways_for }
 
@@ -16,7 +16,7 @@ test "a ring of long belts stops the hopper before any is full, and the warning 
   while not work.is_hopper_waiting() { _ = work.tick(plan) }
   expect work.plant.pieces.size == 8000 and all(plan, work) == [:trap(:filling)]
 
-  for _ in 0..2 * plant.ticks_per_second { _ = work.tick(plan) }
+  run(edit work, plan, 2s)
   expect all(plan, work) == [:trap(:filling), :crowding]
 }
 
@@ -24,36 +24,32 @@ test "a plant that keeps up with its hopper has no warning" {
   plan = plan_of(:monday, solution(:monday))
   var work = Shift(1, plan.layout)
   for _ in 0..60 {
-    for _ in 0..plant.ticks_per_second { _ = work.tick(plan) }
+    run(edit work, plan, 1s)
     expect all(plan, work) == []
   }
 }
 
+// The open floor's design, for what's on the belts now.
 fn plan_for(work: Shift, delivery: Delivery) -> Design {
   contents = work.plant.contents(jobs.Job.open_floor.mix(chosen: delivery))
   Design(:open_floor, work.plant.layout, delivery, contents)
 }
 
-fn run(edit work: Shift, delivery: Delivery, seconds: Int) {
-  plan = plan_for(work, delivery)
-  for _ in 0..seconds * plant.ticks_per_second { _ = work.tick(plan) }
-}
-
 test "a trap is flagged before glass from an earlier delivery fills it, and after" {
   var work = Shift(1, blueprints.first_layout(:roundabout))
-  run(edit work, :pubs, 4)
+  run(edit work, plan_for(work, :pubs), 4s)
   plan = plan_for(work, :offices)
   expect plan.flagged == [:glass] and plan.circling_on(:from(0, :passed)) == [:glass]
   expect all(plan, work).has(:trap(:leftovers)) and not work.is_hopper_waiting()
 
-  run(edit work, :pubs, 60)
-  run(edit work, :offices, 60)
+  run(edit work, plan_for(work, :pubs), 60s)
+  run(edit work, plan_for(work, :offices), 60s)
   expect work.is_hopper_waiting() and all(plan_for(work, :offices), work).has(:trap(:full))
 }
 
 test "a trap isn't flagged for a material that's neither delivered nor on the belts" {
   var work = Shift(1, blueprints.first_layout(:roundabout))
-  run(edit work, :can_bank, 4)
+  run(edit work, plan_for(work, :can_bank), 4s)
   plan = plan_for(work, :offices)
   expect plan.flagged == [] and plan.circling_on(:from(0, :passed)) == []
   expect plan_for(work, :pubs).flagged == [:glass]
@@ -64,8 +60,8 @@ test "leftovers are warned of just when some piece of them is in a trap or has a
 ) {
   set_time_limit(2m)
   var work = Shift(1, looped(stages))
-  run(edit work, :town_bins, 2)
-  run(edit work, :can_bank, 2)
+  run(edit work, plan_for(work, :town_bins), 2s)
+  run(edit work, plan_for(work, :can_bank), 2s)
   plan = plan_for(work, :can_bank)
   is_at_risk = plan.contents.leftovers.any(material => {
     ways = ways_for(plan.layout, material)

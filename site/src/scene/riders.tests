@@ -1,6 +1,6 @@
 import ../rules/blueprints
 import ../rules/floor { Cell }
-import ../rules/samples { plan_of }
+import ../rules/samples { plan_of, run }
 import ../rules/shift { Shift }
 
 test "a piece moves smoothly from one end of its route to the other, and stays on the belt" {
@@ -25,7 +25,7 @@ test "a piece that's sent the wrong way is ringed as it comes out, and not for l
 test "every piece on the belts is drawn once, as its own material and on its own belt" {
   plan = plan_of(:open_floor, blueprints.first_layout(:open_floor))
   var work = Shift(1, plan.layout)
-  for _ in 0..20 * plant.ticks_per_second { _ = work.tick(plan) }
+  run(edit work, plan, 20s)
 
   riding = place(work.plant.pieces, plan, 0.5)
   drawn = (riding.low + riding.high).sorted_by(scrap => scrap.seed)
