@@ -1,5 +1,7 @@
 import test_tabs { css, open_tab, wait }
-import ./probes { Hue, hue_at, hues_along, look, open_page, open_plant, point, touch }
+import ./probes {
+  Hue, best_line, expected_profit, hue_at, hues_along, look, open_page, open_plant, point, touch,
+}
 
 with test_tabs
 
@@ -154,4 +156,34 @@ test "nothing that a visitor clicks or types breaks the page" {
   tab = open_page(frame_rate: 2)
   tab.run_random_steps(120)
   expect tab.count(css("h2")) > 0
+}
+
+test "the first job goes just as README.md shows it" {
+  set_time_limit(3m)
+  tab = open_plant()
+  order = css(".orders tbody tr")
+  expect expected_profit(tab) == "£714"
+
+  tab.click("Take the first job")
+  expect tab.texts(order) == ["Steel 88.1% < 97 80.0% ≥ 60 0/3"] and expected_profit(tab) == "−£57"
+
+  tab.click(css("footer button", text: "Magnet"))
+  expect tab.texts(css("h3")) == ["Magnet B"] and tab.is_visible("Drag a belt here")
+  expect expected_profit(tab) == "−£69"
+  tab.type("Send what it picks to", "Steel press")
+
+  touch(tab, 12.0, 15.0)  // Magnet A.
+  tab.type("Send what it picks to", "Magnet B")
+  expect tab.texts(order) == ["Steel 98.7% ≥ 97 64.0% ≥ 60 0/3"] and expected_profit(tab) == "£147"
+
+  tab.click("4×")
+  wait(20s)
+  expect tab.has_text(order, "3/3") and tab.is_visible("Job done.")
+  expect best_line(tab) == "Best: £147, silver. Next target: £200 for gold."
+
+  touch(tab, 21.0, 9.0)  // Magnet B.
+  tab.type("Send the rest to", "Magnet A")
+  wait(1s)
+  expect tab.texts(order) == ["Steel 98.9% ≥ 97 76.1% ≥ 60 3/3"] and expected_profit(tab) == "£200"
+  expect best_line(tab) == "Best: £200, gold."
 }
