@@ -27,6 +27,8 @@ pub proof fn meets_the_orders_if_it_can(plan: Design) {
   }
 
   shortfalls_tell_the_trials_apart(plan)
+
+  // Such a tune-up is among the trials, and it helps, so something is marked.
   prove every slot: Slot {
     if would_meet_orders(plan, slot) {
       any trial in plan.trials { trial.slot == slot }
@@ -39,10 +41,12 @@ pub proof fn meets_the_orders_if_it_can(plan: Design) {
     if now > 0.0 and trial.shortfall == 0.0 { trial.helps(now) }
   }
 
+  // The marked one leaves at most 1e-12 more than that one's nought, so it meets the orders too.
   prove if plan.advice() is some(marked) {
     would_meet_orders(plan, marked.slot) or not (marked.shortfall < 1e-10)
   }
 
+  // These are floats, so even adding to nought has to be spelled out for the prover.
   prove every trial in plan.trials {
     if trial.shortfall == 0.0 { trial.shortfall + 1e-12 == 1e-12 }
   }
