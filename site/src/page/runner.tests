@@ -11,6 +11,13 @@ test "the profit goes in the very frame that a piece is caught, though no trap i
     Stage { kind: :screen, picked: :machine(2) },
     Stage { kind: :magnet, passed: :machine(2) },
   ]))
+
+  // A piece may happen to be caught just as a snapshot is due, so this tries several shifts.
+  for _ in 0..each(0..4) {
+    tab.type("Job", "3. The roundabout")
+    tab.type("Job", "The open floor")
+  }
+
   tab.set_frame_rate(30)
   tab.click("1×")
   wait(1500ms)
