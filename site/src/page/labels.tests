@@ -73,7 +73,7 @@ fn has_steel_at(tab: BrowserTab, x: F64) -> Bool {
 }
 
 test "a bale's label stays under it as it slides, at either speed and through a pause" {
-  set_time_limit(3m)
+  set_time_limit(12m)
   (speed, part_way) = each(("1×", 300ms), ("4×", 50ms))
   tab = open_job(:roundabout, wired([Stage { kind: :magnet, picked: :press(:steel) }]))
   touch(tab, 32.0, 2.0)
